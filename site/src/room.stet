@@ -1,0 +1,145 @@
+// One bedroom's puzzle: a riddle, a slot for each letter of its answer, and a rack of tiles.
+import ./letters { Letter, copies }
+import ./riddles { Riddle }
+
+// The word of the deepest room has this many letters.
+pub const smallest_size = 3
+
+// A finished dream, as the sleeper remembers it. `carried` is the position of the letter that came
+// back.
+pub data Memory { word: List<Letter>, carried: Int }
+
+// A tile from a dream remembers that dream, and then each dream that was finished inside it.
+pub type Origin = bedside | inherited | strange | borrowed(List<Memory>)
+
+// A tile's id is its place on the rack, which it keeps while it's in a slot.
+pub data Tile { id: Int, letter: Letter, origin: Origin }
+
+pub type Room {
+  pub readonly riddle: Riddle,
+  pub readonly slots: List<Tile?>,
+  pub readonly rack: List<Tile>,
+}
+  claim @slots.size == @riddle.answer.size
+  // There's no dreaming in the deepest room, so it has every letter that its answer needs.
+  claim if @slots.size <= smallest_size {
+    every letter: Letter {
+      in_rack(@rack, letter) + in_slots(@slots, letter) >= copies(@riddle.answer, letter)
+    }
+  }
+
+pub spec fn in_rack(rack: [Tile], letter: Letter) -> Int {
+  rack.count(tile => tile.letter == letter)
+}
+
+pub spec fn in_slots(slots: [Tile?], letter: Letter) -> Int {
+  slots.count(slot => slot?.letter == letter)
+}
+
+// How many of the room's tiles have this letter, wherever they are.
+pub spec fn Room.supply(self, letter: Letter) -> Int {
+  in_rack(@rack, letter) + in_slots(@slots, letter)
+}
+
+// Whether two rooms have the same riddle and the same letters, however those are arranged.
+pub spec fn Room.is_rearranged(self, other: Room) -> Bool {
+  @riddle == other.riddle and every letter: Letter { @supply(letter) == other.supply(letter) }
+}
+
+pub fn Room.new(take riddle: Riddle, take rack: List<Tile>) -> Room {
+  proved require riddle.answer.size > smallest_size
+    or every letter: Letter { in_rack(rack, letter) >= copies(riddle.answer, letter) }
+  claim result.riddle == riddle and result.rack == rack
+  claim every slot in result.slots { slot is none }
+
+  slots: List<Tile?> = List.filled(riddle.answer.size, none)
+  Room { riddle, slots, rack }
+}
+
+pub fn Room.size(self) -> Int { @slots.size }
+
+pub fn Room.is_gap(self, slot: Int) -> Bool { 0 <= slot < @slots.size and @slots[slot] is none }
+
+// The letters that are in the slots, from left to right, without the gaps.
+pub fn Room.word(self) -> List<Letter> { @slots.filter_map(slot => slot?.letter) }
+
+pub fn Room.is_full(self) -> Bool { @slots.all(slot => slot is not none) }
+
+// Whether the slot holds the letter that the riddle's answer has there.
+pub fn Room.is_right(self, slot: Int) -> Bool {
+  require 0 <= slot < @slots.size
+
+  @slots[slot]?.letter == @riddle.answer[slot]
+}
+
+pub fn Room.is_answered(self) -> Bool {
+  claim result == every slot in 0..@slots.size { @slots[slot]?.letter == @riddle.answer[slot] }
+
+  for slot in 0..@slots.size {
+    if not @is_right(slot) { return false }
+  }
+
+  true
+}
+
+// All of the room's tiles, in the order that they arrived.
+pub fn Room.tiles(self) -> List<Tile> {
+  (@rack + @slots.filter_map(slot => slot)).sorted_by(tile => tile.id)
+}
+
+// The dreams that have been finished in this room, each followed by those inside it.
+pub fn Room.memories(self) -> List<Memory> {
+  var memories = List<Memory>()
+  for tile in @tiles() {
+    if tile.origin is :borrowed(dreams) { memories.extend(dreams) }
+  }
+
+  memories
+}
+
+// Puts the slot's tile back on the rack, if it has one.
+pub fn Room.lift(edit self, slot: Int) {
+  require 0 <= slot < @slots.size
+  claim @is_rearranged(old self)
+  claim @slots[slot] is none
+  claim every other in 0..@slots.size { other == slot or @slots[other] == old @slots[other] }
+
+  if @slots[slot].take() is some(tile) { @rack.push(tile) }
+}
+
+// Moves the tile at this index of `rack` to a slot. A tile that was there goes back on the rack.
+pub fn Room.lay(edit self, index: Int, slot: Int) {
+  require 0 <= index < @rack.size and 0 <= slot < @slots.size
+  claim @is_rearranged(old self)
+  claim @slots[slot] == old @rack[index]
+  claim every other in 0..@slots.size { other == slot or @slots[other] == old @slots[other] }
+
+  tile = @rack.remove(index)
+  if replace(edit @slots[slot], tile) is some(displaced) { @rack.push(displaced) }
+}
+
+// Puts every tile back on the rack.
+pub fn Room.clear(edit self) {
+  claim @is_rearranged(old self)
+  claim every slot in @slots { slot is none }
+
+  for slot in 0..@slots.size { @lift(slot) }
+}
+
+// Fills a gap with a new tile, which has come from a dream.
+pub fn Room.receive(edit self, gap: Int, letter: Letter, take memories: List<Memory>) {
+  require @is_gap(gap)
+  claim @has_received(old self, gap, letter)
+
+  id = @rack.size + @slots.count(slot => slot is not none)
+  @slots[gap] = Tile { id, letter, origin: :borrowed(memories) }
+}
+
+// Whether this room is `before` with the letter in what was a gap, and nothing else has changed.
+pub spec fn Room.has_received(self, before: Room, gap: Int, letter: Letter) -> Bool {
+  before.is_gap(gap)
+    and @riddle == before.riddle
+    and @rack == before.rack
+    and @slots[gap]?.letter == letter
+    and every other in 0..@slots.size { other == gap or @slots[other] == before.slots[other] }
+}
