@@ -207,7 +207,7 @@ whale The largest singer in the sea
 wheat The golden grain in bread
 wheel No need to reinvent it
 witch She has a black cat and a cauldron
-world The whole wide one
+world The whole wide one goes round once a day
 wrist Where a bracelet goes
 yacht A millionaire's boat
 young Not yet old

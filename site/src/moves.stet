@@ -1,0 +1,53 @@
+// Everything that a player can do to a night. A night is saved as the list of its moves.
+import json { Json }
+import ./night { Night }
+
+pub type Move =
+  | lay(tile: Int, slot: Int)
+  | lift(slot: Int)
+  | clear
+  | dream(gap: Int)
+  | abandon
+  | carry(slot: Int)
+
+Move is Json
+
+// Makes the move if the rules allow it, and returns whether they did.
+pub fn play(edit night: Night, move: Move) -> Bool {
+  claim result or identical(night, old night)
+  claim night.plan == old night.plan
+
+  // Only the current room is ever changed, or the one directly above it when a dream ends.
+  claim every depth in 0..min(night.depth(), old night.depth()) {
+    night.above[depth] == (old night.above)[depth]
+  }
+
+  claim night.depth() == old night.depth() + if result { move.descent() } else { 0 }
+  claim never panics
+
+  match move {
+    :lay(id, slot) if has_slot(night, slot) => {
+      index = night.current.rack.find_where(tile => tile.id == id) else return false
+      night.lay(index, slot)
+    }
+    :lift(slot) if has_slot(night, slot) => night.lift(slot)
+    :clear => night.clear()
+    :dream(gap) if night.can_dream(gap) => night.dream(gap)
+    :abandon if night.depth() > 0 => night.abandon()
+    :carry(slot) if night.can_carry() and has_slot(night, slot) => night.carry(slot)
+    else => return false
+  }
+
+  true
+}
+
+fn has_slot(night: Night, slot: Int) -> Bool { 0 <= slot < night.current.size() }
+
+// How many levels deeper the move takes the sleeper.
+pub fn Move.descent(self) -> Int {
+  match self {
+    :dream(_) => 1
+    :abandon | :carry(_) => -1
+    :lay(_, _) | :lift(_) | :clear => 0
+  }
+}

@@ -1,0 +1,46 @@
+import ./letters
+import ./plans
+
+fn first_night() -> Night { Night(plans.all[0]) }
+
+// Lays the answer's letters that are on the rack, and leaves gaps for the rest.
+fn lay_answer(edit night: Night) {
+  for slot, letter in copy night.current.riddle.answer {
+    tile = night.current.rack.first_where(tile => tile.letter == letter) else continue
+    expect play(edit night, :lay(tile.id, slot))
+  }
+}
+
+test "a dream's rack is the unfinished word and three strange letters" {
+  var night = first_night()
+  lay_answer(edit night)
+  expect play(edit night, :dream(5))
+  rack = letters.capitals(night.current.rack.map(tile => tile.letter))
+  expect rack.starts_with("PILLO") and rack.size == 8 and rack.has('W')
+}
+
+test "moves that the rules don't allow are refused" {
+  var night = first_night()
+  lay_answer(edit night)
+  move = each(
+    Move.abandon,
+    :carry(0),
+    :dream(0),
+    :dream(6),
+    :dream(-1),
+    :lift(6),
+    :lay(9, 5),
+    :lay(0, 5),
+  )
+  expect not play(edit night, move)
+}
+
+test "an unfinished dream gives nothing, and the deepest can't dream" {
+  var night = first_night()
+  for _ in 0..3 {
+    expect play(edit night, :dream(0))
+    expect not play(edit night, :carry(0))
+  }
+
+  expect not play(edit night, :dream(0))
+}

@@ -1,0 +1,49 @@
+// The rules that span several moves. Nothing here is in the page: each is a story that's proved to
+// end well, whatever the night and whatever the moves.
+import ./moves { Move }
+import ./night { Night }
+
+// Opens a dream, does anything at all inside it or deeper, and then gives it up.
+fn wander(take night: Night, gap: Int, wanderings: [Move]) -> Night {
+  require night.can_dream(gap)
+  claim result == night
+
+  var later = night
+  later.dream(gap)
+  spec waiting = later.above
+  for move in wanderings {
+    invariant later.plan == night.plan and later.depth() > night.depth()
+    invariant later.above[..waiting.size] == waiting
+
+    if later.depth() + move.descent() > night.depth() { _ = moves.play(edit later, move) }
+  }
+
+  while later.depth() > night.depth() + 1 {
+    invariant later.plan == night.plan and later.depth() > night.depth()
+    invariant later.above[..waiting.size] == waiting
+
+    later.abandon()
+  }
+
+  later.abandon()
+  later
+}
+
+pub fn abandoning_restores_the_night(night: Night, gap: Int, wanderings: [Move]) -> Bool {
+  require night.can_dream(gap)
+  claim result
+
+  wander(night, gap, wanderings) == night
+}
+
+// The two nights may differ in anything else, such as their spare tiles or the dreams they've had.
+pub fn same_gap_gives_same_dream(take first: Night, take second: Night, gap: Int) -> Bool {
+  require first.can_dream(gap) and second.can_dream(gap)
+  require first.plan == second.plan and first.current.riddle == second.current.riddle
+  require first.current.word() == second.current.word()
+  claim result
+
+  first.dream(gap)
+  second.dream(gap)
+  first.current == second.current
+}
