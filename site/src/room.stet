@@ -87,6 +87,9 @@ pub fn Room.tiles(self) -> List<Tile> {
   (@rack + @slots.filter_map(slot => slot)).sorted_by(tile => tile.id)
 }
 
+// The slot that holds the tile with this id, or none if it isn't in the word.
+pub fn Room.slot_of(self, id: Int) -> Int? { @slots.find_where(slot => slot?.id == id) }
+
 // The dreams that have been finished in this room, each followed by those inside it.
 pub fn Room.memories(self) -> List<Memory> {
   var memories = List<Memory>()

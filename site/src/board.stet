@@ -1,0 +1,68 @@
+// The current room's word and rack. Each tile is one element wherever it is, so that it can slide.
+import ./game
+import ./layout { Spot }
+import ./letters
+import ./room { Origin, Tile }
+
+pub view Board() {
+  live room = game.tonight.current
+
+  <div
+    class="board"
+    class.spelled={game.tonight.can_carry() or game.tonight.is_awake()}
+    class.wrong={@room.is_full() and not @room.is_answered()}
+    role="group"
+    aria-label="Word and rack"
+  >
+    <div class="surface" style.height="{layout.height(@room)}cqw">
+      for id in 0..layout.well_count(@room) {
+        spot = layout.well_spot(@room, id)
+        <div class="well" style.--x={spot.x} style.--y={spot.y} style.--size={spot.size}></div>
+      }
+      for slot in 0..@room.size() {
+        if @room.is_gap(slot) { <Gap slot={slot} spot={layout.slot_spot(@room, slot)}/> }
+      }
+      for tile in @room.tiles() key tile.id {
+        <TileButton tile={tile} slot={@room.slot_of(tile.id)} spot={layout.tile_spot(@room, tile)}/>
+      }
+    </div>
+  </div>
+}
+
+view Gap(slot: Int, spot: Spot) {
+  <button
+    class="gap plain"
+    style.--x={spot.x}
+    style.--y={spot.y}
+    style.--size={spot.size}
+    aria-label="Gap {slot + 1}"
+    aria-pressed={game.chosen == slot}
+    on.click={game.choose(slot)}
+    on.keydown.enter.prevent={game.dream(slot)}
+  ></button>
+}
+
+view TileButton(tile: Tile, slot: Int?, spot: Spot) {
+  letter = letters.capital(tile.letter)
+
+  <button
+    class="tile plain"
+    class.laid={slot is not none}
+    class.strange={tile.origin is :strange}
+    class.borrowed={tile.origin is :borrowed(_)}
+    style.--x={spot.x}
+    style.--y={spot.y}
+    style.--size={spot.size}
+    data-slot={slot}
+    aria-label={tile_label(letter, slot, game.tonight.can_carry())}
+    // The second half of a double click would land on a tile of the room above.
+    on.click={if slot is none or event.click_count <= 1 { game.press_tile(tile.id) }}
+  >
+    <span>{letter}</span>
+  </button>
+}
+
+fn tile_label(letter: Str, slot: Int?, can_carry: Bool) -> Text {
+  position = slot else return "Lay {letter}"
+  if can_carry { "Carry {letter} back" } else { "Take {letter} from place {position + 1}" }
+}

@@ -1,0 +1,31 @@
+// Where the next letter goes. The cursor rests on a gap for as long as the word has one.
+import ./room { Room }
+
+// The first gap after this slot, going round to the start of the word. With no gaps, it's the slot.
+pub fn next_gap(room: Room, slot: Int) -> Int {
+  size = room.size()
+  for step in 1..=size {
+    candidate = (slot + step).floor_mod(size)
+    if room.is_gap(candidate) { return candidate }
+  }
+
+  slot
+}
+
+pub fn previous_gap(room: Room, slot: Int) -> Int {
+  size = room.size()
+  for step in 1..=size {
+    candidate = (slot - step).floor_mod(size)
+    if room.is_gap(candidate) { return candidate }
+  }
+
+  slot
+}
+
+pub fn first_gap(room: Room) -> Int { next_gap(room, room.size() - 1) }
+
+// Backspace undoes typing, so it takes the last tile, or steps back over a gap that was left.
+pub fn slot_to_erase(room: Room, cursor: Int) -> Int {
+  last_tile = room.slots.find_last_where(slot => slot is not none) else 0
+  max(last_tile, cursor - 1)
+}

@@ -1,0 +1,30 @@
+// Playing by the keyboard.
+import ./game
+import ./letters { Letter }
+
+// The id of the element that has the focus while someone is typing.
+pub const home = "game"
+
+pub fn press(event: KeyEvent) {
+  if event.ctrl or event.meta or event.alt { return }
+
+  // A key that's held down would run on into the next room.
+  if event.repeat and event.key is not "Backspace" | "ArrowLeft" | "ArrowRight" { return }
+  match event.key {
+    "Enter" if event.target_is_self => game.dream(game.chosen)
+    "Escape" => game.abandon()
+    "Backspace" => game.erase()
+    "ArrowLeft" => game.choose_previous()
+    "ArrowRight" => game.choose_next()
+    else => game.type_letter(letter_of(event.key) else return)
+  }
+
+  event.prevent_default()
+
+  // Otherwise Enter would press whichever button was last clicked.
+  Window.focus(home)
+}
+
+fn letter_of(key: Str) -> Letter? {
+  if key.size == 1 { Letter.of(key.lower_ascii()[0]) } else { none }
+}

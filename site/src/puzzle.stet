@@ -1,0 +1,46 @@
+// The panel beside the picture, where the current room's riddle is answered.
+import icons { Icon }
+import ./board { Board }
+import ./coach
+import ./game
+
+pub view Puzzle() {
+  live night = game.tonight
+
+  <section class="puzzle" aria-label="Puzzle">
+    <h2 class="riddle" aria-live="polite">{@night.current.riddle.clue}</h2>
+    <Board key={(@night.plan.number, @night.depth())}/>
+    <p class="advice" role="status">{coach.advice(@night, game.refused)}</p>
+    <Controls/>
+  </section>
+}
+
+view Controls() {
+  live night = game.tonight
+  live has_letters = not @night.current.word().is_empty()
+
+  <div class="controls">
+    <button
+      class="dream"
+      class.ready={@has_letters}
+      disabled={not @night.can_dream(game.chosen)}
+      // The second half of a double click would open a dream in the dream.
+      on.click={if event.click_count <= 1 { game.dream(game.chosen) }}
+    >
+      <Icon name={icons.moon_star}/>
+      "Dream this gap"
+    </button>
+    <button class="ghost" disabled={not @has_letters} on.click={game.clear()}>
+      <Icon name={icons.eraser}/>
+      "Clear"
+    </button>
+    <button
+      class="ghost"
+      disabled={@night.depth() == 0}
+      on.click={if event.click_count <= 1 { game.abandon() }}
+    >
+      <Icon name={icons.corner_left_up}/>
+      "Leave dream"
+    </button>
+  </div>
+}
