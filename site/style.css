@@ -10,18 +10,13 @@
   --gold: #ffcf5c;
   --soft: rgb(255 255 255 / 0.74);
   --accent-glow: #c5bcff;
+  --wall: #383178;
+  --floor: #251d4d;
+  --sky: #141a55;
+  --wood: #6b4a6e;
+  --curtain: #8a4f9e;
+  --quilt: #4a58b8;
   background: #100e26;
-}
-
-.game {
-  min-height: 100dvh;
-  color: #f6f2ff;
-  outline: none;
-}
-
-.game > main {
-  max-width: 26rem;
-  margin: auto;
 }
 
 @media (prefers-reduced-motion: reduce) {

@@ -1,4 +1,4 @@
-import test_tabs { css, open_tab }
+import test_tabs { css, open_tab, wait }
 import ./player { advice, chosen_gap, descend, rack, riddle, type_word, word }
 
 with test_tabs
@@ -40,6 +40,7 @@ test "leaving a dream restores the room, and the gap then opens the same dream" 
   tab.click("Dream this gap")
   tab.press("escape")
   tab.click("Leave dream")
+  wait(1s)  // The dream is in the picture until it has shrunk away.
   expect tab.screen() == before and word(tab) == "PIL..." and chosen_gap(tab) == "Gap 4"
   expect tab.is_disabled("Leave dream")
   tab.click("Dream this gap")

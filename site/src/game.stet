@@ -4,6 +4,9 @@ import ./letters { Letter }
 import ./moves { Move }
 import ./night { Night }
 import ./plans
+import ./room { Room }
+
+const closing_time = 800ms
 
 pub var tonight = Night(plans.all[0])
 
@@ -13,10 +16,23 @@ pub var chosen = 0
 // A letter that was just typed and couldn't be used.
 pub var refused: Letter? = none
 
+// A dream that has ended, but is still shrinking away in the picture. Play doesn't wait for it.
+pub var closing: Room? = none
+
 fn play(move: Move) -> Bool {
+  before = copy @tonight.current
   if @tonight.is_awake() or not moves.play(edit @tonight, move) { return false }
-  @refused = none
+  if move.descent() < 0 { close(before) }
+  if move.descent() > 0 { @closing = none }
   true
+}
+
+action close(dream: Room) {
+  restart if running
+
+  @closing = dream
+  await sleep(closing_time)
+  @closing = none
 }
 
 pub fn choose(gap: Int) {

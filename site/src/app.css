@@ -1,0 +1,68 @@
+.game {
+  display: grid;
+  min-height: 100dvh;
+  color: #f6f2ff;
+  background-color: color-mix(in srgb, var(--wall) 26%, #08071a);
+  outline: none;
+  transition: background-color 1.2s;
+}
+
+/* On a wide screen the picture is as large as fits, with the panel beside it. */
+main {
+  display: grid;
+  grid-template:
+    "picture header" auto
+    "picture panel" 1fr
+    / minmax(0, calc((100dvh - 3rem) * 1.25)) clamp(20rem, 30vw, 27rem);
+  gap: 0.75rem clamp(1.5rem, 3vw, 3.5rem);
+  justify-content: center;
+  align-self: center;
+  padding: 1.5rem clamp(1rem, 2.5vw, 3rem);
+}
+
+header {
+  grid-area: header;
+}
+
+h1 {
+  margin: 0;
+  font: 600 1.5rem / 1.2 var(--font-heading);
+  text-align: center;
+}
+
+h1 em {
+  color: var(--accent-glow);
+  font-weight: 400;
+  transition: color 1.2s;
+}
+
+.picture {
+  grid-area: picture;
+  align-self: center;
+  border-radius: 7% / 8.75%;
+  box-shadow: 0 20px 70px rgb(0 0 0 / 0.5);
+}
+
+.panel {
+  grid-area: panel;
+  align-self: center;
+}
+
+@media (max-aspect-ratio: 1 / 1), (max-width: 40rem) {
+  main {
+    grid-template: "header" "picture" "panel" / minmax(0, 40rem);
+    gap: 0.6rem;
+    align-self: start;
+    padding: 0.6rem 0.75rem;
+  }
+
+  .picture {
+    justify-self: center;
+    width: min(100%, max(18rem, (100dvh - 29rem) * 1.25));
+  }
+
+  .panel {
+    justify-self: center;
+    width: min(100%, 27rem);
+  }
+}

@@ -1,0 +1,42 @@
+import test_tabs { BrowserTab, css, open_tab, role, wait }
+import ../player { descend, type_word }
+
+with test_tabs
+
+// What's sewn on each quilt, from the bedroom inward.
+fn quilts(tab: BrowserTab) -> List<Text> {
+  List.filled_by(tab.count(css(".room")), depth => {
+    tab.texts(css(".room[data-depth='{depth}'] > .patches text")).join("")
+  })
+}
+
+test "the bedrooms nest, and close one by one" {
+  tab = open_tab("/")
+  descend(tab)
+  type_word(tab, "nod")
+  expect quilts(tab) == ["PILLO?", "WORL?", "WO?D", "NOD"]
+  expect tab.count(css(".room .room .room .room")) == 1
+
+  tab.press("o")
+  expect tab.count(css(".closing .room")) == 1
+  wait(1s)
+  expect quilts(tab) == ["PILLO?", "WORL?", "WOOD"]
+  tab.press("d")
+  wait(1s)
+  expect quilts(tab) == ["PILLO?", "WORLD"]
+  tab.press("w")
+  wait(1s)
+  expect quilts(tab) == ["PILLOW"]
+  expect tab.name_of(css(".nest")) == "A bedroom in the morning, with the sleeper awake"
+}
+
+test "a dream that's reopened while it's closing stays open" {
+  tab = open_tab("/")
+  type_word(tab, "pillow")
+  tab.press("enter")
+  tab.press("escape")
+  tab.press("enter")
+  expect tab.count(css(".closing")) == 0
+  wait(1s)
+  expect quilts(tab) == ["PILLO?", ""]
+}
