@@ -9,14 +9,88 @@
   --tile: #f1e7d3;
   --gold: #ffcf5c;
   --soft: rgb(255 255 255 / 0.74);
-  --accent-glow: #c5bcff;
+  background: #100e26;
+}
+
+/* A theme colors a room in the picture, and the page takes the current room's. */
+.theme-home {
   --wall: #383178;
   --floor: #251d4d;
   --sky: #141a55;
   --wood: #6b4a6e;
   --curtain: #8a4f9e;
   --quilt: #4a58b8;
-  background: #100e26;
+  --accent-glow: #c5bcff;
+}
+
+.theme-morning {
+  --wall: #f7cfa0;
+  --floor: #b9785a;
+  --sky: #8fd0f5;
+  --wood: #a5623f;
+  --curtain: #ee8272;
+  --quilt: #5f8fdc;
+  --accent-glow: #ffd49a;
+}
+
+.theme-sea {
+  --wall: #127a94;
+  --floor: #0c4a63;
+  --sky: #1596bd;
+  --wood: #2a5a72;
+  --curtain: #35b3a6;
+  --quilt: #e0705f;
+  --accent-glow: #8fe8ee;
+}
+
+.theme-snow {
+  --wall: #5a83c2;
+  --floor: #9db9e2;
+  --sky: #101c4d;
+  --wood: #56608f;
+  --curtain: #a9cdf2;
+  --quilt: #c2465c;
+  --accent-glow: #bfe2ff;
+}
+
+.theme-forest {
+  --wall: #2a7050;
+  --floor: #24402a;
+  --sky: #5fae7a;
+  --wood: #5f4330;
+  --curtain: #7fae4a;
+  --quilt: #c9822f;
+  --accent-glow: #bfe88f;
+}
+
+.theme-desert {
+  --wall: #cf6f45;
+  --floor: #a8552f;
+  --sky: #f58a55;
+  --wood: #7a3b2c;
+  --curtain: #9c3550;
+  --quilt: #24858c;
+  --accent-glow: #ffc48a;
+}
+
+.theme-clouds {
+  --wall: #ee9cbc;
+  --floor: #c77fb4;
+  --sky: #8fd0f5;
+  --wood: #a5679e;
+  --curtain: #fff0c2;
+  --quilt: #7a6fdc;
+  --accent-glow: #ffc2dc;
+}
+
+.theme-space {
+  --wall: #3d1a70;
+  --floor: #1c0c3d;
+  --sky: #0a0520;
+  --wood: #4f3a8f;
+  --curtain: #c2459e;
+  --quilt: #1f8fb0;
+  --accent-glow: #f0a8ff;
 }
 
 @media (prefers-reduced-motion: reduce) {

@@ -1,9 +1,18 @@
+import ./game
 import ./keys
 import ./puzzle { Puzzle }
 import ./scene/nest { Nest }
+import ./scene/themes
 
 view Page() {
-  <div id={keys.home} class="game dark" tabindex="-1" on.keydown={keys.press(event)}>
+  live theme = themes.of_room(game.tonight.current)
+
+  <div
+    id={keys.home}
+    class="game dark theme-{@theme.name}"
+    tabindex="-1"
+    on.keydown={keys.press(event)}
+  >
     <main>
       <header>
         <h1>"Dreams " <em>"Within"</em> " Dreams"</h1>

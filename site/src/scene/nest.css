@@ -12,7 +12,7 @@
 }
 
 .hush.dreaming {
-  opacity: 0.3;
+  opacity: 0.2;
 }
 
 /* A bubble grows out of the sleeper's head, and goes back into it. */

@@ -3,9 +3,11 @@ import ../game
 import ../letters
 import ../night { Night }
 import ../room { Room }
+import ./decor { Decor, Motes }
 import ./furniture { ArchedWindow, Bed, Cat, Nightstand, Paints, Sleeper, Snores, Walls }
-import ./moon { Moon }
+import ./outside { Outside }
 import ./quilt { Patches }
+import ./themes
 
 // `gap` is the one that the room's sleeper is dreaming of.
 data Level { room: Room, gap: Int? = none, is_closing: Bool = false }
@@ -33,13 +35,14 @@ pub view Nest() {
 
 view Bedroom(levels: [Level], depth: Int) {
   level = levels.get(depth) else return
-  is_awake = game.tonight.is_awake() and depth == 0
+  theme = themes.of_room(level.room)
+  is_awake = theme is :morning
 
-  <g class="room" data-depth={depth} clip-path="url(#room-edge)">
+  <g class="room theme-{theme.name}" data-depth={depth} clip-path="url(#room-edge)">
     <Walls/>
-    <ArchedWindow>
-      <g transform="translate(690 200) scale(52)"><Moon night={game.tonight.plan.number}/></g>
-    </ArchedWindow>
+    <ArchedWindow><Outside theme={theme} night={game.tonight.plan.number}/></ArchedWindow>
+    <Decor theme={theme}/>
+    <Motes theme={theme}/>
     <rect class="hush" class.dreaming={level.gap is not none} width="1000" height="800"/>
     if levels.get(depth + 1) is some(inner) {
       <Bubble key={letters.capitals(inner.room.riddle.answer)} is_closing={inner.is_closing}>

@@ -40,3 +40,10 @@ test "a dream that's reopened while it's closing stays open" {
   wait(1s)
   expect quilts(tab) == ["PILLO?", ""]
 }
+
+test "each room has its own theme, and the page takes the deepest one's" {
+  tab = open_tab("/")
+  descend(tab)
+  expect tab.count(css(".game.theme-clouds .theme-home .theme-sea .theme-forest .theme-clouds"))
+    == 1
+}
