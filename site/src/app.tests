@@ -53,7 +53,7 @@ test "the wrong letter can be carried back, and taken out again" {
   type_word(tab, "nodz")
   expect advice(tab) == "There's no Z in this word to carry back."
   tab.click("Carry N back")
-  expect advice(tab) == "WOND isn't the word. Take a letter out to try again."
+  expect advice(tab) == "This dream doesn't know the word WOND. Take a letter out to try again."
   expect tab.texts(css(".tile.borrowed")) == ["N"]
   tab.click("Take N from place 3")
   expect word(tab) == "WO.D" and rack(tab).ends_with("N")
@@ -98,4 +98,27 @@ test "a double click, or a held key, moves only one level" {
   expect word(tab) == "...."
   tab.double_click("Leave dream")
   expect word(tab) == "....."
+}
+
+test "any built-in word finishes a dream" {
+  tab = open_tab("/")
+  type_word(tab, "pillow")
+  tab.press("enter")
+  type_word(tab, "prowl")
+  expect advice(tab)
+    == "PROWL isn't the riddle's answer, but it will do. Choose a letter to carry back."
+  tab.click("Carry W back")
+  expect advice(tab) == "PILLOW! The sleeper wakes."
+}
+
+test "a finished word that lacks the wanted letter can be taken apart" {
+  tab = open_tab("/")
+  type_word(tab, "pillow")
+  tab.press("enter")
+  type_word(tab, "trill")
+  expect tab.is_visible("Carry T back")
+  tab.press("backspace")
+  expect word(tab) == "TRIL."
+  type_word(tab, "lt")
+  expect advice(tab) == "PILLOT isn't the word. Take a letter out to try again."
 }

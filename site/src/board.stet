@@ -10,7 +10,7 @@ pub view Board() {
   <div
     class="board"
     class.spelled={game.tonight.can_carry() or game.tonight.is_awake()}
-    class.wrong={@room.is_full() and not @room.is_answered()}
+    class.wrong={@room.is_full() and not @room.is_spelled()}
     role="group"
     aria-label="Word and rack"
   >

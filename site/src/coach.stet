@@ -7,8 +7,16 @@ pub fn advice(night: Night, refused: Letter?) -> Text {
   word = letters.capitals(night.current.word())
   if refused is some(letter) { return refusal(night, letters.capital(letter)) }
   if night.is_awake() { return "{word}! The sleeper wakes." }
+  if night.can_carry() and not night.current.is_answered() {
+    return "{word} isn't the riddle's answer, but it will do. Choose a letter to carry back."
+  }
+
   if night.can_carry() {
     return "{word}! Now choose one of its letters to carry back."
+  }
+
+  if night.current.is_full() and night.depth() > 0 {
+    return "This dream doesn't know the word {word}. Take a letter out to try again."
   }
 
   if night.current.is_full() {

@@ -29,7 +29,7 @@ pub fn Night.is_awake(self) -> Bool { @above.is_empty() and @current.is_answered
 
 pub fn Night.can_dream(self, gap: Int) -> Bool { @depth() < depth_limit and @current.is_gap(gap) }
 
-pub fn Night.can_carry(self) -> Bool { @depth() > 0 and @current.is_answered() }
+pub fn Night.can_carry(self) -> Bool { @depth() > 0 and @current.is_spelled() }
 
 pub fn Night.lay(edit self, index: Int, slot: Int) {
   require 0 <= index < @current.rack.size and 0 <= slot < @current.size()
@@ -97,7 +97,8 @@ pub fn Night.carry(edit self, slot: Int) {
   claim @above == (old @above)[..old @depth() - 1] and @plan == old @plan
 
   tile = @current.slots[slot] else panic("a finished word has no gaps")
-  memories = [Memory { word: @current.word(), carried: slot }] + @current.memories()
+  memory = Memory { word: @current.word(), carried: slot, is_lucid: not @current.is_answered() }
+  memories = [memory] + @current.memories()
   waiting = @above.pop() else panic("a dream has a room above it")
   @current = waiting.room
   @current.receive(waiting.gap, tile.letter, memories)

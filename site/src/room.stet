@@ -1,4 +1,5 @@
 // One bedroom's puzzle: a riddle, a slot for each letter of its answer, and a rack of tiles.
+import ./dictionary
 import ./letters { Letter, copies }
 import ./riddles { Riddle }
 
@@ -6,8 +7,8 @@ import ./riddles { Riddle }
 pub const smallest_size = 3
 
 // A finished dream, as the sleeper remembers it. `carried` is the position of the letter that came
-// back.
-pub data Memory { word: List<Letter>, carried: Int }
+// back. A dream is lucid if its word wasn't the riddle's answer.
+pub data Memory { word: List<Letter>, carried: Int, is_lucid: Bool = false }
 
 // A tile from a dream remembers that dream, and then each dream that was finished inside it.
 pub type Origin = bedside | inherited | strange | borrowed(List<Memory>)
@@ -81,6 +82,9 @@ pub fn Room.is_answered(self) -> Bool {
 
   true
 }
+
+// Whether the slots hold a built-in word, which needn't be the riddle's answer.
+pub fn Room.is_spelled(self) -> Bool { @is_answered() or (@is_full() and dictionary.has(@word())) }
 
 // All of the room's tiles, in the order that they arrived.
 pub fn Room.tiles(self) -> List<Tile> {
