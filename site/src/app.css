@@ -48,7 +48,7 @@ h1 em {
   align-self: center;
 }
 
-@media (max-aspect-ratio: 1 / 1), (max-width: 40rem) {
+@media (orientation: portrait), (max-width: 40rem) {
   main {
     grid-template: "header" "picture" "panel" / minmax(0, 40rem);
     gap: 0.6rem;

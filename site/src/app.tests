@@ -122,3 +122,30 @@ test "a finished word that lacks the wanted letter can be taken apart" {
   type_word(tab, "lt")
   expect advice(tab) == "PILLOT isn't the word. Take a letter out to try again."
 }
+
+test "the waiting words are listed with their riddles" {
+  tab = open_tab("/")
+  expect tab.texts(css(".trail li")) == [] and tab.is_visible("The bedroom")
+  type_word(tab, "pi")
+  tab.click("Gap 6")
+  tab.press("enter")
+  expect tab.texts(css(".trail .letters")) == ["P I · · · ?"]
+  tab.press("escape")
+  tab.click("Clear")
+  descend(tab)
+  expect tab.texts(css(".trail .letters")) == ["P I L L O ?", "W O R L ?", "W O ? D"]
+  expect tab.texts(css(".trail .clue"))[2] == "What logs are made of"
+  expect tab.is_visible("Above the clouds · depth 3 of 3")
+}
+
+test "a whisper gives away one gap's letter, which is still known inside its dream" {
+  tab = open_tab("/")
+  tab.click("Gap 6")
+  tab.click("Whisper")
+  expect advice(tab) == "Something whispers that this gap wants the letter W."
+  expect tab.texts(css(".gap")).join("") == "W" and chosen_gap(tab) == "Gap 6, for W"
+  expect tab.is_disabled("Whisper")
+  tab.click("Dream this gap")
+  expect tab.texts(css(".trail .letters")) == ["· · · · · W"]
+  expect tab.is_enabled("Whisper")
+}

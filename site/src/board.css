@@ -33,6 +33,7 @@
   display: grid;
   place-items: center;
   border: 2px dashed rgb(255 255 255 / 0.34);
+  color: rgb(255 255 255 / 0.55);
   background: rgb(255 255 255 / 0.04);
   transition: border-color 0.15s, box-shadow 0.15s;
 }

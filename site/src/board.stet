@@ -30,16 +30,22 @@ pub view Board() {
 }
 
 view Gap(slot: Int, spot: Spot) {
+  whisper = game.tonight.current.whisper_at(slot).map(letters.capital)
+
   <button
     class="gap plain"
     style.--x={spot.x}
     style.--y={spot.y}
     style.--size={spot.size}
-    aria-label="Gap {slot + 1}"
+    aria-label={
+      if whisper is some(letter) { "Gap {slot + 1}, for {letter}" } else { "Gap {slot + 1}" }
+    }
     aria-pressed={game.chosen == slot}
     on.click={game.choose(slot)}
     on.keydown.enter.prevent={game.dream(slot)}
-  ></button>
+  >
+    {whisper else ""}
+  </button>
 }
 
 view TileButton(tile: Tile, slot: Int?, spot: Spot) {

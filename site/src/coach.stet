@@ -3,7 +3,7 @@ import ./letters { Letter }
 import ./night { Night, depth_limit }
 
 // `refused` is a letter that was just typed and couldn't be used.
-pub fn advice(night: Night, refused: Letter?) -> Text {
+pub fn advice(night: Night, chosen: Int, refused: Letter?) -> Text {
   word = letters.capitals(night.current.word())
   if refused is some(letter) { return refusal(night, letters.capital(letter)) }
   if night.is_awake() { return "{word}! The sleeper wakes." }
@@ -21,6 +21,10 @@ pub fn advice(night: Night, refused: Letter?) -> Text {
 
   if night.current.is_full() {
     return "{word} isn't the word. Take a letter out to try again."
+  }
+
+  if night.current.whisper_at(chosen) is some(letter) {
+    return "Something whispers that this gap wants the letter {letters.capital(letter)}."
   }
 
   if night.depth() == depth_limit {

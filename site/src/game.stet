@@ -58,6 +58,10 @@ pub fn clear() {
   if play(:clear) { choose(0) }
 }
 
+pub fn whisper() {
+  if play(:whisper(@chosen)) { choose(@chosen) }
+}
+
 pub fn dream(gap: Int) {
   if play(:dream(gap)) { choose(0) }
 }

@@ -6,6 +6,7 @@ pub type Move =
   | lay(tile: Int, slot: Int)
   | lift(slot: Int)
   | clear
+  | whisper(gap: Int)
   | dream(gap: Int)
   | abandon
   | carry(slot: Int)
@@ -32,6 +33,7 @@ pub fn play(edit night: Night, move: Move) -> Bool {
     }
     :lift(slot) if has_slot(night, slot) => night.lift(slot)
     :clear => night.clear()
+    :whisper(gap) if night.current.can_whisper(gap) => night.whisper(gap)
     :dream(gap) if night.can_dream(gap) => night.dream(gap)
     :abandon if night.depth() > 0 => night.abandon()
     :carry(slot) if night.can_carry() and has_slot(night, slot) => night.carry(slot)
@@ -48,6 +50,6 @@ pub fn Move.descent(self) -> Int {
   match self {
     :dream(_) => 1
     :abandon | :carry(_) => -1
-    :lay(_, _) | :lift(_) | :clear => 0
+    :lay(_, _) | :lift(_) | :clear | :whisper(_) => 0
   }
 }

@@ -33,23 +33,19 @@ pub fn Night.can_carry(self) -> Bool { @depth() > 0 and @current.is_spelled() }
 
 pub fn Night.lay(edit self, index: Int, slot: Int) {
   require 0 <= index < @current.rack.size and 0 <= slot < @current.size()
-  claim identical(self, Night { ..old self, current: @current })
 
   @current.lay(index, slot)
 }
 
 pub fn Night.lift(edit self, slot: Int) {
   require 0 <= slot < @current.size()
-  claim identical(self, Night { ..old self, current: @current })
 
   @current.lift(slot)
 }
 
-pub fn Night.clear(edit self) {
-  claim identical(self, Night { ..old self, current: @current })
+pub fn Night.clear(edit self) { @current.clear() }
 
-  @current.clear()
-}
+pub fn Night.whisper(edit self, gap: Int) { @current.whisper(gap) }
 
 // The dream behind a gap. It's given nothing else of the night, so nothing else can change it.
 pub fn dream_behind(plan: Plan, answer: [Letter], word: [Letter], gap: Int) -> Room {

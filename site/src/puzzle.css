@@ -7,7 +7,7 @@
   display: grid;
   place-items: center;
   min-height: 2.5em;
-  margin: 0;
+  margin: -0.9rem 0 -0.2rem;
   font: italic 400 1.65rem / 1.25 var(--font-heading);
   text-align: center;
   text-wrap: balance;

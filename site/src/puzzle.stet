@@ -3,14 +3,16 @@ import icons { Icon }
 import ./board { Board }
 import ./coach
 import ./game
+import ./trail { Trail }
 
 pub view Puzzle() {
   live night = game.tonight
 
   <section class="puzzle" aria-label="Puzzle">
+    <Trail/>
     <h2 class="riddle" aria-live="polite">{@night.current.riddle.clue}</h2>
     <Board key={(@night.plan.number, @night.depth())}/>
-    <p class="advice" role="status">{coach.advice(@night, game.refused)}</p>
+    <p class="advice" role="status">{coach.advice(@night, game.chosen, game.refused)}</p>
     <Controls/>
   </section>
 }
@@ -29,6 +31,14 @@ view Controls() {
     >
       <Icon name={icons.moon_star}/>
       "Dream this gap"
+    </button>
+    <button
+      class="ghost"
+      disabled={not @night.current.can_whisper(game.chosen)}
+      on.click={game.whisper()}
+    >
+      <Icon name={icons.ear}/>
+      "Whisper"
     </button>
     <button class="ghost" disabled={not @has_letters} on.click={game.clear()}>
       <Icon name={icons.eraser}/>

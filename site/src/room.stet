@@ -20,6 +20,8 @@ pub type Room {
   pub readonly riddle: Riddle,
   pub readonly slots: List<Tile?>,
   pub readonly rack: List<Tile>,
+  // The slots whose letters have been given away as hints.
+  pub readonly whispered: List<Int> = [],
 }
   claim @slots.size == @riddle.answer.size
   // There's no dreaming in the deepest room, so it has every letter that its answer needs.
@@ -133,6 +135,15 @@ pub fn Room.clear(edit self) {
   for slot in 0..@slots.size { @lift(slot) }
 }
 
+// The answer's letter for this slot, if it has been whispered.
+pub fn Room.whisper_at(self, slot: Int) -> Letter? {
+  if @whispered.has(slot) { @riddle.answer.get(slot) } else { none }
+}
+
+pub fn Room.can_whisper(self, gap: Int) -> Bool { @is_gap(gap) and not @whispered.has(gap) }
+
+pub fn Room.whisper(edit self, gap: Int) { @whispered.push(gap) }
+
 // Fills a gap with a new tile, which has come from a dream.
 pub fn Room.receive(edit self, gap: Int, letter: Letter, take memories: List<Memory>) {
   require @is_gap(gap)
@@ -147,6 +158,7 @@ pub spec fn Room.has_received(self, before: Room, gap: Int, letter: Letter) -> B
   before.is_gap(gap)
     and @riddle == before.riddle
     and @rack == before.rack
+    and @whispered == before.whispered
     and @slots[gap]?.letter == letter
     and every other in 0..@slots.size { other == gap or @slots[other] == before.slots[other] }
 }
