@@ -1,5 +1,7 @@
+import widgets/toasts
 import ./game
 import ./keys
+import ./morning { Morning }
 import ./puzzle { Puzzle }
 import ./scene/nest { Nest }
 import ./scene/themes
@@ -18,7 +20,10 @@ view Page() {
         <h1>"Dreams " <em>"Within"</em> " Dreams"</h1>
       </header>
       <div class="picture"><Nest/></div>
-      <div class="panel"><Puzzle/></div>
+      <div class="panel">
+        if game.tonight.is_awake() { <Morning/> } else { <Puzzle/> }
+      </div>
     </main>
+    <toasts.ToastList/>
   </div>
 }

@@ -14,7 +14,7 @@ test "the first night is typed down through three dreams and back" {
   tab.press("d")
   expect word(tab) == "WORLD"
   tab.press("w")
-  expect advice(tab) == "PILLOW! The sleeper wakes."
+  expect tab.is_visible("Good morning")
 }
 
 test "a word is tapped in around a gap, whose dream inherits its letters" {
@@ -108,7 +108,7 @@ test "any built-in word finishes a dream" {
   expect advice(tab)
     == "PROWL isn't the riddle's answer, but it will do. Choose a letter to carry back."
   tab.click("Carry W back")
-  expect advice(tab) == "PILLOW! The sleeper wakes."
+  expect tab.is_visible("Good morning")
 }
 
 test "a finished word that lacks the wanted letter can be taken apart" {

@@ -9,7 +9,7 @@ pub view Board() {
 
   <div
     class="board"
-    class.spelled={game.tonight.can_carry() or game.tonight.is_awake()}
+    class.spelled={game.tonight.can_carry()}
     class.wrong={@room.is_full() and not @room.is_spelled()}
     role="group"
     aria-label="Word and rack"

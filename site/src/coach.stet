@@ -6,7 +6,6 @@ import ./night { Night, depth_limit }
 pub fn advice(night: Night, chosen: Int, refused: Letter?) -> Text {
   word = letters.capitals(night.current.word())
   if refused is some(letter) { return refusal(night, letters.capital(letter)) }
-  if night.is_awake() { return "{word}! The sleeper wakes." }
   if night.can_carry() and not night.current.is_answered() {
     return "{word} isn't the riddle's answer, but it will do. Choose a letter to carry back."
   }

@@ -3,12 +3,15 @@ import ./cursor
 import ./letters { Letter }
 import ./moves { Move }
 import ./night { Night }
-import ./plans
+import ./plans { Plan }
 import ./room { Room }
 
 const closing_time = 800ms
 
 pub var tonight = Night(plans.all[0])
+
+// The moves that have been made tonight.
+pub var history: List<Move> = []
 
 // The gap that the next letter goes into, and that a dream would open in.
 pub var chosen = 0
@@ -19,9 +22,23 @@ pub var refused: Letter? = none
 // A dream that has ended, but is still shrinking away in the picture. Play doesn't wait for it.
 pub var closing: Room? = none
 
+fn begin(plan: Plan) {
+  @tonight = Night(plan)
+  @history = []
+  @closing = none
+  choose(0)
+}
+
+pub fn start_over() { begin(copy @tonight.plan) }
+
+pub fn begin_next() {
+  begin(plans.numbered(@tonight.plan.number + 1) else plans.all[0])
+}
+
 fn play(move: Move) -> Bool {
   before = copy @tonight.current
   if @tonight.is_awake() or not moves.play(edit @tonight, move) { return false }
+  @history.push(move)
   if move.descent() < 0 { close(before) }
   if move.descent() > 0 { @closing = none }
   true

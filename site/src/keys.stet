@@ -6,7 +6,7 @@ import ./letters { Letter }
 pub const home = "game"
 
 pub fn press(event: KeyEvent) {
-  if event.ctrl or event.meta or event.alt { return }
+  if event.ctrl or event.meta or event.alt or game.tonight.is_awake() { return }
 
   // A key that's held down would run on into the next room.
   if event.repeat and event.key is not "Backspace" | "ArrowLeft" | "ArrowRight" { return }
@@ -20,9 +20,13 @@ pub fn press(event: KeyEvent) {
   }
 
   event.prevent_default()
+  focus_home()
+}
 
-  // Otherwise Enter would press whichever button was last clicked.
-  Window.focus(home)
+// Without this, Enter would press whichever button was last clicked. The morning's panel places the
+// focus itself.
+pub fn focus_home() {
+  if not game.tonight.is_awake() { Window.focus(home) }
 }
 
 fn letter_of(key: Str) -> Letter? {

@@ -28,3 +28,9 @@ pub fn descend(tab: BrowserTab) {
     tab.press("enter")
   }
 }
+
+// Finishes the first night by its riddles.
+pub fn wake_up(tab: BrowserTab) {
+  descend(tab)
+  type_word(tab, "nododw")
+}

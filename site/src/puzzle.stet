@@ -3,12 +3,18 @@ import icons { Icon }
 import ./board { Board }
 import ./coach
 import ./game
+import ./keys
 import ./trail { Trail }
 
 pub view Puzzle() {
   live night = game.tonight
 
-  <section class="puzzle" aria-label="Puzzle">
+  // A click that has no count came from the keyboard, whose user needs the focus to stay put.
+  <section
+    class="puzzle"
+    aria-label="Puzzle"
+    on.click={if event.click_count > 0 { keys.focus_home() }}
+  >
     <Trail/>
     <h2 class="riddle" aria-live="polite">{@night.current.riddle.clue}</h2>
     <Board key={(@night.plan.number, @night.depth())}/>
@@ -23,7 +29,7 @@ view Controls() {
 
   <div class="controls">
     <button
-      class="dream"
+      class="leading"
       class.ready={@has_letters}
       disabled={not @night.can_dream(game.chosen)}
       // The second half of a double click would open a dream in the dream.

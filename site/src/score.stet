@@ -1,0 +1,39 @@
+// How well a night went.
+import ./moves { Move }
+import ./night { Night }
+import ./solver
+
+pub type Stars = Int where 0 <= it <= 3
+
+// An abandoned dream isn't counted, but a whisper is, wherever it was heard.
+pub data Score { dreams: Int, par: Int, whispers: Int }
+
+pub fn of(night: Night, history: [Move]) -> Score {
+  Score {
+    dreams: night.current.memories().size,
+    par: solver.par(night.plan),
+    whispers: history.count(move => move is :whisper(_)),
+  }
+}
+
+pub fn Score.is_within_par(self) -> Bool { @dreams <= @par }
+
+pub fn Score.is_unaided(self) -> Bool { @whispers == 0 }
+
+// Waking earns the first star.
+pub fn Score.stars(self) -> Stars { 1 + Int(@is_within_par()) + Int(@is_unaided()) }
+
+// The night's story for a friend, with a line for each dream. It gives no word away.
+pub fn summary(night: Night, score: Score) -> Text {
+  var text = "Dreams Within Dreams, night {night.plan.number} {"⭐".repeat(score.stars())}\n"
+  text.add("🟨".repeat(night.current.size()))
+  for memory in night.current.memories() {
+    square = if memory.is_lucid { "🟦" } else { "🟪" }
+    text.add("\n" + "💤".repeat(night.current.size() - memory.word.size))
+    for slot in 0..memory.word.size {
+      text.add(if slot == memory.carried { "🟨" } else { square })
+    }
+  }
+
+  text
+}
