@@ -12,6 +12,16 @@
   background: #100e26;
 }
 
+dialog {
+  width: min(32rem, 100vw - 1.5rem);
+  color: #f6f2ff;
+  background: #1d1945;
+}
+
+dialog h2 {
+  font: italic 400 1.7rem / 1.2 var(--font-heading);
+}
+
 /* The buttons under a panel, of which the leading one has a row to itself. */
 .controls {
   display: flex;

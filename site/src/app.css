@@ -20,22 +20,6 @@ main {
   padding: 1.5rem clamp(1rem, 2.5vw, 3rem);
 }
 
-header {
-  grid-area: header;
-}
-
-h1 {
-  margin: 0;
-  font: 600 1.5rem / 1.2 var(--font-heading);
-  text-align: center;
-}
-
-h1 em {
-  color: var(--accent-glow);
-  font-weight: 400;
-  transition: color 1.2s;
-}
-
 .picture {
   grid-area: picture;
   align-self: center;

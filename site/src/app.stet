@@ -1,6 +1,7 @@
 import widgets/toasts
 import ./game
 import ./keys
+import ./masthead { Masthead }
 import ./morning { Morning }
 import ./puzzle { Puzzle }
 import ./scene/nest { Nest }
@@ -16,9 +17,7 @@ view Page() {
     on.keydown={keys.press(event)}
   >
     <main>
-      <header>
-        <h1>"Dreams " <em>"Within"</em> " Dreams"</h1>
-      </header>
+      <Masthead/>
       <div class="picture"><Nest/></div>
       <div class="panel">
         if game.tonight.is_awake() { <Morning/> } else { <Puzzle/> }

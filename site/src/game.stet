@@ -1,20 +1,24 @@
 // The night that's being played, and all that the player's hands can do to it.
+import storage
 import ./cursor
+import ./diary { Diary }
 import ./letters { Letter }
 import ./moves { Move }
-import ./night { Night }
 import ./plans { Plan }
 import ./room { Room }
+import ./score { Stars }
 
 const closing_time = 800ms
 
-pub var tonight = Night(plans.all[0])
+pub live saved = storage.slot("diary", Diary {}, on.outside_change: catch_up())
 
 // The moves that have been made tonight.
-pub var history: List<Move> = []
+pub var history = @saved.value.entry(last_plan(@saved.value).number).moves
+
+pub var tonight = diary.replay(last_plan(@saved.value), @history)
 
 // The gap that the next letter goes into, and that a dream would open in.
-pub var chosen = 0
+pub var chosen = cursor.first_gap(@tonight.current)
 
 // A letter that was just typed and couldn't be used.
 pub var refused: Letter? = none
@@ -22,23 +26,47 @@ pub var refused: Letter? = none
 // A dream that has ended, but is still shrinking away in the picture. Play doesn't wait for it.
 pub var closing: Room? = none
 
-fn begin(plan: Plan) {
-  @tonight = Night(plan)
-  @history = []
+fn last_plan(saved: Diary) -> Plan { plans.numbered(saved.last_night) else plans.all[0] }
+
+fn load(take plan: Plan, take played: List<Move>) {
+  @tonight = diary.replay(plan, played)
+  @history = played
   @closing = none
-  choose(0)
+  choose(cursor.first_gap(@tonight.current))
 }
 
-pub fn start_over() { begin(copy @tonight.plan) }
+fn save() {
+  (number, played) = (@tonight.plan.number, copy @history)
+  stars: Stars = if @tonight.is_awake() { score.of(@tonight, played).stars() } else { 0 }
+  @saved.change(it => it.record(number, played, stars))
+}
 
-pub fn begin_next() {
-  begin(plans.numbered(@tonight.plan.number + 1) else plans.all[0])
+// Another tab may be playing the same night, and a move here would overwrite what it has done.
+fn catch_up() {
+  played = @saved.value.entry(@tonight.plan.number).moves
+  if played != @history { load(@tonight.plan, played) }
+}
+
+// Goes to a night, wherever it was left.
+pub fn resume(plan: Plan) {
+  load(plan, @saved.value.entry(plan.number).moves)
+  save()
+}
+
+pub fn resume_next() {
+  resume(plans.numbered(@tonight.plan.number + 1) else plans.all[0])
+}
+
+pub fn start_over() {
+  load(@tonight.plan, [])
+  save()
 }
 
 fn play(move: Move) -> Bool {
   before = copy @tonight.current
   if @tonight.is_awake() or not moves.play(edit @tonight, move) { return false }
   @history.push(move)
+  save()
   if move.descent() < 0 { close(before) }
   if move.descent() > 0 { @closing = none }
   true

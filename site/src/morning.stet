@@ -29,7 +29,7 @@ pub view Morning() {
       </ol>
     </div>
     <div class="controls">
-      <button class="leading ready" autofocus on.click={game.begin_next()}>
+      <button class="leading ready" autofocus on.click={game.resume_next()}>
         <Icon name={icons.moon}/>
         if @night.plan.number < plans.all.size { "Next night" } else { "Back to the first night" }
       </button>

@@ -1,0 +1,84 @@
+import test_tabs { BrowserTab, css, open_blank_tab, open_tab, wait }
+import ./player { chosen_gap, descend, riddle, type_word, wake_up, word }
+
+with test_tabs
+
+fn go_to(tab: BrowserTab, night: Str) {
+  tab.click(css("nav button:first-child"))
+  tab.click(night)
+}
+
+test "a reload keeps the sleeper in the same dream" {
+  tab = open_tab("/")
+  descend(tab)
+  type_word(tab, "n")
+  before = tab.screen()
+  tab.reload()
+  expect tab.screen() == before and word(tab) == "N.." and chosen_gap(tab) == "Gap 2"
+  type_word(tab, "ododw")
+  expect tab.is_visible("3 dreams, par 3")
+}
+
+test "each night keeps its place, and the last one played is reopened" {
+  tab = open_tab("/")
+  type_word(tab, "pil")
+  go_to(tab, "Night 3, 0 stars")
+  tab.reload()
+  expect riddle(tab) == "It whistles when it's time for tea" and tab.is_visible("Night 3")
+  go_to(tab, "Night 1, 0 stars")
+  type_word(tab, "lo")
+  expect word(tab) == "PILLO."
+}
+
+test "the calendar keeps a night's best stars" {
+  tab = open_tab("/")
+  wake_up(tab)
+  tab.click("Play again")
+  tab.click("Whisper")
+  wake_up(tab)
+  expect tab.count(css(".earned")) == 2
+  tab.click("Night 1")
+  expect tab.is_visible("3 of 84 stars. Each night keeps your place.")
+  expect tab.texts(css(".month .slept .stars")) == ["★★★"] and tab.is_visible("Night 1, 3 stars")
+}
+
+test "keys that are pressed in the calendar don't reach the game" {
+  tab = open_tab("/")
+  tab.press("enter")
+  tab.click("Night 1")
+  tab.press("p")
+  tab.press("escape")
+  expect tab.count(css("dialog")) == 0 and word(tab) == "....."
+}
+
+test "two tabs on one night take turns, without losing each other's moves" {
+  (first, second) = (open_tab("/"), open_tab("/"))
+  type_word(first, "pi")
+  wait(1s)
+  type_word(second, "ll")
+  wait(1s)
+  expect word(first) == "PILL.." and word(second) == "PILL.."
+}
+
+test "a damaged diary opens the first night" {
+  tab = open_blank_tab()
+  tab.store(:local, "diary", each("nonsense", `{"last_night":99,"entries":[]}`))
+  tab.visit("/")
+  type_word(tab, "pillow")
+  expect word(tab) == "PILLO."
+}
+
+test "saved moves that break the rules are passed over" {
+  tab = open_blank_tab()
+  played = `["abandon",{"carry":0},{"lift":77},{"dream":5},{"carry":0},"abandon",{"lay":[1,0]}]`
+  tab.store(:local, "diary", `{"last_night":1,"entries":[[1,{"stars":0,"moves":` + played + `}]]}`)
+  tab.visit("/")
+  expect word(tab) == "P....."
+}
+
+test "the game goes on when nothing can be saved" {
+  tab = open_tab("/")
+  tab.set_storage_full(true)
+  wake_up(tab)
+  expect tab.is_visible("Good morning")
+}
