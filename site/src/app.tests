@@ -149,3 +149,13 @@ test "a whisper gives away one gap's letter, which is still known inside its dre
   expect tab.texts(css(".trail .letters")) == ["· · · · · W"]
   expect tab.is_enabled("Whisper")
 }
+
+test "the help opens and closes, and leaves the word as it was" {
+  tab = open_tab("/")
+  type_word(tab, "pi")
+  tab.click("How to play")
+  expect tab.has_text(css("dialog"), "down to 3 dreams deep")
+  tab.click("Back to sleep")
+  type_word(tab, "l")
+  expect tab.count(css("dialog")) == 0 and word(tab) == "PIL..."
+}

@@ -38,6 +38,10 @@ svg {
     font-size: clamp(0.95rem, 4.3vw, 1.6rem);
   }
 
+  .wordy {
+    display: none;
+  }
+
   nav button {
     padding-inline: 0.4rem;
   }

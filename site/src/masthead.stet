@@ -1,10 +1,13 @@
 // The title, and the buttons that aren't part of any one night.
+import icons { Icon }
 import ./calendar { Calendar }
 import ./game
+import ./help { Help }
 import ./scene/moon { Moon }
 
 pub view Masthead() {
   var shows_calendar = false
+  var shows_help = false
 
   <header>
     <h1>"Dreams " <em>"Within"</em> " Dreams"</h1>
@@ -13,7 +16,17 @@ pub view Masthead() {
         <svg viewBox="-1 -1 2 2" aria-hidden="true"><Moon night={game.tonight.plan.number}/></svg>
         "Night {game.tonight.plan.number}"
       </button>
+      <button
+        class="ghost"
+        aria-label="How to play"
+        aria-haspopup="dialog"
+        on.click={@shows_help = true}
+      >
+        <Icon name={icons.circle_question_mark}/>
+        <span class="wordy">"How to play"</span>
+      </button>
     </nav>
   </header>
   if @shows_calendar { <Calendar on.close={@shows_calendar = false}/> }
+  if @shows_help { <Help on.close={@shows_help = false}/> }
 }

@@ -1,3 +1,20 @@
+.trail {
+  position: relative;
+}
+
+/* This stands where the waiting words will be. */
+.welcome {
+  position: absolute;
+  inset: 0 0 2rem;
+  display: grid;
+  place-items: center;
+  margin: 0;
+  color: var(--soft);
+  font: 1.1rem / 1.4 var(--font-heading);
+  text-align: center;
+  text-wrap: balance;
+}
+
 ol {
   display: grid;
   align-content: end;
@@ -58,6 +75,12 @@ li {
   ol {
     min-height: 2.3rem;
     margin-bottom: 0.5rem;
+  }
+
+  .welcome {
+    bottom: 1.5rem;
+    font-size: 0.9rem;
+    line-height: 1.2;
   }
 
   li:not(:last-child) {

@@ -8,6 +8,11 @@ pub view Trail() {
   live night = game.tonight
 
   <div class="trail">
+    if @night.depth() == 0 and @night.plan.number == 1 {
+      <p class="welcome">
+        "Spell the word to wake up. If a letter is missing, fall asleep in its gap, and bring one back from the dream."
+      </p>
+    }
     <ol aria-label="Words that are waiting">
       for depth, waiting in @night.above key depth { <WaitingWord waiting={waiting}/> }
     </ol>

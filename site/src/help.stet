@@ -1,0 +1,60 @@
+// How to play.
+import widgets/dialog
+import ./night { depth_limit }
+
+pub view Help(on.close) {
+  <dialog.Dialog aria-label="How to play" on.close={on.close()}>
+    <h2 tabindex="-1" autofocus>"How to play"</h2>
+    <ol>
+      <li>
+        <Example word="mar?le"/>
+        <p>
+          <b>"Answer the riddle to wake up. "</b>
+          "The rack is short of letters, so lay what you have, and leave a gap."
+        </p>
+      </li>
+      <li>
+        <Example word="marleBDT"/>
+        <p>
+          <b>"Dream the gap. "</b>
+          "Your unfinished word becomes the rack for a smaller riddle, with three strange letters. "
+          "That word may have gaps too, down to {depth_limit} dreams deep."
+        </p>
+      </li>
+      <li>
+        <Example word="blade" carried={0}/>
+        <p>
+          <b>"Carry one letter back. "</b>
+          "Any word that the dream knows will do, so one of your own may save you a deeper dream."
+        </p>
+      </li>
+    </ol>
+    <p>
+      "If you're stuck, a " <b>"whisper"</b> " tells you a gap's letter, and costs a star. "
+      "Leaving a dream costs nothing, and the same letters will open it again."
+    </p>
+    <p class="keys">
+      "Type to spell, and to carry a letter back. "
+      <kbd>"←"</kbd> " " <kbd>"→"</kbd> " choose a gap, "
+      <kbd>"Enter"</kbd> " dreams it, "
+      <kbd>"Esc"</kbd> " leaves a dream, and "
+      <kbd>"Backspace"</kbd> " takes a letter out."
+    </p>
+    <footer><button class="primary" on.click={on.close()}>"Back to sleep"</button></footer>
+  </dialog.Dialog>
+}
+
+// In `word`, a question mark is a gap, and a capital is a strange letter.
+view Example(word: Str, carried: Int? = none) {
+  <div class="example" aria-hidden="true">
+    for index, letter in word.bytes key index {
+      <span
+        class.missing={letter == '?'}
+        class.odd={letter is 'A'..='Z'}
+        class.carried={carried == index}
+      >
+        "{Char(letter)}"
+      </span>
+    }
+  </div>
+}
