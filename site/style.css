@@ -54,6 +54,8 @@ dialog h2 {
 
 /* A theme colors a room in the picture, and the page takes the current room's. */
 .theme-home {
+  --page: #141230;
+  --gloom: 1;
   --wall: #383178;
   --floor: #251d4d;
   --sky: #141a55;
@@ -64,6 +66,8 @@ dialog h2 {
 }
 
 .theme-morning {
+  --page: #2c4784;
+  --gloom: 0.12;
   --wall: #f7cfa0;
   --floor: #b9785a;
   --sky: #8fd0f5;
@@ -74,6 +78,8 @@ dialog h2 {
 }
 
 .theme-sea {
+  --page: #0a2539;
+  --gloom: 1;
   --wall: #127a94;
   --floor: #0c4a63;
   --sky: #1596bd;
@@ -84,6 +90,8 @@ dialog h2 {
 }
 
 .theme-snow {
+  --page: #1b2745;
+  --gloom: 1;
   --wall: #5a83c2;
   --floor: #9db9e2;
   --sky: #101c4d;
@@ -94,6 +102,8 @@ dialog h2 {
 }
 
 .theme-forest {
+  --page: #102426;
+  --gloom: 1;
   --wall: #2a7050;
   --floor: #24402a;
   --sky: #5fae7a;
@@ -104,6 +114,8 @@ dialog h2 {
 }
 
 .theme-desert {
+  --page: #391c22;
+  --gloom: 0.7;
   --wall: #cf6f45;
   --floor: #a8552f;
   --sky: #f58a55;
@@ -114,6 +126,8 @@ dialog h2 {
 }
 
 .theme-clouds {
+  --page: #3f2448;
+  --gloom: 0.3;
   --wall: #ee9cbc;
   --floor: #c77fb4;
   --sky: #8fd0f5;
@@ -124,6 +138,8 @@ dialog h2 {
 }
 
 .theme-space {
+  --page: #160b2e;
+  --gloom: 1;
   --wall: #3d1a70;
   --floor: #1c0c3d;
   --sky: #0a0520;

@@ -2,7 +2,7 @@
   display: grid;
   min-height: 100dvh;
   color: #f6f2ff;
-  background-color: color-mix(in srgb, var(--wall) 26%, #08071a);
+  background-color: var(--page);
   outline: none;
   transition: background-color 1.2s;
 }
@@ -42,7 +42,7 @@ main {
 
   .picture {
     justify-self: center;
-    width: min(100%, max(18rem, (100dvh - 29rem) * 1.25));
+    width: min(100%, max(16rem, (100dvh - 28.5rem) * 1.25));
   }
 
   .panel {

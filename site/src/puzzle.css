@@ -21,3 +21,19 @@
   text-align: center;
   text-wrap: balance;
 }
+
+.advice.urgent {
+  color: var(--gold);
+  font-weight: 600;
+}
+
+@media (max-width: 40rem), (max-height: 42rem) {
+  .puzzle {
+    gap: 0.5rem;
+  }
+
+  .riddle {
+    margin: -0.4rem 0 0;
+    font-size: 1.3rem;
+  }
+}

@@ -18,7 +18,9 @@ pub view Puzzle() {
     <Trail/>
     <h2 class="riddle" aria-live="polite">{@night.current.riddle.clue}</h2>
     <Board key={(@night.plan.number, @night.depth())}/>
-    <p class="advice" role="status">{coach.advice(@night, game.chosen, game.refused)}</p>
+    <p class="advice" class.urgent={@night.can_carry()} role="status">
+      {coach.advice(@night, game.chosen, game.refused)}
+    </p>
     <Controls/>
   </section>
 }

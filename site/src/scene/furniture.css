@@ -17,6 +17,11 @@
   transition: fill 2s;
 }
 
+.gloom {
+  opacity: var(--gloom);
+  transition: opacity 2s;
+}
+
 .frame {
   fill: none;
   stroke: color-mix(in srgb, var(--wood) 75%, white);

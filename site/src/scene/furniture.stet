@@ -30,7 +30,7 @@ const window_outline = "M410 480V260a190 190 0 0 1 380 0V480Z"
 pub view Walls() {
   <rect class="wall" width="1000" height="800"/>
   <rect width="1000" height="690" fill="url(#wallpaper)"/>
-  <rect width="1000" height="690" fill="url(#shade)"/>
+  <rect class="gloom" width="1000" height="690" fill="url(#shade)"/>
   <rect class="floor" y="690" width="1000" height="110"/>
   <rect class="wood" y="676" width="1000" height="16"/>
   <path d="M0 724h1000M0 762h1000" stroke="#000" stroke-width="2" opacity=".14"/>
