@@ -73,6 +73,12 @@
   }
 }
 
+.tile.held {
+  z-index: 1;
+  cursor: grabbing;
+  transition: scale 0.15s;
+}
+
 .tile.strange {
   --face: var(--accent-glow);
   font-style: italic;

@@ -1,5 +1,6 @@
 // The current room's word and rack. Each tile is one element wherever it is, so that it can slide.
 import ./game
+import ./hand
 import ./layout { Spot }
 import ./letters
 import ./room { Origin, Tile }
@@ -14,7 +15,12 @@ pub view Board() {
     role="group"
     aria-label="Word and rack"
   >
-    <div class="surface" style.height="{layout.height(@room)}cqw">
+    <div
+      id={hand.surface}
+      class="surface"
+      on.touchmove={if hand.drag.is_lifted { event.prevent_default() }}
+      style.height="{layout.height(@room)}cqw"
+    >
       for id in 0..layout.well_count(@room) {
         spot = layout.well_spot(@room, id)
         <div class="well" style.--x={spot.x} style.--y={spot.y} style.--size={spot.size}></div>
@@ -23,7 +29,12 @@ pub view Board() {
         if @room.is_gap(slot) { <Gap slot={slot} spot={layout.slot_spot(@room, slot)}/> }
       }
       for tile in @room.tiles() key tile.id {
-        <TileButton tile={tile} slot={@room.slot_of(tile.id)} spot={layout.tile_spot(@room, tile)}/>
+        held_at = if hand.held?.tile == tile.id { hand.held?.spot } else { none }
+        <TileButton
+          tile={tile}
+          slot={@room.slot_of(tile.id)}
+          spot={held_at else layout.tile_spot(@room, tile)}
+        />
       }
     </div>
   </div>
@@ -54,6 +65,7 @@ view TileButton(tile: Tile, slot: Int?, spot: Spot) {
   <button
     class="tile plain"
     class.laid={slot is not none}
+    class.held={hand.held?.tile == tile.id}
     class.strange={tile.origin is :strange}
     class.borrowed={tile.origin is :borrowed(_)}
     style.--x={spot.x}
@@ -61,8 +73,8 @@ view TileButton(tile: Tile, slot: Int?, spot: Spot) {
     style.--size={spot.size}
     data-slot={slot}
     aria-label={tile_label(letter, slot, game.tonight.can_carry())}
-    // The second half of a double click would land on a tile of the room above.
-    on.click={if slot is none or event.click_count <= 1 { game.press_tile(tile.id) }}
+    on.pointerdown={hand.press(tile.id, event)}
+    on.click={hand.click(tile.id, event)}
   >
     <span>{letter}</span>
   </button>

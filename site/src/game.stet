@@ -129,6 +129,16 @@ pub fn press_tile(id: Int) {
   }
 }
 
+// Puts a dragged tile in a slot, or else on the rack. Two tiles of the word change places.
+pub fn put_tile(id: Int, target: Int?) {
+  source = @tonight.current.slot_of(id)
+  if source is some(slot) { lift(slot) }
+  slot = target else return
+  displaced = @tonight.current.slots[slot]?.id
+  lay(id, slot)
+  if (displaced, source) is (some(other), some(vacated)) { lay(other, vacated) }
+}
+
 // A letter that the rack lacks leaves a gap, so that a whole answer can be typed straight through.
 pub fn type_letter(letter: Letter) {
   if @tonight.can_carry() { return carry_letter(letter) }

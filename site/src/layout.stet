@@ -6,6 +6,8 @@ const well_pitch = 12.4
 const wells_in_a_row = 8
 const rack_top = 22.0
 
+pub const held_size = 16.5
+
 // A square on the board, given by its middle and its side.
 pub data Spot { x: F64, y: F64, size: F64 }
 
@@ -40,4 +42,17 @@ pub fn height(room: Room) -> F64 {
 
 pub fn tile_spot(room: Room, tile: Tile) -> Spot {
   if room.slot_of(tile.id) is some(slot) { slot_spot(room, slot) } else { well_spot(room, tile.id) }
+}
+
+// The slot that a dragged tile is over, if any.
+pub fn slot_under(room: Room, held: Spot) -> Int? {
+  for slot in 0..room.size() {
+    spot = slot_spot(room, slot)
+    if (held.x - spot.x).abs() <= slot_pitch / 2.0
+        and (held.y - spot.y).abs() <= 0.75 * slot_pitch {
+      return slot
+    }
+  }
+
+  none
 }

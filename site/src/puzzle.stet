@@ -10,11 +10,7 @@ pub view Puzzle() {
   live night = game.tonight
 
   // A click that has no count came from the keyboard, whose user needs the focus to stay put.
-  <section
-    class="puzzle"
-    aria-label="Puzzle"
-    on.click={if event.click_count > 0 { keys.focus_home() }}
-  >
+  <div class="puzzle" role="presentation" on.click={if event.click_count > 0 { keys.focus_home() }}>
     <Trail/>
     <h2 class="riddle" aria-live="polite">{@night.current.riddle.clue}</h2>
     <Board key={(@night.plan.number, @night.depth())}/>
@@ -22,7 +18,7 @@ pub view Puzzle() {
       {coach.advice(@night, game.chosen, game.refused)}
     </p>
     <Controls/>
-  </section>
+  </div>
 }
 
 view Controls() {

@@ -1,0 +1,63 @@
+// Clicking and dragging tiles.
+import page
+import extra/sortable/dragging
+import ./game
+import ./layout { Spot }
+
+// The id of the element that the board's spots are measured in.
+pub const surface = "surface"
+
+pub data Held { tile: Int, spot: Spot }
+
+pub var held: Held? = none
+
+// A dragged tile stays under the pointer, so letting go of it also clicks it.
+var was_dragged = false
+
+pub live drag = dragging.drag<Int>(
+  on.lift: hold(value),
+  on.follow: if @held?.tile is some(tile) { hold(tile) },
+  on.drop: drop(),
+  on.cancel: @held = none,
+)
+
+pub fn press(tile: Int, event: PointerEvent) {
+  @was_dragged = false
+  @drag.begin(tile, event.handle)
+}
+
+pub fn click(tile: Int, event: PointerEvent) {
+  is_by_pointer = event.click_count > 0
+  if is_by_pointer and @was_dragged { return }
+
+  // The second half of a double click would take a tile straight out, or one of the room above.
+  if event.click_count > 1 and game.tonight.current.slot_of(tile) is not none { return }
+  game.press_tile(tile)
+}
+
+fn hold(tile: Int) {
+  @was_dragged = true
+  box = page.rect("#{surface}") else return
+  scale = 100.0 / box.width
+  spot = Spot {
+    x: (@drag.pointer.x - box.x) * scale,
+    y: (@drag.pointer.y - box.y) * scale,
+    size: layout.held_size,
+  }
+
+  @held = Held { tile, spot }
+}
+
+fn drop() {
+  Held { tile, spot } = @held.take() else return
+  game.put_tile(tile, layout.slot_under(game.tonight.current, spot))
+}
+
+// A tile is known by its id, which means another tile in another room. So a drag ends with its
+// room.
+task let_go {
+  restart on game.tonight.plan.number, game.tonight.depth()
+
+  @drag.stop()
+  @held = none
+}

@@ -1,0 +1,70 @@
+import test_tabs { BrowserTab, css, open_blank_tab, open_tab, wait }
+import ./player { descend, rack, type_word, word }
+
+with test_tabs
+
+// A tile is still sliding for a moment after it has been moved.
+fn move(tab: BrowserTab, from: Str, to: Str) {
+  wait(1s)
+  tab.drag(from, to)
+}
+
+test "a tile is dragged into the word, along it, and out again" {
+  tab = open_tab("/")
+  move(tab, "Lay P", "Gap 4")
+  move(tab, "Lay I", "Gap 1")
+  expect word(tab) == "I..P.."
+  move(tab, "Take P from place 4", "Take I from place 1")
+  expect word(tab) == "P..I.."
+  move(tab, "Lay O", "Take I from place 4")
+  expect word(tab) == "P..O.." and rack(tab) == "ILL"
+  move(tab, "Take P from place 1", css(".advice"))
+  expect word(tab) == "...O.." and rack(tab) == "PILL"
+}
+
+test "dragging a letter of a finished word doesn't carry it back" {
+  tab = open_tab("/")
+  descend(tab)
+  type_word(tab, "nod")
+  move(tab, "Carry N back", "Carry D back")
+  expect word(tab) == "DON"
+}
+
+test "a tile that's held while a dream opens isn't dropped in that dream" {
+  tab = open_tab("/")
+  wait(1s)
+  tab.hover("Lay P")
+  tab.pointer_down()
+  tab.hover("Gap 3")
+  expect tab.count(css(".held")) == 1
+  tab.press_in(css(".game"), "enter")
+  tab.hover("Gap 3")
+  tab.pointer_up()
+  expect word(tab) == "....." and tab.count(css(".held")) == 0
+}
+
+test "a double click carries one letter, and leaves the room above alone" {
+  tab = open_tab("/")
+  descend(tab)
+  type_word(tab, "nod")
+  wait(1s)
+  tab.double_click("Carry D back")
+  expect word(tab) == "WODD"
+}
+
+test "a finger taps a tile, and a touch that's interrupted leaves it where it was" {
+  tab = open_blank_tab()
+  tab.add_touch_screen()
+  tab.visit("/")
+  tab.tap("Lay P")
+  wait(1s)
+  tab.finger_down("Lay I", 10.0, 10.0)
+  wait(1s)
+  tab.finger_move("Gap 3", 10.0, 10.0)
+  expect tab.count(css(".held")) == 1
+  tab.cancel_touch()
+  expect word(tab) == "P....." and tab.count(css(".held")) == 0
+  wait(1s)
+  tab.tap("Lay I")
+  expect word(tab) == "PI...."
+}
