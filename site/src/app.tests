@@ -159,3 +159,11 @@ test "the help opens and closes, and leaves the word as it was" {
   type_word(tab, "l")
   expect tab.count(css("dialog")) == 0 and word(tab) == "PIL..."
 }
+
+test "the sound stays off once it's turned off" {
+  tab = open_tab("/")
+  tab.click("Turn the sound off")
+  tab.reload()
+  tab.click("Turn the sound on")
+  expect tab.is_visible("Turn the sound off")
+}

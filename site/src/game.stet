@@ -4,9 +4,11 @@ import ./cursor
 import ./diary { Diary }
 import ./letters { Letter }
 import ./moves { Move }
+import ./music_box
 import ./plans { Plan }
 import ./room { Room }
 import ./score { Stars }
+import ./tunes
 
 const closing_time = 800ms
 
@@ -67,6 +69,7 @@ fn play(move: Move) -> Bool {
   if @tonight.is_awake() or not moves.play(edit @tonight, move) { return false }
   @history.push(move)
   save()
+  music_box.play(tunes.tune_for(move, @tonight))
   if move.descent() < 0 { close(before) }
   if move.descent() > 0 { @closing = none }
   true

@@ -3,6 +3,7 @@ import icons { Icon }
 import ./calendar { Calendar }
 import ./game
 import ./help { Help }
+import ./music_box
 import ./scene/moon { Moon }
 
 pub view Masthead() {
@@ -24,6 +25,13 @@ pub view Masthead() {
       >
         <Icon name={icons.circle_question_mark}/>
         <span class="wordy">"How to play"</span>
+      </button>
+      <button
+        class="ghost"
+        aria-label={if music_box.is_on { "Turn the sound off" } else { "Turn the sound on" }}
+        on.click={music_box.toggle()}
+      >
+        <Icon name={if music_box.is_on { icons.volume_2 } else { icons.volume_x }}/>
       </button>
     </nav>
   </header>
