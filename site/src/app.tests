@@ -167,3 +167,18 @@ test "the sound stays off once it's turned off" {
   tab.click("Turn the sound on")
   expect tab.is_visible("Turn the sound off")
 }
+
+test "random play never breaks the page" {
+  set_time_limit(120s)
+  tab = open_tab("/")
+  tab.run_random_steps(80)
+}
+
+test "a phone shows every control without scrolling" {
+  tab = open_tab("/")
+  tab.resize(390, 740)
+  descend(tab)
+  expect not tab.overflows_horizontally(css("html"))
+  box = tab.bounding_box("Leave dream")
+  expect box.y + box.height <= 740.0
+}

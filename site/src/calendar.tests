@@ -82,3 +82,20 @@ test "the game goes on when nothing can be saved" {
   wake_up(tab)
   expect tab.is_visible("Good morning")
 }
+
+test "the last night's morning leads back to the first" {
+  tab = open_blank_tab()
+  tab.store(:local, "diary", `{"last_night":28,"entries":[]}`)
+  tab.visit("/")
+
+  // Each word is an answer, then any letters to carry back, and a space dreams the next gap.
+  route =
+    "sunday snail sail lidli salt arttls salad seal seael nail innnad young pony nappo gown newwgy"
+  for key in route.chars {
+    tab.press(if key == ' ' { "enter" } else { "{key}" })
+  }
+
+  expect tab.is_visible("15 dreams, par 15")
+  tab.click("Back to the first night")
+  expect riddle(tab) == "Full of feathers, and under your head"
+}

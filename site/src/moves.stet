@@ -24,6 +24,19 @@ pub fn play(edit night: Night, move: Move) -> Bool {
   }
 
   claim night.depth() == old night.depth() + if result { move.descent() } else { 0 }
+
+  // No move within a room makes a letter or loses one.
+  claim if move.descent() == 0 { night.current.is_rearranged(old night.current) }
+  claim if move is :dream(gap) { result == old night.can_dream(gap) }
+  claim if move is :abandon { result == (old night.depth() > 0) }
+  claim if move is :carry(slot) {
+    result
+      == (old night.depth() > 0
+        and old night.current.is_spelled()
+        and 0 <= slot < old night.current.size())
+  }
+
+  claim if result and move is :carry(slot) { returns_one_letter(old night, slot, night) }
   claim never panics
 
   match move {
@@ -41,6 +54,13 @@ pub fn play(edit night: Night, move: Move) -> Bool {
   }
 
   true
+}
+
+// Whether the room above a dream now has that slot's letter in its gap, and is otherwise as it was.
+spec fn returns_one_letter(before: Night, slot: Int, after: Night) -> Bool {
+  before.above.last() is some(parent)
+    and before.current.slots[slot] is some(tile)
+    and after.current.has_received(parent.room, parent.gap, tile.letter)
 }
 
 fn has_slot(night: Night, slot: Int) -> Bool { 0 <= slot < night.current.size() }

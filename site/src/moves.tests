@@ -1,5 +1,6 @@
 import ./letters
 import ./plans
+import ./solver
 
 fn first_night() -> Night { Night(plans.all[0]) }
 
@@ -43,4 +44,21 @@ test "an unfinished dream gives nothing, and the deepest can't dream" {
   }
 
   expect not play(edit night, :dream(0))
+}
+
+// Plays as a person would, but takes the gaps from right to left, which the solver doesn't.
+fn solve_backward(edit night: Night) {
+  lay_answer(edit night)
+  for gap, wanted in reverse copy night.current.riddle.answer {
+    if not night.current.is_gap(gap) { continue }
+    expect play(edit night, :dream(gap))
+    solve_backward(edit night)
+    expect play(edit night, :carry(night.current.word().find(wanted) else -1))
+  }
+}
+
+test "every night can be won at par with its gaps in the other order" {
+  var night = Night(each(plans.all))
+  solve_backward(edit night)
+  expect night.is_awake() and night.current.memories().size == solver.par(night.plan)
 }
