@@ -6,6 +6,7 @@
   <title>Dreams Within Dreams</title>
   <meta name="description" content="A word game. Borrow a missing letter by falling asleep inside your unfinished word.">
   <meta name="theme-color" content="#100e26">
+  <link rel="icon" href="/icon.svg">
   %SCRIPTS%
   %STYLES%
 </head>

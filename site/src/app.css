@@ -32,9 +32,18 @@ main {
   align-self: center;
 }
 
+/* A phone on its side has to scroll the panel, and the picture stays in view. */
+@media (orientation: landscape) and (min-width: 40rem) and (max-height: 32rem) {
+  .picture {
+    position: sticky;
+    top: 1.5rem;
+    align-self: start;
+  }
+}
+
 @media (orientation: portrait), (max-width: 40rem) {
   main {
-    grid-template: "header" "picture" "panel" / minmax(0, 40rem);
+    grid-template: "header" "picture" "panel" / minmax(0, 48rem);
     gap: 0.6rem;
     align-self: start;
     padding: 0.6rem 0.75rem;

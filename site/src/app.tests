@@ -54,9 +54,9 @@ test "the wrong letter can be carried back, and taken out again" {
   expect advice(tab) == "There's no Z in this word to carry back."
   tab.click("Carry N back")
   expect advice(tab) == "This dream doesn't know the word WOND. Take a letter out to try again."
-  expect tab.texts(css(".tile.borrowed")) == ["N"]
+  expect tab.texts(css(".tile.borrowed")) == ["N"] and tab.texts(css(".arriving")) == ["N"]
   tab.click("Take N from place 3")
-  expect word(tab) == "WO.D" and rack(tab).ends_with("N")
+  expect word(tab) == "WO.D" and rack(tab).ends_with("N") and tab.count(css(".arriving")) == 0
   tab.click("Dream this gap")
   expect riddle(tab) == "Say yes with your head"
 }

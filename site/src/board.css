@@ -86,6 +86,9 @@
 
 .tile.borrowed {
   --face: var(--gold);
+}
+
+.tile.arriving {
   animation: arrive 0.7s ease-out;
 }
 

@@ -66,6 +66,7 @@ view TileButton(tile: Tile, slot: Int?, spot: Spot) {
     class="tile plain"
     class.laid={slot is not none}
     class.held={hand.held?.tile == tile.id}
+    class.arriving={game.just_carried == tile.id}
     class.strange={tile.origin is :strange}
     class.borrowed={tile.origin is :borrowed(_)}
     style.--x={spot.x}

@@ -28,6 +28,13 @@ pub var refused: Letter? = none
 // A dream that has ended, but is still shrinking away in the picture. Play doesn't wait for it.
 pub var closing: Room? = none
 
+// The id of the tile that the last move brought back from a dream, if it did.
+pub live just_carried: Int? = if @history.last() is some(:carry(_)) {
+  @tonight.current.tiles().last()?.id
+} else {
+  none
+}
+
 fn last_plan(saved: Diary) -> Plan { plans.numbered(saved.last_night) else plans.all[0] }
 
 fn load(take plan: Plan, take played: List<Move>) {
