@@ -12,14 +12,12 @@ fn wander(take night: Night, gap: Int, wanderings: [Move]) -> Night {
   later.dream(gap)
   spec waiting = later.above
   for move in wanderings {
-    invariant later.plan == night.plan and later.depth() > night.depth()
     invariant later.above[..waiting.size] == waiting
 
     if later.depth() + move.descent() > night.depth() { _ = moves.play(edit later, move) }
   }
 
   while later.depth() > night.depth() + 1 {
-    invariant later.plan == night.plan and later.depth() > night.depth()
     invariant later.above[..waiting.size] == waiting
 
     later.abandon()

@@ -57,7 +57,6 @@ fn lay_what_there_is(edit night: Night) {
   night.clear()
   answer = copy night.current.riddle.answer
   for slot, letter in answer {
-    invariant night.above == old night.above and night.current.riddle == old night.current.riddle
     invariant every done in 0..slot { night.current.is_right(done) or night.can_dream(done) }
     invariant every rest in slot..answer.size { night.current.is_gap(rest) }
     invariant if answer.size == smallest_size {
