@@ -47,3 +47,22 @@ test "each room has its own theme, and the page takes the deepest one's" {
   expect tab.count(css(".game.theme-clouds .theme-home .theme-sea .theme-forest .theme-clouds"))
     == 1
 }
+
+// The letters of these elements, in the order that they appear across the screen.
+fn left_to_right(tab: BrowserTab, target: Str) -> Text {
+  texts = tab.texts(target)
+  edges = tab.bounding_boxes(target).map(box => box.x.to_int_clamped(0, 10_000))
+  List
+    .filled_by(texts.size, index => (edges[index], texts[index]))
+    .sorted()
+    .map(pair => pair.1)
+    .join("")
+}
+
+test "a word reads from left to right, on the board and on the quilt" {
+  tab = open_tab("/")
+  tab.set_reduced_motion(true)
+  type_word(tab, "pillow")
+  expect left_to_right(tab, css(".tile.laid")) == "PILLO"
+  expect left_to_right(tab, css(".patches text")) == "PILLO"
+}
