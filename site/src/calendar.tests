@@ -99,3 +99,12 @@ test "the last night's morning leads back to the first" {
   tab.click("Back to the first night")
   expect riddle(tab) == "Full of feathers, and under your head"
 }
+
+test "the calendar, the window and the masthead all show the night's own moon" {
+  full_moon = "M0 -1A1 1 0 0 1 0 1A1.00 1 0 0 1 0 -1Z"
+  tab = open_tab("/")
+  go_to(tab, "Night 14, 0 stars")
+  tab.click("Night 14")
+  place = each(".month [aria-current=true]", ".nest", "nav")
+  expect tab.attribute(css("{place} .moon-lit"), "d") == full_moon
+}
