@@ -44,7 +44,7 @@ These are proved for every night and every position.
 | A finished dream returns exactly one letter. The chosen one fills the gap directly above, nothing else in that room changes, and nor does any room above it. An unfinished dream returns nothing. | `moves.play` |
 | Abandoning a dream restores the night as it was when the dream opened, whatever was done in it or deeper. | `promises.stet` |
 | The same gap of the same word, with the same letters laid, gives the same dream that night. | `promises.stet` |
-| Every night has a solution within the depth limit. From any position at all, a solver that only lays tiles, dreams, carries and abandons wakes the sleeper, and always ends. | `solver.wake` |
+| Every night has a solution within the depth limit. From any position at all, a solver that only moves tiles, dreams, carries and abandons wakes the sleeper, and always ends. | `solver.wake` |
 | There are never more than three dreams open, and each one's word is a letter shorter than the last. | `Night` |
 | A dream's rack is the unfinished word's letters and three strange ones, and its answer has the gap's letter. | `Night.dream` |
 | Moving tiles about never makes or loses a letter. | `moves.play` |
@@ -53,8 +53,9 @@ These are proved for every night and every position.
 The solver knows the answers, so its proof doesn't say that a riddle is fair. It relies on the riddles
 having every letter but Q at every length, which the build checks.
 
-**Only tested:** looking a word up in the dictionary; that the gap's letter is on the dream's rack; how
-many gaps a dream has; par, stars and the journal; finding a tile by its id; and all of the page, which
+**Only tested:** reading the laid letters off the slots, which the rules above take as given; looking
+a word up in the dictionary; that the gap's letter is on the dream's rack; how many gaps a dream has;
+par, stars and the journal; finding a tile by its id; and all of the page, which
 is its clicks, keys, dragging, saving and drawing. The page tests play the first and last nights
 through, and read back the board, the quilts, the journal and the calendar.
 

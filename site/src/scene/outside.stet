@@ -31,6 +31,9 @@ const rooftops = "M410 480V420l40-32 40 32v14h22v-50l18-52 18 52v40h26v-14l44-34
 
 view Town(night: Int) {
   <Stars/>
+
+  // This hides the stars that are behind the dark side of the moon.
+  <circle cx="676" cy="206" r="50" fill="#1a2058"/>
   <circle cx="676" cy="206" r="130" fill="url(#glow)" opacity=".6"/>
   <g transform="translate(676 206) scale(50)"><Moon night={night}/></g>
   <path d={rooftops} fill="#0d0d33"/>
