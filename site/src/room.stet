@@ -39,6 +39,8 @@ pub spec fn in_slots(slots: [Tile?], letter: Letter) -> Int {
   slots.count(slot => slot?.letter == letter)
 }
 
+pub spec fn laid_count(slots: [Tile?]) -> Int { slots.count(slot => slot is not none) }
+
 // How many of the room's tiles have this letter, wherever they are.
 pub spec fn Room.supply(self, letter: Letter) -> Int {
   in_rack(@rack, letter) + in_slots(@slots, letter)
@@ -61,12 +63,29 @@ pub fn Room.new(take riddle: Riddle, take rack: List<Tile>) -> Room {
 
 pub fn Room.size(self) -> Int { @slots.size }
 
-pub fn Room.is_gap(self, slot: Int) -> Bool { 0 <= slot < @slots.size and @slots[slot] is none }
+pub fn Room.is_gap(self, slot: Int) -> Bool {
+  claim result == (@slots.get(slot) is some(none))
+
+  0 <= slot < @slots.size and @slots[slot] is none
+}
 
 // The letters that are in the slots, from left to right, without the gaps.
-pub fn Room.word(self) -> List<Letter> { @slots.filter_map(slot => slot?.letter) }
+pub fn Room.word(self) -> List<Letter> {
+  claim result.size == laid_count(@slots)
 
-pub fn Room.is_full(self) -> Bool { @slots.all(slot => slot is not none) }
+  // A tile's letter comes after those of the tiles on its left.
+  claim every at, slot in @slots {
+    if slot is some(tile) { result[laid_count(@slots[..at])] == tile.letter }
+  }
+
+  @slots.filter_map(slot => slot?.letter)
+}
+
+pub fn Room.is_full(self) -> Bool {
+  claim result == not any slot in 0..@slots.size { @is_gap(slot) }
+
+  @slots.all(slot => slot is not none)
+}
 
 // Whether the slot holds the letter that the riddle's answer has there.
 pub fn Room.is_right(self, slot: Int) -> Bool {
@@ -77,6 +96,7 @@ pub fn Room.is_right(self, slot: Int) -> Bool {
 
 pub fn Room.is_answered(self) -> Bool {
   claim result == every slot in 0..@slots.size { @slots[slot]?.letter == @riddle.answer[slot] }
+  claim result == (@word() == @riddle.answer)
 
   for slot in 0..@slots.size {
     if not @is_right(slot) { return false }
@@ -86,7 +106,17 @@ pub fn Room.is_answered(self) -> Bool {
 }
 
 // Whether the slots hold a built-in word, which needn't be the riddle's answer.
-pub fn Room.is_spelled(self) -> Bool { @is_answered() or (@is_full() and dictionary.has(@word())) }
+pub fn Room.is_spelled(self) -> Bool {
+  spec word = @word()
+  claim result == (word.size == @slots.size and (word == @riddle.answer or dictionary.has(word)))
+
+  // A shorter word, with gaps around it or in it, doesn't count.
+  claim if result {
+    every slot in @slots { slot is not none }
+  }
+
+  @is_answered() or (@is_full() and dictionary.has(@word()))
+}
 
 // All of the room's tiles, in the order that they arrived.
 pub fn Room.tiles(self) -> List<Tile> {

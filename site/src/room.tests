@@ -35,3 +35,21 @@ test "a borrowed letter completes the word, and brings its memory" {
   expect room.word().is_empty()
   expect room.tiles().map(tile => tile.id) == [0, 1, 2, 3]
 }
+
+test "a word is spelled only if it fills the slots, and is the answer or in the dictionary" {
+  (laid, word, is_spelled) = each(
+    ("moon", "MOON", true),
+    ("noon", "NOON", true),
+    ("nomo", "NOMO", false),
+    ("moo.", "MOO", false),
+    ("m.oo", "MOO", false),
+    ("....", "", false),
+  )
+
+  var room = Room(riddles.parse("moon It shines"), [])
+  for slot, byte in laid.bytes {
+    if Letter.of(byte) is some(letter) { room.receive(slot, letter, []) }
+  }
+
+  expect letters.capitals(room.word()) == word and room.is_spelled() == is_spelled
+}
