@@ -3,7 +3,7 @@
 import random { Rng }
 import ./letters { Letter, copies }
 import ./riddles { DreamSize, Riddle }
-import ./room { Origin, Room, Tile, in_rack, smallest_size }
+import ./room { Origin, Room, Tile, in_rack, is_numbered, smallest_size }
 
 // How many strange letters join the rack in every dream.
 pub const strange_count = 3
@@ -84,6 +84,7 @@ fn decoys(wish: Wish, riddle: Riddle, count: Size, edit rng: Rng) -> List<Letter
 }
 
 fn make_rack(inherited: [Letter], strange: [Letter]) -> List<Tile> {
+  claim is_numbered(result)
   claim if strange.size == strange_count { inherits(result, inherited) }
   claim every letter: Letter {
     in_rack(result, letter) == copies(inherited, letter) + copies(strange, letter)

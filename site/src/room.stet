@@ -3,6 +3,8 @@ import ./dictionary
 import ./letters { Letter, copies }
 import ./riddles { Riddle }
 
+part proofs/room
+
 // The word of the deepest room has this many letters.
 pub const smallest_size = 3
 
@@ -24,6 +26,10 @@ pub type Room {
   pub readonly whispered: List<Int> = [],
 }
   claim @slots.size == @riddle.answer.size
+  // The tiles are numbered from 0, and no two have the same id.
+  claim every id: Int {
+    with_id(@rack, @slots, id) == Int(0 <= id < tile_count(@rack, @slots))
+  }
   // There's no dreaming in the deepest room, so it has every letter that its answer needs.
   claim if @slots.size <= smallest_size {
     every letter: Letter {
@@ -41,6 +47,20 @@ pub spec fn in_slots(slots: [Tile?], letter: Letter) -> Int {
 
 pub spec fn laid_count(slots: [Tile?]) -> Int { slots.count(slot => slot is not none) }
 
+pub spec fn tile_count(rack: [Tile], slots: [Tile?]) -> Int { rack.size + laid_count(slots) }
+
+pub spec fn with_id(rack: [Tile], slots: [Tile?], id: Int) -> Int {
+  rack.count(tile => tile.id == id) + slots.count(slot => slot?.id == id)
+}
+
+// Whether each tile's id is its place in the list.
+pub spec fn is_numbered(tiles: [Tile]) -> Bool {
+  every id, tile in tiles { tile.id == id }
+}
+
+// Whether the tile is on the rack or in the word.
+pub spec fn Room.holds(self, tile: Tile) -> Bool { @rack.has(tile) or @slots.has(some(tile)) }
+
 // How many of the room's tiles have this letter, wherever they are.
 pub spec fn Room.supply(self, letter: Letter) -> Int {
   in_rack(@rack, letter) + in_slots(@slots, letter)
@@ -52,6 +72,7 @@ pub spec fn Room.is_rearranged(self, other: Room) -> Bool {
 }
 
 pub fn Room.new(take riddle: Riddle, take rack: List<Tile>) -> Room {
+  proved require is_numbered(rack)
   proved require riddle.answer.size > smallest_size
     or every letter: Letter { in_rack(rack, letter) >= copies(riddle.answer, letter) }
   claim result.riddle == riddle and result.rack == rack
@@ -120,11 +141,27 @@ pub fn Room.is_spelled(self) -> Bool {
 
 // All of the room's tiles, in the order that they arrived.
 pub fn Room.tiles(self) -> List<Tile> {
-  (@rack + @slots.filter_map(slot => slot)).sorted_by(tile => tile.id)
+  claim is_numbered(result) and result.size == tile_count(@rack, @slots)
+  claim every tile: Tile { result.has(tile) == @holds(tile) }
+
+  sorted = (@rack + @slots.filter_map(slot => slot)).sorted_by(tile => tile.id)
+  spec unsorted = @rack + @slots.filter_map(slot => slot)
+  prove every id: Int {
+    unsorted.count(tile => tile.id == id) == with_id(@rack, @slots, id)
+  }
+
+  proof sorting_numbers_them(unsorted, sorted)
+  sorted
 }
 
 // The slot that holds the tile with this id, or none if it isn't in the word.
-pub fn Room.slot_of(self, id: Int) -> Int? { @slots.find_where(slot => slot?.id == id) }
+pub fn Room.slot_of(self, id: Int) -> Int? {
+  claim if result is some(at) { 0 <= at < @slots.size }
+  claim every at, slot in @slots { (result == at) == (slot?.id == id) }
+
+  proof at_most_one_slot(@slots, id)
+  @slots.find_where(slot => slot?.id == id)
+}
 
 // The dreams that have been finished in this room, each followed by those inside it.
 pub fn Room.memories(self) -> List<Memory> {

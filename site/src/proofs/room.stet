@@ -1,0 +1,57 @@
+// Lemmas about tiles' ids, which turn "each id is counted once" into facts about positions.
+part of room
+
+proof fn at_most_one_slot(slots: [Tile?], id: Int) {
+  require slots.count(slot => slot?.id == id) <= 1
+  claim every later in 0..slots.size {
+    every earlier in 0..later { slots[earlier]?.id != id or slots[later]?.id != id }
+  }
+
+  if slots.size > 0 { at_most_one_slot(slots[..slots.size - 1], id) }
+}
+
+proof fn at_most_one_tile(tiles: [Tile], id: Int) {
+  require tiles.count(tile => tile.id == id) <= 1
+  claim every later in 0..tiles.size {
+    every earlier in 0..later { tiles[earlier].id != id or tiles[later].id != id }
+  }
+
+  if tiles.size > 0 { at_most_one_tile(tiles[..tiles.size - 1], id) }
+}
+
+// Ids that only ever rise are at least as far apart as their tiles.
+proof fn ids_spread(tiles: [Tile], from: Int, to: Int) {
+  require 0 <= from <= to < tiles.size
+  require every at in 1..tiles.size { tiles[at - 1].id < tiles[at].id }
+  claim tiles[to].id - tiles[from].id >= to - from
+  decreases to - from
+
+  if from < to { ids_spread(tiles, from, to - 1) }
+}
+
+proof fn sorting_numbers_them(unsorted: [Tile], sorted: [Tile]) {
+  require every id: Int {
+    unsorted.count(tile => tile.id == id) == Int(0 <= id < unsorted.size)
+  }
+
+  require is_permutation(sorted, unsorted)
+  require every at in 1..sorted.size { sorted[at - 1].id <= sorted[at].id }
+  claim is_numbered(sorted)
+
+  prove every id: Int {
+    sorted.count(tile => tile.id == id) == Int(0 <= id < sorted.size)
+  }
+
+  prove every tile in sorted { 0 <= tile.id < sorted.size } by {
+    prove sorted.count(other => other.id == tile.id) > 0
+  }
+
+  prove every at in 1..sorted.size { sorted[at - 1].id < sorted[at].id } by {
+    at_most_one_tile(sorted, sorted[at].id)
+  }
+
+  prove every at in 0..sorted.size { sorted[at].id == at } by {
+    ids_spread(sorted, 0, at)
+    ids_spread(sorted, at, sorted.size - 1)
+  }
+}
