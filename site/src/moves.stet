@@ -1,6 +1,7 @@
 // Everything that a player can do to a night. A night is saved as the list of its moves.
 import json { Json }
 import ./night { Night }
+import ./room
 
 pub type Move =
   | lay(tile: Int, slot: Int)
@@ -25,8 +26,9 @@ pub fn play(edit night: Night, move: Move) -> Bool {
 
   claim night.depth() == old night.depth() + if result { move.descent() } else { 0 }
 
-  // No move within a room makes a letter or loses one.
+  // No move within a room makes, loses or alters a tile, so the room remembers the same dreams.
   claim if move.descent() == 0 { night.current.is_rearranged(old night.current) }
+  claim if move.descent() == 0 { night.current.remembered() == old night.current.remembered() }
   claim if move is :dream(gap) { result == old night.can_dream(gap) }
   claim if move is :abandon { result == (old night.depth() > 0) }
   claim if move is :carry(slot) {
@@ -53,14 +55,20 @@ pub fn play(edit night: Night, move: Move) -> Bool {
     else => return false
   }
 
+  prove if move.descent() == 0 { night.current.remembered() == old night.current.remembered() } by {
+    room.rearranging_keeps_dreams(old night.current, night.current)
+  }
+
   true
 }
 
-// Whether the room above a dream now has that slot's letter in its gap, and is otherwise as it was.
+// Whether the room above a dream now has that slot's letter in its gap, remembers the dream, and is
+// otherwise as it was.
 spec fn returns_one_letter(before: Night, slot: Int, after: Night) -> Bool {
   before.above.last() is some(parent)
     and before.current.slots[slot] is some(tile)
     and after.current.has_received(parent.room, parent.gap, tile.letter)
+    and after.current.remembers(parent.room, before.current, slot)
 }
 
 fn has_slot(night: Night, slot: Int) -> Bool { 0 <= slot < night.current.size() }

@@ -90,6 +90,7 @@ pub fn Night.carry(edit self, slot: Int) {
   spec parent = (old @above)[old @depth() - 1]
   spec chosen = (old @current).slots[slot]?.letter
   claim chosen is some(letter) and @current.has_received(parent.room, parent.gap, letter)
+  claim @current.remembers(parent.room, old @current, slot)
   claim @above == (old @above)[..old @depth() - 1] and @plan == old @plan
 
   tile = @current.slots[slot] else panic("a finished word has no gaps")

@@ -66,9 +66,13 @@ pub spec fn Room.supply(self, letter: Letter) -> Int {
   in_rack(@rack, letter) + in_slots(@slots, letter)
 }
 
-// Whether two rooms have the same riddle and the same letters, however those are arranged.
+// Whether two rooms have the same riddle and the same tiles, however those are arranged. A tile is
+// the same only if its id, its letter and its origin all are.
 pub spec fn Room.is_rearranged(self, other: Room) -> Bool {
-  @riddle == other.riddle and every letter: Letter { @supply(letter) == other.supply(letter) }
+  @riddle == other.riddle
+    and tile_count(@rack, @slots) == tile_count(other.rack, other.slots)
+    and (every letter: Letter { @supply(letter) == other.supply(letter) })
+    and (every tile: Tile { @holds(tile) == other.holds(tile) })
 }
 
 pub fn Room.new(take riddle: Riddle, take rack: List<Tile>) -> Room {
@@ -165,12 +169,33 @@ pub fn Room.slot_of(self, id: Int) -> Int? {
 
 // The dreams that have been finished in this room, each followed by those inside it.
 pub fn Room.memories(self) -> List<Memory> {
+  claim result == @remembered()
+
   var memories = List<Memory>()
-  for tile in @tiles() {
+  for id, tile in @tiles() {
+    invariant memories == range_list(0, id).flat_map(earlier => @dreams_of(earlier))
+
+    proof id_names_one_tile(self, id)
     if tile.origin is :borrowed(dreams) { memories.extend(dreams) }
   }
 
   memories
+}
+
+// The dreams that the room's tiles came from, in the order of their ids.
+pub spec fn Room.remembered(self) -> [Memory] {
+  opaque
+  range_list(0, tile_count(@rack, @slots)).flat_map(id => @dreams_of(id))
+}
+
+pub spec fn Room.dreams_of(self, id: Int) -> [Memory] {
+  if @tile(id)?.origin is some(:borrowed(dreams)) { dreams } else { [] }
+}
+
+pub spec fn Room.tile(self, id: Int) -> Tile? {
+  opaque
+  if @slots.find_where(slot => slot?.id == id) is some(at) { return @slots[at] }
+  @rack.first_where(tile => tile.id == id)
 }
 
 // Puts the slot's tile back on the rack, if it has one.
@@ -215,9 +240,11 @@ pub fn Room.whisper(edit self, gap: Int) { @whispered.push(gap) }
 pub fn Room.receive(edit self, gap: Int, letter: Letter, take memories: List<Memory>) {
   require @is_gap(gap)
   claim @has_received(old self, gap, letter)
+  claim @remembered() == old @remembered() + old memories
 
   id = @rack.size + @slots.count(slot => slot is not none)
   @slots[gap] = Tile { id, letter, origin: :borrowed(memories) }
+  proof new_tile_adds_its_dreams(old self, self, gap)
 }
 
 // Whether this room is `before` with the letter in what was a gap, and nothing else has changed.
@@ -228,4 +255,11 @@ pub spec fn Room.has_received(self, before: Room, gap: Int, letter: Letter) -> B
     and @whispered == before.whispered
     and @slots[gap]?.letter == letter
     and every other in 0..@slots.size { other == gap or @slots[other] == before.slots[other] }
+}
+
+// Whether this room remembers all that `before` did, then `dream`, and then the dreams inside that.
+pub spec fn Room.remembers(self, before: Room, dream: Room, carried: Int) -> Bool {
+  word = dream.word()
+  memory = Memory { word, carried, is_lucid: word != dream.riddle.answer }
+  @remembered() == before.remembered() + [memory] + dream.remembered()
 }

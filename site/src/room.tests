@@ -36,6 +36,15 @@ test "a borrowed letter completes the word, and brings its memory" {
   expect room.tiles().map(tile => tile.id) == [0, 1, 2, 3]
 }
 
+test "a borrowed tile keeps its dream when another is laid on it" {
+  var room = moon_room()
+  owl = Memory { word: ['o', 'w', 'l'], carried: 0 }
+  room.receive(2, 'o', [owl])
+  room.lay_letter('m', 2)
+  expect room.rack.last() == Tile { id: 3, letter: 'o', origin: :borrowed([owl]) }
+  expect room.memories() == [owl]
+}
+
 test "a word is spelled only if it fills the slots, and is the answer or in the dictionary" {
   (laid, word, is_spelled) = each(
     ("moon", "MOON", true),

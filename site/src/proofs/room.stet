@@ -55,3 +55,58 @@ proof fn sorting_numbers_them(unsorted: [Tile], sorted: [Tile]) {
     ids_spread(sorted, at, sorted.size - 1)
   }
 }
+
+proof fn id_names_one_tile(room: Room, id: Int) {
+  claim every tile: Tile {
+    (room.tile(id) == tile) == (room.holds(tile) and tile.id == id)
+  }
+
+  prove with_id(room.rack, room.slots, id) <= 1
+
+  at_most_one_slot(room.slots, id)
+  at_most_one_tile(room.rack, id)
+}
+
+// The dreams that are remembered depend on which tiles there are, and not on where they lie.
+pub proof fn rearranging_keeps_dreams(before: Room, after: Room) {
+  require after.is_rearranged(before)
+  claim after.remembered() == before.remembered()
+
+  spec count = tile_count(before.rack, before.slots)
+  prove every id: Int { after.tile(id) == before.tile(id) } by {
+    id_names_one_tile(before, id)
+    id_names_one_tile(after, id)
+  }
+
+  flat_map_same(
+    range_list(0, count),
+    id => after.dreams_of(id),
+    range_list(0, count),
+    id => before.dreams_of(id),
+  )
+}
+
+proof fn new_tile_adds_its_dreams(before: Room, after: Room, gap: Int) {
+  spec count = tile_count(before.rack, before.slots)
+
+  require before.is_gap(gap) and after.rack == before.rack and after.slots.size == before.slots.size
+  require after.slots == before.slots.with_item_at(gap, after.slots[gap])
+    and after.slots[gap]?.id == count
+
+  claim after.tile(count) == after.slots[gap]
+  claim after.remembered() == before.remembered() + after.dreams_of(count)
+
+  id_names_one_tile(after, count)
+  prove every id in 0..count { after.tile(id) == before.tile(id) } by {
+    id_names_one_tile(before, id)
+    id_names_one_tile(after, id)
+  }
+
+  flat_map_same(
+    range_list(0, count),
+    id => after.dreams_of(id),
+    range_list(0, count),
+    id => before.dreams_of(id),
+  )
+  prove tile_count(after.rack, after.slots) == count + 1
+}
