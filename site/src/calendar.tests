@@ -76,6 +76,16 @@ test "saved moves that break the rules are passed over" {
   expect word(tab) == "P....."
 }
 
+test "saved moves that come after waking are passed over too" {
+  tab = open_tab("/")
+  wake_up(tab)
+  saved = tab.stored(:local, "diary") else ""
+  expect saved.contains(`{"carry":0}]`)
+  tab.store(:local, "diary", saved.replace(`{"carry":0}]`, `{"carry":0},"clear"]`))
+  tab.reload()
+  expect tab.is_visible("Good morning")
+}
+
 test "the game goes on when nothing can be saved" {
   tab = open_tab("/")
   tab.set_storage_full(true)

@@ -73,7 +73,7 @@ pub fn start_over() {
 
 fn play(move: Move) -> Bool {
   before = copy @tonight.current
-  if @tonight.is_awake() or not moves.play(edit @tonight, move) { return false }
+  if not moves.play(edit @tonight, move) { return false }
   @history.push(move)
   save()
   music_box.play(tunes.tune_for(move, @tonight))

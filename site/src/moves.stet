@@ -1,7 +1,8 @@
 // Everything that a player can do to a night. A night is saved as the list of its moves.
 import json { Json }
-import ./night { Night }
-import ./room
+import ./dreams
+import ./night { Night, Waiting, dream_behind }
+import ./room { Room }
 
 pub type Move =
   | lay(tile: Int, slot: Int)
@@ -29,18 +30,18 @@ pub fn play(edit night: Night, move: Move) -> Bool {
   // No move within a room makes, loses or alters a tile, so the room remembers the same dreams.
   claim if move.descent() == 0 { night.current.is_rearranged(old night.current) }
   claim if move.descent() == 0 { night.current.remembered() == old night.current.remembered() }
-  claim if move is :dream(gap) { result == old night.can_dream(gap) }
-  claim if move is :abandon { result == (old night.depth() > 0) }
-  claim if move is :carry(slot) {
-    result
-      == (old night.depth() > 0
-        and old night.current.is_spelled()
-        and 0 <= slot < old night.current.size())
+
+  claim result == is_allowed(old night, move)
+  claim if result { has_effect(old night, move, night) }
+  claim if result and move is :dream(gap) {
+    night.current
+      == dream_behind(night.plan, old night.current.riddle.answer, old night.current.word(), gap)
   }
 
-  claim if result and move is :carry(slot) { returns_one_letter(old night, slot, night) }
   claim never panics
+  claim terminates
 
+  if night.is_awake() { return false }
   match move {
     :lay(id, slot) if has_slot(night, slot) => {
       index = night.current.rack.find_where(tile => tile.id == id) else return false
@@ -60,6 +61,53 @@ pub fn play(edit night: Night, move: Move) -> Bool {
   }
 
   true
+}
+
+// Whether the rules allow a move. It reads the rooms itself, and not through the checks that `play`
+// makes, so that a slip in one of those is caught.
+pub spec fn is_allowed(night: Night, move: Move) -> Bool {
+  (room, depth) = (night.current, night.above.size)
+  is_asleep = depth > 0 or not room.is_answered()
+  match move {
+    :lay(id, slot) =>
+      is_asleep and 0 <= slot < room.slots.size and (any tile in room.rack { tile.id == id })
+    :lift(slot) => is_asleep and 0 <= slot < room.slots.size
+    :clear => is_asleep
+    :whisper(gap) => room.is_gap(gap) and not room.whispered.has(gap)
+    :dream(gap) => room.is_gap(gap) and depth < 3
+    :abandon => depth > 0
+    :carry(slot) => depth > 0 and room.is_spelled() and 0 <= slot < room.slots.size
+  }
+}
+
+// Whether `after` is what an allowed move makes of `before`.
+pub spec fn has_effect(before: Night, move: Move, after: Night) -> Bool {
+  (was, now) = (before.current, after.current)
+  match move {
+    :lay(id, slot) => now.slots[slot]?.id == id and keeps_all_but(slot, was, now)
+    :lift(slot) => now.slots[slot] is none and keeps_all_but(slot, was, now)
+    :clear => (every slot in now.slots { slot is none }) and now.whispered == was.whispered
+    :whisper(gap) =>
+      now.whispered == was.whispered + [gap] and now.slots == was.slots and now.rack == was.rack
+    :dream(gap) => opens_its_dream(before, gap, after)
+    :abandon => before.above.last()?.room == now
+    :carry(slot) => returns_one_letter(before, slot, after)
+  }
+}
+
+spec fn keeps_all_but(slot: Int, was: Room, now: Room) -> Bool {
+  now.whispered == was.whispered
+    and every other in 0..now.slots.size { other == slot or now.slots[other] == was.slots[other] }
+}
+
+// Whether the room now waits untouched above a dream, which has an empty word, the unfinished
+// word's letters on its rack, and the gap's letter in its answer.
+spec fn opens_its_dream(before: Night, gap: Int, after: Night) -> Bool {
+  (room, dream) = (before.current, after.current)
+  after.above == before.above + [Waiting { room, gap }]
+    and (every slot in dream.slots { slot is none })
+    and dreams.inherits(dream.rack, room.word())
+    and dream.riddle.answer.has(room.riddle.answer[gap])
 }
 
 // Whether the room above a dream now has that slot's letter in its gap, remembers the dream, and is

@@ -46,6 +46,22 @@ test "an unfinished dream gives nothing, and the deepest can't dream" {
   expect not play(edit night, :dream(0))
 }
 
+test "nothing moves once the sleeper is awake" {
+  var night = first_night()
+  solver.wake(edit night)
+  expect not play(edit night, each(Move.lift(0), :clear, :dream(0), :whisper(0), :abandon))
+}
+
+test "a room's twentieth tile is laid like its first" {
+  var night = first_night()
+  for id in 5..20 {
+    expect play(edit night, :dream(5))
+    solve_backward(edit night)
+    expect play(edit night, :carry(0)) and play(edit night, :lift(5))
+    expect play(edit night, :lay(id, 0)) and night.current.slot_of(id) == 0
+  }
+}
+
 // Plays as a person would, but takes the gaps from right to left, which the solver doesn't.
 fn solve_backward(edit night: Night) {
   lay_answer(edit night)

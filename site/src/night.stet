@@ -20,12 +20,18 @@ pub type Night {
   // Each dream is smaller than the room that it's in.
   claim every depth, waiting in @above { waiting.room.size() == bedroom_size - depth }
   claim @current.size() == bedroom_size - @above.size
+  // The bedroom's riddle is the night's own.
+  claim (@above.first()?.room else @current).riddle == @plan.riddle
 
 pub fn Night.new(plan: Plan) -> Night { Night { plan, above: [], current: plan.bedroom() } }
 
 pub fn Night.depth(self) -> Int { @above.size }
 
-pub fn Night.is_awake(self) -> Bool { @above.is_empty() and @current.is_answered() }
+pub fn Night.is_awake(self) -> Bool {
+  claim result == (@above.size == 0 and @current.word() == @plan.riddle.answer)
+
+  @above.is_empty() and @current.is_answered()
+}
 
 pub fn Night.can_dream(self, gap: Int) -> Bool { @depth() < depth_limit and @current.is_gap(gap) }
 

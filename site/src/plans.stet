@@ -55,7 +55,7 @@ pub fn Plan.gaps_at(self, depth: Int) -> Size {
 }
 
 pub fn Plan.bedroom(self) -> Room {
-  claim result.size() == bedroom_size
+  claim result.size() == bedroom_size and result.riddle == @riddle
 
   var present = letters.lacking(@riddle.answer, @missing)
   var rng = random.new(@number)
