@@ -1,5 +1,6 @@
 // The rules that span several moves. Nothing here is in the page: each is a story that's proved to
-// end well, whatever the night and whatever the moves.
+// end well, whatever the night and whatever the moves. Every move goes through `moves.play`, as a
+// player's do.
 import ./moves { Move }
 import ./night { Night }
 
@@ -7,9 +8,10 @@ import ./night { Night }
 fn wander(take night: Night, gap: Int, wanderings: [Move]) -> Night {
   require night.can_dream(gap)
   claim result == night
+  claim terminates
 
   var later = night
-  later.dream(gap)
+  _ = moves.play(edit later, :dream(gap))
   spec waiting = later.above
   for move in wanderings {
     invariant later.above[..waiting.size] == waiting
@@ -20,10 +22,10 @@ fn wander(take night: Night, gap: Int, wanderings: [Move]) -> Night {
   while later.depth() > night.depth() + 1 {
     invariant later.above[..waiting.size] == waiting
 
-    later.abandon()
+    _ = moves.play(edit later, :abandon)
   }
 
-  later.abandon()
+  _ = moves.play(edit later, :abandon)
   later
 }
 
@@ -41,7 +43,7 @@ pub fn same_gap_gives_same_dream(take first: Night, take second: Night, gap: Int
   require first.current.word() == second.current.word()
   claim result
 
-  first.dream(gap)
-  second.dream(gap)
-  first.current == second.current
+  moves.play(edit first, :dream(gap))
+    and moves.play(edit second, :dream(gap))
+    and first.current == second.current
 }

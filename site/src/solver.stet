@@ -22,7 +22,7 @@ pub fn par(plan: Plan) -> Int {
   night.current.memories().size
 }
 
-fn answer_riddle(edit night: Night) {
+pub fn answer_riddle(edit night: Night) {
   claim night.current.is_answered() and night.current.riddle == old night.current.riddle
   claim night.above == old night.above
   claim terminates

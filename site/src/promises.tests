@@ -1,0 +1,27 @@
+import ./plans
+import ./solver
+
+// Lays the tile with id 0, which every room has, and dreams the gap beside it.
+fn sink(edit night: Night) {
+  expect moves.play(edit night, :lay(0, 0)) and moves.play(edit night, :dream(1))
+}
+
+test "a dream is abandoned at each depth, with letters laid in it and below it" {
+  var night = Night(plans.all[0])
+  for _ in 0..each(0..=2) { sink(edit night) }
+  expect moves.play(edit night, :lay(1, 2)) and moves.play(edit night, :whisper(0))
+  expect abandoning_restores_the_night(night, 0, [:lay(0, 0), :whisper(1), :dream(1), :lay(1, 1)])
+}
+
+test "spare tiles and whispers don't change a gap's dream" {
+  var plain = Night(plans.all[0]), cluttered = Night(plans.all[0])
+  for _ in 0..6 {
+    expect moves.play(edit cluttered, :dream(5))
+    solver.answer_riddle(edit cluttered)
+    expect moves.play(edit cluttered, :carry(0)) and moves.play(edit cluttered, :lift(5))
+  }
+
+  expect moves.play(edit cluttered, :whisper(5)) and cluttered.current.rack.size == 11
+  expect moves.play(edit plain, :lay(0, 0)) and moves.play(edit cluttered, :lay(0, 0))
+  expect same_gap_gives_same_dream(plain, cluttered, 5)
+}
