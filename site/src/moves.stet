@@ -45,6 +45,7 @@ pub fn play(edit night: Night, move: Move) -> Bool {
   match move {
     :lay(id, slot) if has_slot(night, slot) => {
       index = night.current.rack.find_where(tile => tile.id == id) else return false
+      proof room.id_names_one_tile(night.current, id)
       night.lay(index, slot)
     }
     :lift(slot) if has_slot(night, slot) => night.lift(slot)
@@ -84,7 +85,8 @@ pub spec fn is_allowed(night: Night, move: Move) -> Bool {
 pub spec fn has_effect(before: Night, move: Move, after: Night) -> Bool {
   (was, now) = (before.current, after.current)
   match move {
-    :lay(id, slot) => now.slots[slot]?.id == id and keeps_all_but(slot, was, now)
+    :lay(id, slot) => (every tile in was.rack { tile.id != id or now.slots[slot] == tile })
+      and keeps_all_but(slot, was, now)
     :lift(slot) => now.slots[slot] is none and keeps_all_but(slot, was, now)
     :clear => (every slot in now.slots { slot is none }) and now.whispered == was.whispered
     :whisper(gap) =>

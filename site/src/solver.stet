@@ -1,6 +1,7 @@
 // Plays a night to its end by answering the riddles. This shows that every night can be finished,
-// and it sets each night's par.
+// and it sets each night's par. Every move goes through `moves.play`, as a player's do.
 import ./letters { Letter, copies }
+import ./moves
 import ./night { Night, depth_limit }
 import ./plans { Plan }
 import ./room { in_rack, in_slots, smallest_size }
@@ -11,7 +12,7 @@ pub fn wake(edit night: Night) {
   claim terminates
   claim never panics except ["deep recursion"]
 
-  while night.depth() > 0 { night.abandon() }
+  while night.depth() > 0 { _ = moves.play(edit night, :abandon) }
   answer_riddle(edit night)
 }
 
@@ -22,6 +23,7 @@ pub fn par(plan: Plan) -> Int {
   night.current.memories().size
 }
 
+// Answers the current room's riddle, by dreaming for each letter that it lacks.
 pub fn answer_riddle(edit night: Night) {
   claim night.current.is_answered() and night.current.riddle == old night.current.riddle
   claim night.above == old night.above
@@ -39,11 +41,10 @@ pub fn answer_riddle(edit night: Night) {
     }
 
     if not night.current.is_gap(gap) { continue }
-    night.dream(gap)
+    _ = moves.play(edit night, :dream(gap))
     answer_riddle(edit night)
-    night.carry(
-      night.current.riddle.answer.find(wanted) else panic("a dream has the wanted letter")
-    )
+    slot = night.current.riddle.answer.find(wanted) else panic("a dream has the wanted letter")
+    _ = moves.play(edit night, :carry(slot))
   }
 }
 
@@ -54,9 +55,10 @@ fn lay_what_there_is(edit night: Night) {
     night.current.is_right(slot) or night.can_dream(slot)
   }
 
-  night.clear()
+  if not moves.play(edit night, :clear) { return }  // The sleeper is already awake.
   answer = copy night.current.riddle.answer
   for slot, letter in answer {
+    invariant night.above == old night.above and night.current.riddle == old night.current.riddle
     invariant every done in 0..slot { night.current.is_right(done) or night.can_dream(done) }
     invariant every rest in slot..answer.size { night.current.is_gap(rest) }
     invariant if answer.size == smallest_size {
@@ -65,8 +67,20 @@ fn lay_what_there_is(edit night: Night) {
       }
     }
 
-    if night.current.rack.find_where(tile => tile.letter == letter) is some(index) {
-      night.lay(index, slot)
-    }
+    prove answer.size > smallest_size or in_rack(night.current.rack, letter) > 0
+    lay_if_there(edit night, letter, slot)
+    prove night.current.is_right(slot) or night.can_dream(slot)
   }
+}
+
+fn lay_if_there(edit night: Night, letter: Letter, gap: Int) {
+  proved require night.current.is_gap(gap)
+  spec before = old night.current
+  claim night.above == old night.above and night.current.is_rearranged(before)
+  claim night.current.slots[gap]?.letter
+    == if in_rack(before.rack, letter) > 0 { some(letter) } else { none }
+  claim night.current.slots == before.slots.with_item_at(gap, night.current.slots[gap])
+
+  id = night.current.rack.first_where(tile => tile.letter == letter)?.id else return
+  _ = moves.play(edit night, :lay(id, gap))
 }

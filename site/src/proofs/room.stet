@@ -56,7 +56,7 @@ proof fn sorting_numbers_them(unsorted: [Tile], sorted: [Tile]) {
   }
 }
 
-proof fn id_names_one_tile(room: Room, id: Int) {
+pub proof fn id_names_one_tile(room: Room, id: Int) {
   claim every tile: Tile {
     (room.tile(id) == tile) == (room.holds(tile) and tile.id == id)
   }
