@@ -60,6 +60,31 @@ test "two tabs on one night take turns, without losing each other's moves" {
   expect word(first) == "PILL.." and word(second) == "PILL.."
 }
 
+test "two tabs that play one night at once end up showing the same saved moves" {
+  (first, second) = (open_tab("/"), open_tab("/"))
+  for letter in ["p", "i", "l"] {
+    first.press(letter)
+    second.press("o")
+    second.press("backspace")
+  }
+
+  wait(1s)
+  expect word(first) == "PIL..." and word(second) == "PIL..."
+  first.reload()
+  expect word(first) == "PIL..."
+}
+
+test "moves that couldn't be saved are saved with the next one that can" {
+  tab = open_tab("/")
+  type_word(tab, "p")
+  tab.set_storage_full(true)
+  type_word(tab, "il")
+  tab.set_storage_full(false)
+  type_word(tab, "l")
+  tab.reload()
+  expect word(tab) == "PILL.."
+}
+
 test "a damaged diary opens the first night" {
   tab = open_blank_tab()
   tab.store(:local, "diary", each("nonsense", `{"last_night":99,"entries":[]}`))

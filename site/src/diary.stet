@@ -1,8 +1,8 @@
 // What the browser remembers of the month.
 import json { Json }
 import ./moves { Move }
-import ./night { Night }
 import ./plans { Plan }
+import ./playthrough { Playthrough }
 import ./score { Stars }
 
 // A night's latest moves, and the most stars that it has ever earned.
@@ -27,9 +27,10 @@ pub fn Diary.record(edit self, night: Int, moves: [Move], stars: Stars) {
   @last_night = night
 }
 
-// Saved moves go through the rules again, so not even an edited diary can break them.
-pub fn replay(plan: Plan, history: [Move]) -> Night {
-  var night = Night(plan)
-  for move in history { _ = moves.play(edit night, move) }
-  night
+// The night as it was left.
+pub fn Diary.resume(self, plan: Plan) -> Playthrough {
+  Playthrough(plan, @entry(plan.number).moves)
 }
+
+// The night that was played last.
+pub fn Diary.reopen(self) -> Playthrough { @resume(plans.numbered(@last_night) else plans.all[0]) }

@@ -6,6 +6,7 @@ import ./letters { Letter }
 import ./moves { Move }
 import ./music_box
 import ./plans { Plan }
+import ./playthrough { Playthrough }
 import ./room { Room }
 import ./score { Stars }
 import ./tunes
@@ -14,10 +15,15 @@ const closing_time = 800ms
 
 pub live saved = storage.slot("diary", Diary {}, on.outside_change: catch_up())
 
-// The moves that have been made tonight.
-pub var history = @saved.value.entry(last_plan(@saved.value).number).moves
+var playthrough = @saved.value.reopen()
 
-pub var tonight = diary.replay(last_plan(@saved.value), @history)
+pub live tonight = @playthrough.night
+
+// The moves that have been made tonight.
+pub live history = @playthrough.history
+
+// Unless the browser has refused to save them, those are the moves that a reload would replay.
+tested claim @saved.has_failed or @saved.value.entry(@tonight.plan.number).moves == @history
 
 // The gap that the next letter goes into, and that a dream would open in.
 pub var chosen = cursor.first_gap(@tonight.current)
@@ -35,11 +41,8 @@ pub live just_carried: Int? = if @history.last() is some(:carry(_)) {
   none
 }
 
-fn last_plan(saved: Diary) -> Plan { plans.numbered(saved.last_night) else plans.all[0] }
-
-fn load(take plan: Plan, take played: List<Move>) {
-  @tonight = diary.replay(plan, played)
-  @history = played
+fn load(take loaded: Playthrough) {
+  @playthrough = loaded
   @closing = none
   choose(cursor.first_gap(@tonight.current))
 }
@@ -52,13 +55,13 @@ fn save() {
 
 // Another tab may be playing the same night, and a move here would overwrite what it has done.
 fn catch_up() {
-  played = @saved.value.entry(@tonight.plan.number).moves
-  if played != @history { load(@tonight.plan, played) }
+  plan = @tonight.plan
+  if @saved.value.entry(plan.number).moves != @history { load(@saved.value.resume(plan)) }
 }
 
 // Goes to a night, wherever it was left.
 pub fn resume(plan: Plan) {
-  load(plan, @saved.value.entry(plan.number).moves)
+  load(@saved.value.resume(plan))
   save()
 }
 
@@ -67,14 +70,13 @@ pub fn resume_next() {
 }
 
 pub fn start_over() {
-  load(@tonight.plan, [])
+  load(Playthrough(@tonight.plan, []))
   save()
 }
 
 fn play(move: Move) -> Bool {
   before = copy @tonight.current
-  if not moves.play(edit @tonight, move) { return false }
-  @history.push(move)
+  if not @playthrough.play(move) { return false }
   save()
   music_box.play(tunes.tune_for(move, @tonight))
   if move.descent() < 0 { close(before) }
