@@ -74,6 +74,50 @@ test "two tabs that play one night at once end up showing the same saved moves" 
   expect word(first) == "PIL..."
 }
 
+// Saves as another tab would while this one is frozen, so that this one isn't told.
+fn save_unheard(tab: BrowserTab, entries: Str) {
+  tab.store(:local, "diary", `{"last_night":3,"entries":[` + entries + `]}`, is_heard: false)
+}
+
+test "a tab that has missed another's moves catches up, and doesn't play over them" {
+  tab = open_tab("/")
+  type_word(tab, "pi")
+  save_unheard(tab, `[1,{"moves":[{"dream":5}]}]`)
+  type_word(tab, "l")
+  expect word(tab) == "....."
+  go_to(tab, "Night 1, 0 stars")
+  tab.reload()
+  expect word(tab) == "....."
+}
+
+test "a missed save of another night doesn't undo a move in this one" {
+  tab = open_tab("/")
+  save_unheard(tab, `[3,{"stars":2,"moves":[{"dream":0}]}]`)
+  type_word(tab, "p")
+  expect word(tab) == "P....."
+  go_to(tab, "Night 3, 2 stars")
+  expect word(tab) == "....."
+}
+
+test "going to a night keeps the moves that another tab has made there" {
+  tab = open_tab("/")
+  save_unheard(tab, `[3,{"moves":[{"dream":0}]}]`)
+  go_to(tab, "Night 3, 0 stars")
+  expect word(tab) == "....."
+  tab.reload()
+  expect word(tab) == "....."
+}
+
+test "playing again starts afresh, even after a missed save" {
+  tab = open_tab("/")
+  wake_up(tab)
+  save_unheard(tab, `[1,{"moves":[{"dream":5}]}]`)
+  tab.click("Play again")
+  expect word(tab) == "......"
+  tab.reload()
+  expect word(tab) == "......"
+}
+
 test "moves that couldn't be saved are saved with the next one that can" {
   tab = open_tab("/")
   type_word(tab, "p")

@@ -51,6 +51,9 @@ fn save() {
   (number, played) = (@tonight.plan.number, copy @history)
   stars: Stars = if @tonight.is_awake() { score.of(@tonight, played).stars() } else { 0 }
   @saved.change(it => it.record(number, played, stars))
+
+  // If that came upon another tab's save, the night has gone back to the moves that it replaced.
+  catch_up()
 }
 
 // Another tab may be playing the same night, and a move here would overwrite what it has done.
@@ -59,8 +62,17 @@ fn catch_up() {
   if @saved.value.entry(plan.number).moves != @history { load(@saved.value.resume(plan)) }
 }
 
+// A tab that was frozen may not have been told of another's moves. If so, this catches up with
+// them.
+fn has_missed_moves() -> Bool {
+  seen = copy @history
+  @saved.read_again()
+  @history != seen
+}
+
 // Goes to a night, wherever it was left.
 pub fn resume(plan: Plan) {
+  @saved.read_again()
   load(@saved.value.resume(plan))
   save()
 }
@@ -76,7 +88,7 @@ pub fn start_over() {
 
 fn play(move: Move) -> Bool {
   before = copy @tonight.current
-  if not @playthrough.play(move) { return false }
+  if has_missed_moves() or not @playthrough.play(move) { return false }
   save()
   music_box.play(tunes.tune_for(move, @tonight))
   if move.descent() < 0 { close(before) }
@@ -143,6 +155,7 @@ pub fn press_tile(id: Int) {
 
 // Puts a dragged tile in a slot, or else on the rack. Two tiles of the word change places.
 pub fn put_tile(id: Int, target: Int?) {
+  if has_missed_moves() { return }
   source = @tonight.current.slot_of(id)
   if source is some(slot) { lift(slot) }
   slot = target else return

@@ -43,6 +43,14 @@ test "a tile that's held while a dream opens isn't dropped in that dream" {
   expect word(tab) == "....." and tab.count(css(".held")) == 0
 }
 
+test "a tile isn't dropped in a dream that another tab has opened unheard" {
+  tab = open_tab("/")
+  type_word(tab, "p")
+  tab.store(:local, "diary", `{"entries":[[1,{"moves":[{"dream":5}]}]]}`, is_heard: false)
+  move(tab, "Take P from place 1", "Gap 3")
+  expect word(tab) == "....."
+}
+
 test "a double click carries one letter, and leaves the room above alone" {
   tab = open_tab("/")
   descend(tab)
