@@ -42,6 +42,16 @@ test "the calendar keeps a night's best stars" {
   expect tab.texts(css(".month .slept .stars")) == ["★★★"] and tab.is_visible("Night 1, 3 stars")
 }
 
+test "the calendar adds up the month's stars, and gives none for a night that's only begun" {
+  tab = open_blank_tab()
+  tab.store(:local, "diary", `{"entries":[[2,{"stars":1}],[28,{"stars":3}],[29,{"stars":3}]]}`)
+  tab.visit("/")
+  descend(tab)
+  tab.click("Night 1")
+  expect tab.is_visible("4 of 84 stars. Each night keeps your place.")
+  expect tab.texts(css(".month .slept .stars")) == ["★", "★★★"]
+}
+
 test "keys that are pressed in the calendar don't reach the game" {
   tab = open_tab("/")
   tab.press("enter")

@@ -16,14 +16,21 @@ pub fn Diary.entry(self, night: Int) -> Entry { @entries.get(night) else Entry {
 
 pub fn Diary.total_stars(self) -> Int { plans.all.sum(plan => Int(@entry(plan.number).stars)) }
 
-pub fn Diary.record(edit self, night: Int, moves: [Move], stars: Stars) {
-  claim @entry(night).moves == moves and @entry(night).stars >= stars
+pub fn Diary.record(edit self, played: Playthrough) {
+  spec number = played.night.plan.number
+  claim @entry(number).moves == played.history and @last_night == number
+  claim @entry(number).stars == max((old self).entry(number).stars, score.earned(played))
+  claim every other: Int { other == number or @entry(other) == (old self).entry(other) }
 
   // Playing a night again never loses a star, of that night's or any other's.
   claim every other: Int { @entry(other).stars >= (old self).entry(other).stars }
 
-  best = max(@entry(night).stars, stars)
-  @entries[night] = Entry { moves, stars: best }
+  // No star is ever recorded for a sleeper who hasn't woken.
+  claim played.night.is_awake() or @entry(number).stars == (old self).entry(number).stars
+
+  night = played.night.plan.number
+  best = max(@entry(night).stars, score.earned(played))
+  @entries[night] = Entry { moves: played.history, stars: best }
   @last_night = night
 }
 

@@ -8,7 +8,6 @@ import ./music_box
 import ./plans { Plan }
 import ./playthrough { Playthrough }
 import ./room { Room }
-import ./score { Stars }
 import ./tunes
 
 const closing_time = 800ms
@@ -48,9 +47,8 @@ fn load(take loaded: Playthrough) {
 }
 
 fn save() {
-  (number, played) = (@tonight.plan.number, copy @history)
-  stars: Stars = if @tonight.is_awake() { score.of(@tonight, played).stars() } else { 0 }
-  @saved.change(it => it.record(number, played, stars))
+  played = copy @playthrough
+  @saved.change(it => it.record(played))
 
   // If that came upon another tab's save, the night has gone back to the moves that it replaced.
   catch_up()

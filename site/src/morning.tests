@@ -1,4 +1,4 @@
-import test_tabs { BrowserTab, css, open_tab }
+import test_tabs { BrowserTab, css, open_tab, wait }
 import ./player { descend, riddle, type_word, wake_up, word }
 
 with test_tabs
@@ -29,6 +29,8 @@ test "a word of the player's own beats par, and an abandoned dream costs only it
   expect tab.texts(css(".awards li")) == ["Woke up", "1 dream, par 3", "1 whisper"]
   expect awards(tab) == ["Woke up", "1 dream, par 3"]
   expect tab.texts(css(".journal .word")) == ["PROWL"] and tab.is_visible("your own word")
+  tab.click("Copy result")
+  expect tab.copied() == "Dreams Within Dreams, night 1 ⭐⭐\n🟨🟨🟨🟨🟨🟨\n💤🟦🟦🟦🟨🟦"
 }
 
 test "a wasted dream costs a star" {
@@ -39,6 +41,22 @@ test "a wasted dream costs a star" {
   tab.press("enter")
   type_word(tab, "nododw")
   expect tab.is_visible("4 dreams, par 3") and awards(tab) == ["Woke up", "0 whispers"]
+}
+
+test "a borrowed tile that's pushed out of the word still counts, and is in the journal" {
+  tab = open_tab("/")
+  type_word(tab, "pillow")
+  tab.press("enter")
+  type_word(tab, "trillt")
+  wait(1s)
+  tab.drag("Take O from place 5", "Take T from place 6")
+  expect word(tab) == "PILLTO"
+  tab.click("Clear")
+  type_word(tab, "pillow")
+  tab.press("enter")
+  type_word(tab, "prowlw")
+  expect tab.texts(css(".journal .word")) == ["TRILL", "PROWL"]
+  expect tab.texts(css(".journal mark")) == ["T", "W"] and tab.is_visible("2 dreams, par 3")
 }
 
 test "the morning leads to the same night again, or to the next" {

@@ -1,8 +1,12 @@
-// The rules that span several moves. Nothing here is in the page: each is a story that's proved to
+// The rules that span several steps. Nothing here is in the page: each is a story that's proved to
 // end well, whatever the night and whatever the moves. Every move goes through `moves.play`, as a
 // player's do.
+import json
+import ./diary { Diary }
 import ./moves { Move }
 import ./night { Night }
+import ./plans
+import ./playthrough { Playthrough }
 
 // Opens a dream, does anything at all inside it or deeper, and then gives it up.
 fn wander(take night: Night, gap: Int, wanderings: [Move]) -> Night {
@@ -46,4 +50,25 @@ pub fn same_gap_gives_same_dream(take first: Night, take second: Night, gap: Int
   moves.play(edit first, :dream(gap))
     and moves.play(edit second, :dream(gap))
     and first.current == second.current
+}
+
+// Whatever else the diary holds, a night comes back just as it was when it was recorded.
+pub fn a_recorded_night_comes_back(take diary: Diary, played: Playthrough) -> Bool {
+  claim result
+
+  diary.record(played)
+  diary.resume(played.night.plan) == played
+}
+
+pub fn the_last_night_is_reopened(take diary: Diary, played: Playthrough) -> Bool {
+  require plans.numbered(played.night.plan.number) == played.night.plan
+  claim result
+
+  diary.record(played)
+  diary.reopen() == played
+}
+
+// The browser keeps the diary as this text.
+pub proof fn a_diary_reads_back(diary: Diary) {
+  claim json.try_decode<Diary>(json.encode(diary)) == diary
 }

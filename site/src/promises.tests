@@ -25,3 +25,10 @@ test "spare tiles and whispers don't change a gap's dream" {
   expect moves.play(edit plain, :lay(0, 0)) and moves.play(edit cluttered, :lay(0, 0))
   expect same_gap_gives_same_dream(plain, cluttered, 5)
 }
+
+test "each night of the month is reopened where it was left" {
+  played = Playthrough(each(plans.all), [:lay(1, 0), :whisper(2), :dream(2), :lay(0, 1)])
+  expect played.night.depth() == 1 and played.night.current.word().size == 1
+  expect a_recorded_night_comes_back(Diary {}, played)
+  expect the_last_night_is_reopened(Diary {}, played)
+}

@@ -1,6 +1,7 @@
 // How well a night went.
 import ./moves { Move }
 import ./night { Night }
+import ./playthrough { Playthrough }
 import ./solver
 
 pub type Stars = Int where 0 <= it <= 3
@@ -9,6 +10,8 @@ pub type Stars = Int where 0 <= it <= 3
 pub data Score { dreams: Int, par: Int, whispers: Int }
 
 pub fn of(night: Night, history: [Move]) -> Score {
+  claim result.dreams == night.current.remembered().size and result.par == solver.par(night.plan)
+
   Score {
     dreams: night.current.memories().size,
     par: solver.par(night.plan),
@@ -22,6 +25,16 @@ pub fn Score.is_unaided(self) -> Bool { @whispers == 0 }
 
 // Waking earns the first star.
 pub fn Score.stars(self) -> Stars { 1 + Int(@is_within_par()) + Int(@is_unaided()) }
+
+// The stars that a night has earned so far, which is none until the sleeper wakes.
+pub fn earned(played: Playthrough) -> Stars {
+  spec night = played.night
+  spec is_within_par = night.current.remembered().size <= solver.par(night.plan)
+  spec is_unaided = every move in played.history { move is not :whisper(_) }
+  claim result == if night.is_awake() { 1 + Int(is_within_par) + Int(is_unaided) } else { 0 }
+
+  if played.night.is_awake() { of(played.night, played.history).stars() } else { 0 }
+}
 
 // The night's story for a friend, with a line for each dream. It gives no word away.
 pub fn summary(night: Night, score: Score) -> Text {
