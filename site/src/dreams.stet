@@ -19,6 +19,8 @@ pub fn conjure(wish: Wish) -> Room {
   claim result.size() == wish.size and result.riddle.answer.has(wish.wanted)
   claim every slot in result.slots { slot is none }
   claim inherits(result.rack, wish.inherited)
+  claim in_rack(result.rack, wish.wanted) > 0
+  claim result.whispered == []
 
   var rng = random.new(wish.seed)
   riddle = choose_riddle(wish, edit rng)
@@ -27,9 +29,9 @@ pub fn conjure(wish: Wish) -> Room {
   Room(riddle, make_rack(wish.inherited, strange))
 }
 
-// Whether a rack is the letters of a word, and then the strange ones.
+// Whether a rack is the letters of a word, and then three strange ones.
 pub spec fn inherits(rack: [Tile], word: [Letter]) -> Bool {
-  rack.size == word.size + strange_count
+  rack.size == word.size + 3
     and (every i in 0..word.size { rack[i].letter == word[i] and rack[i].origin is :inherited })
     and (every i in word.size..rack.size { rack[i].origin is :strange })
 }
@@ -57,8 +59,9 @@ fn granted(wish: Wish, lacking: Size) -> Size {
 // The strange letters that belong in the answer. The wanted letter is always granted, since a dream
 // that lacked it would only ask for it again.
 fn needed_letters(wish: Wish, riddle: Riddle, edit rng: Rng) -> List<Letter> {
-  proved require riddle.answer.size == wish.size
+  proved require riddle.answer.size == wish.size and riddle.answer.has(wish.wanted)
   claim result.size <= strange_count
+  claim wish.inherited.has(wish.wanted) or result.has(wish.wanted)
   claim if wish.size == smallest_size {
     every letter: Letter {
       copies(wish.inherited, letter) + copies(result, letter) >= copies(riddle.answer, letter)

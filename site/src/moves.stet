@@ -2,7 +2,7 @@
 import json { Json }
 import ./dreams
 import ./night { Night, Waiting, dream_behind }
-import ./room { Room }
+import ./room { Room, in_rack }
 
 pub type Move =
   | lay(tile: Int, slot: Int)
@@ -103,13 +103,15 @@ spec fn keeps_all_but(slot: Int, was: Room, now: Room) -> Bool {
 }
 
 // Whether the room now waits untouched above a dream, which has an empty word, the unfinished
-// word's letters on its rack, and the gap's letter in its answer.
+// word's letters on its rack, and the gap's letter both in its answer and on its rack.
 spec fn opens_its_dream(before: Night, gap: Int, after: Night) -> Bool {
   (room, dream) = (before.current, after.current)
   after.above == before.above + [Waiting { room, gap }]
     and (every slot in dream.slots { slot is none })
+    and dream.whispered == []
     and dreams.inherits(dream.rack, room.word())
     and dream.riddle.answer.has(room.riddle.answer[gap])
+    and in_rack(dream.rack, room.riddle.answer[gap]) > 0
 }
 
 // Whether the room above a dream now has that slot's letter in its gap, remembers the dream, and is

@@ -2,7 +2,7 @@
 import ./dreams { Wish }
 import ./letters { Letter }
 import ./plans { Plan, bedroom_size }
-import ./room { Memory, Room, smallest_size }
+import ./room { Memory, Room, in_rack, smallest_size }
 
 // How many dreams can be open at once.
 pub const depth_limit = bedroom_size - smallest_size
@@ -75,6 +75,7 @@ pub fn Night.dream(edit self, gap: Int) {
   // The dream's rack is the unfinished word and three strange letters.
   claim dreams.inherits(@current.rack, before.word())
   claim @current.riddle.answer.has(before.riddle.answer[gap])
+  claim in_rack(@current.rack, before.riddle.answer[gap]) > 0
 
   dream = dream_behind(@plan, @current.riddle.answer, @current.word(), gap)
   @above.push(Waiting { room: replace(edit @current, dream), gap })

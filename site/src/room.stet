@@ -79,7 +79,7 @@ pub fn Room.new(take riddle: Riddle, take rack: List<Tile>) -> Room {
   proved require is_numbered(rack)
   proved require riddle.answer.size > smallest_size
     or every letter: Letter { in_rack(rack, letter) >= copies(riddle.answer, letter) }
-  claim result.riddle == riddle and result.rack == rack
+  claim result.riddle == riddle and result.rack == rack and result.whispered == []
   claim every slot in result.slots { slot is none }
 
   slots: List<Tile?> = List.filled(riddle.answer.size, none)
