@@ -47,6 +47,17 @@ test "leaving a dream restores the room, and the gap then opens the same dream" 
   expect tab.screen() == dream and word(tab) == "....."
 }
 
+test "leaving each of three dreams, by key or by button, shows the room above as it was" {
+  is_by_key = each(true, false)
+  tab = open_tab("/")
+  descend(tab)
+  for above in ["WO.D", "WORL.", "PILLO."] {
+    wait(1s)
+    if is_by_key { tab.press("escape") } else { tab.click("Leave dream") }
+    expect word(tab) == above
+  }
+}
+
 test "the wrong letter can be carried back, and taken out again" {
   tab = open_tab("/")
   descend(tab)

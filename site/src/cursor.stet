@@ -3,8 +3,14 @@ import ./room { Room }
 
 // The first gap after this slot, going round to the start of the word. With no gaps, it's the slot.
 pub fn next_gap(room: Room, slot: Int) -> Int {
+  claim if room.is_full() { result == slot } else { room.is_gap(result) }
+
   size = room.size()
   for step in 1..=size {
+    invariant every gap in 0..size {
+      not room.is_gap(gap) or (gap - slot - 1).floor_mod(size) + 1 >= step
+    }
+
     candidate = (slot + step).floor_mod(size)
     if room.is_gap(candidate) { return candidate }
   }
@@ -13,8 +19,14 @@ pub fn next_gap(room: Room, slot: Int) -> Int {
 }
 
 pub fn previous_gap(room: Room, slot: Int) -> Int {
+  claim if room.is_full() { result == slot } else { room.is_gap(result) }
+
   size = room.size()
   for step in 1..=size {
+    invariant every gap in 0..size {
+      not room.is_gap(gap) or (slot - gap - 1).floor_mod(size) + 1 >= step
+    }
+
     candidate = (slot - step).floor_mod(size)
     if room.is_gap(candidate) { return candidate }
   }

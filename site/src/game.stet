@@ -27,6 +27,8 @@ tested claim @saved.has_failed or @saved.value.entry(@tonight.plan.number).moves
 // The gap that the next letter goes into, and that a dream would open in.
 pub var chosen = cursor.first_gap(@tonight.current)
 
+tested claim @tonight.current.is_gap(@chosen) or @tonight.current.is_full()
+
 // A letter that was just typed and couldn't be used.
 pub var refused: Letter? = none
 
