@@ -23,11 +23,7 @@ fn wander(take night: Night, gap: Int, wanderings: [Move]) -> Night {
     if later.depth() + move.descent() > night.depth() { _ = moves.play(edit later, move) }
   }
 
-  while later.depth() > night.depth() + 1 {
-    invariant later.above[..waiting.size] == waiting
-
-    _ = moves.play(edit later, :abandon)
-  }
+  while later.depth() > night.depth() + 1 { _ = moves.play(edit later, :abandon) }
 
   _ = moves.play(edit later, :abandon)
   later

@@ -173,6 +173,7 @@ pub fn Room.memories(self) -> List<Memory> {
 
   var memories = List<Memory>()
   for id, tile in @tiles() {
+    // A tile's place in this list is its id.
     invariant memories == range_list(0, id).flat_map(earlier => @dreams_of(earlier))
 
     proof id_names_one_tile(self, id)

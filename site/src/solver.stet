@@ -67,9 +67,7 @@ fn lay_what_there_is(edit night: Night) {
       }
     }
 
-    prove answer.size > smallest_size or in_rack(night.current.rack, letter) > 0
     lay_if_there(edit night, letter, slot)
-    prove night.current.is_right(slot) or night.can_dream(slot)
   }
 }
 

@@ -19,16 +19,6 @@ proof fn at_most_one_tile(tiles: [Tile], id: Int) {
   if tiles.size > 0 { at_most_one_tile(tiles[..tiles.size - 1], id) }
 }
 
-// Ids that only ever rise are at least as far apart as their tiles.
-proof fn ids_spread(tiles: [Tile], from: Int, to: Int) {
-  require 0 <= from <= to < tiles.size
-  require every at in 1..tiles.size { tiles[at - 1].id < tiles[at].id }
-  claim tiles[to].id - tiles[from].id >= to - from
-  decreases to - from
-
-  if from < to { ids_spread(tiles, from, to - 1) }
-}
-
 proof fn sorting_numbers_them(unsorted: [Tile], sorted: [Tile]) {
   require every id: Int {
     unsorted.count(tile => tile.id == id) == Int(0 <= id < unsorted.size)
@@ -38,21 +28,12 @@ proof fn sorting_numbers_them(unsorted: [Tile], sorted: [Tile]) {
   require every at in 1..sorted.size { sorted[at - 1].id <= sorted[at].id }
   claim is_numbered(sorted)
 
-  prove every id: Int {
-    sorted.count(tile => tile.id == id) == Int(0 <= id < sorted.size)
-  }
-
   prove every tile in sorted { 0 <= tile.id < sorted.size } by {
     prove sorted.count(other => other.id == tile.id) > 0
   }
 
   prove every at in 1..sorted.size { sorted[at - 1].id < sorted[at].id } by {
     at_most_one_tile(sorted, sorted[at].id)
-  }
-
-  prove every at in 0..sorted.size { sorted[at].id == at } by {
-    ids_spread(sorted, 0, at)
-    ids_spread(sorted, at, sorted.size - 1)
   }
 }
 
@@ -62,9 +43,6 @@ pub proof fn id_names_one_tile(room: Room, id: Int) {
   }
 
   prove with_id(room.rack, room.slots, id) <= 1
-
-  at_most_one_slot(room.slots, id)
-  at_most_one_tile(room.rack, id)
 }
 
 // The dreams that are remembered depend on which tiles there are, and not on where they lie.
@@ -73,10 +51,7 @@ pub proof fn rearranging_keeps_dreams(before: Room, after: Room) {
   claim after.remembered() == before.remembered()
 
   spec count = tile_count(before.rack, before.slots)
-  prove every id: Int { after.tile(id) == before.tile(id) } by {
-    id_names_one_tile(before, id)
-    id_names_one_tile(after, id)
-  }
+  prove every id: Int { after.tile(id) == before.tile(id) } by { id_names_one_tile(before, id) }
 
   flat_map_same(
     range_list(0, count),
