@@ -14,6 +14,12 @@ test "the wanted letter is always on the rack" (wish: Wish) {
   expect conjure(wish).rack.any(tile => tile.letter == wish.wanted)
 }
 
+test "the same letters in another order give the same riddle and strange letters" (wish: Wish) {
+  (dream, other) = (conjure(wish), conjure(Wish { ..wish, inherited: wish.inherited.sorted() }))
+  expect dream.riddle == other.riddle
+  expect dream.rack[wish.inherited.size..] == other.rack[wish.inherited.size..]
+}
+
 test "the smallest dream can be spelled even if nothing is brought to it" {
   wanted = each(spell("abcdefghijklmnoprstuvwxyz"))
   expect gaps_in(conjure(Wish { inherited: [], wanted, size: 3, gaps: 2, seed: 1 })) == 0
