@@ -30,34 +30,58 @@ for asking for no whispers. The browser keeps your place in each night, and your
 - A dream also accepts any of about 5,900 built-in words that fits its slots, which is how to beat
   par. That list isn't a full dictionary. The bedroom accepts only its riddle's answer.
 - Any letter of the finished word may be carried back. A wrong one stays as a spare tile.
-- "The same letters" are those that are laid in the word, in the same order.
+- "The same letters" are those that are laid in the word, in the same order. In another order, they
+  give the same riddle and strange letters, and are dealt to the rack in that order.
 - Par is the number of dreams that it takes to answer every riddle. An abandoned dream isn't counted,
   and nor are those inside it, but a whisper counts wherever it was heard.
 - No answer has a Q, since no three-letter dream could supply one.
+- Tabs on the same night follow each other. One that has missed another's moves catches up at its next
+  move, and drops that move. If two save within a few milliseconds, the later one wins.
 
 ## The rules that it keeps
 
-These are proved for every night and every position.
+These are proved for every night and every position. The page and the solver change a night only
+through `moves.play`, which the compiler checks in `app.stet`, so the rules are proved of that.
 
 | Rule | Where |
 |-|-|
-| A finished dream returns exactly one letter. The chosen one fills the gap directly above, nothing else in that room changes, and nor does any room above it. An unfinished dream returns nothing. | `moves.play` |
+| A finished dream returns exactly one letter. The chosen one fills the gap directly above, no other tile in that room changes, and nor does any room above it. An unfinished dream returns nothing. | `moves.play` |
 | Abandoning a dream restores the night as it was when the dream opened, whatever was done in it or deeper. | `promises.stet` |
 | The same gap of the same word, with the same letters laid, gives the same dream that night. | `promises.stet` |
-| Every night has a solution within the depth limit. From any position at all, a solver that only moves tiles, dreams, carries and abandons wakes the sleeper, and always ends. | `solver.wake` |
+| Every night has a solution within the depth limit. From any position at all, a solver that makes a player's moves wakes the sleeper, and always ends. | `solver.wake` |
+| Each move that the rules allow is accepted, and does just what it should. So any tile on the rack can be laid in any slot. Any other move changes nothing, and nor does any move after waking. | `moves.play` |
 | There are never more than three dreams open, and each one's word is a letter shorter than the last. | `Night` |
-| A dream's rack is the unfinished word's letters and three strange ones, and its answer has the gap's letter. | `Night.dream` |
-| Moving tiles about never makes or loses a letter. | `moves.play` |
-| Recording a night never lowers any night's stars. | `Diary.record` |
+| A room's word is its laid letters, from left to right. A dream is finished just when that fills the slots, and is the answer or is found in the dictionary. The sleeper wakes only to the night's own answer. | `Room.word`, `Room.is_spelled`, `Night.is_awake` |
+| A dream opens with an empty word. Its rack is the unfinished word's letters and three strange ones, and the gap's letter is both on that rack and in its answer. | `moves.play` |
+| No two tiles in a room have the same id. Moving them about never makes, loses or alters one, or forgets the dream that it came from. | `Room`, `moves.play` |
+| A room's journal has each dream that was finished in it, in order, followed by those inside that dream. | `Room.memories`, `moves.play` |
+| A night earns no star until the sleeper wakes. Then it earns one, another if the journal is no longer than par, and another if there was no whisper. | `score.earned` |
+| Recording a night keeps its best stars, and leaves every other night as it was. | `Diary.record` |
+| The night that's being played is the one that its moves replay to. A diary reads back from its saved text, and gives back the night that was recorded. | `Playthrough`, `promises.stet` |
+| Moving the cursor to the next or the previous gap finds one, if the word has any. | `cursor.stet` |
 
-The solver knows the answers, so its proof doesn't say that a riddle is fair. It relies on the riddles
-having every letter but Q at every length, which the build checks.
+**Where the proofs stop:**
 
-**Only tested:** reading the laid letters off the slots, which the rules above take as given; looking
-a word up in the dictionary; that the gap's letter is on the dream's rack; how many gaps a dream has;
-par, stars and the journal; finding a tile by its id; and all of the page, which
-is its clicks, keys, dragging, saving and drawing. The page tests play the first and last nights
-through, and read back the board, the quilts, the journal and the calendar.
+- The solver knows the answers, so its proof doesn't say that a riddle is fair. It relies on the
+  riddles having every letter but Q at every length, which the build checks.
+- They take the dictionary's verdict on a word, and each night's par, as given.
+- They're about calls that return. `moves.play` and `solver.wake` are also proved to end and not to
+  panic, short of running out of memory or stack.
+- None covers which move a click or a key makes, when the page saves, or what it draws.
+
+**Only tested:**
+
+- That the moves in the browser's storage are those of the night on the screen, unless the browser
+  has refused a save, and that the cursor rests on a gap. These are the two `tested claim`s in
+  `game.stet`, which every page test checks after every event. The released page doesn't check them.
+- Looking a word up. The search is compared with a plain set on every listed word, and on every
+  three letters.
+- Each night's par, what its bedside rack lacks, and how many gaps a dream has.
+- That the same letters in another order give the same riddle and strange letters.
+- The rest of the page, which is its clicks, keys, dragging, saving and drawing. The page tests play
+  the first and last nights through, and read back the board, the quilts, the journal and the
+  calendar. They also wander through five nights beside the rules, comparing the screen and the saved
+  moves at each step, and try two tabs, missed saves and full storage.
 
 **Neither:** how the animations look, and how the music box sounds. The riddles and the dictionary were
 written by hand, and weren't checked against another dictionary.
@@ -68,14 +92,15 @@ It's all in site/src.
 
 | Part | Files |
 |-|-|
-| The rules, which have no vars or views | `room`, `dreams`, `night`, `moves`, `promises`, `solver`, `score`, `diary` |
+| The rules, which have no vars or views | `room`, `dreams`, `night`, `moves`, `playthrough`, `promises`, `solver`, `score`, `diary` |
+| Lemmas about tiles' ids | proofs/ |
 | The words | `letters`, `riddles`, `plans`, `dictionary`, and their text in words/ |
 | The state and the input | `game`, `cursor`, `keys`, `hand`, `music_box`, `tunes` |
 | The panel | `app`, `masthead`, `puzzle`, `trail`, `board`, `layout`, `coach`, `morning`, `calendar`, `help` |
 | The picture | scene/, starting from `nest` |
 
-A night is saved as its moves, and replayed through the rules. So changing the riddles changes the
-dreams under a night that's already saved, though its stars are kept.
+A night is saved as its moves, and replayed through the rules, which pass over any that they refuse. So
+changing the riddles changes the dreams under a night that's already saved, though its stars are kept.
 
 Of Stet's parts, the page uses the look, icons, dialogs, toasts and extra/sortable's `dragging`. It
 leaves `Sortable` itself, which closes up a list where a word has to keep its gaps, and
