@@ -23,7 +23,15 @@ pub type Night {
   // The bedroom's riddle is the night's own.
   claim (@above.first()?.room else @current).riddle == @plan.riddle
 
-pub fn Night.new(plan: Plan) -> Night { Night { plan, above: [], current: plan.bedroom() } }
+pub fn Night.new(plan: Plan) -> Night {
+  claim result.plan == plan and result.depth() == 0 and result.current.word().is_empty()
+
+  // Nothing has been dreamed or whispered yet.
+  claim every tile in result.current.rack { tile.origin is :bedside }
+  claim result.current.whispered == []
+
+  Night { plan, above: [], current: plan.bedroom() }
+}
 
 pub fn Night.depth(self) -> Int { @above.size }
 
