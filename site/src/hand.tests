@@ -43,6 +43,21 @@ test "a tile that's held while a dream opens isn't dropped in that dream" {
   expect word(tab) == "....." and tab.count(css(".held")) == 0
 }
 
+test "Esc puts a dragged tile back, and leaves the dream only when it's pressed again" {
+  tab = open_tab("/")
+  descend(tab)
+  type_word(tab, "nodo")
+  wait(1s)
+  tab.hover("Carry W back")
+  tab.pointer_down()
+  tab.hover("Carry D back")
+  tab.press("escape")
+  tab.pointer_up()
+  expect word(tab) == "WOOD" and tab.texts(css(".tile.borrowed")) == ["O"]
+  tab.press("escape")
+  expect word(tab) == "WORL."
+}
+
 test "a tile isn't dropped in a dream that another tab has opened unheard" {
   tab = open_tab("/")
   type_word(tab, "p")
