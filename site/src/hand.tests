@@ -58,6 +58,57 @@ test "Esc puts a dragged tile back, and leaves the dream only when it's pressed 
   expect word(tab) == "WORL."
 }
 
+// The first night at some depth, with a tile in the word and one on the rack. The last word is
+// finished, so a stray press would carry a letter back.
+fn open_to_touch(depth: Int) -> BrowserTab {
+  tab = open_blank_tab()
+  tab.add_touch_screen()
+  tab.set_reduced_motion(true)
+  tab.visit("/")
+  for answer in ["pillow", "world", "wood"][..depth] {
+    type_word(tab, answer)
+    tab.press("enter")
+  }
+
+  type_word(tab, ["p", "w", "w", "nod"][depth])
+  wait(1s)
+  tab
+}
+
+const laid_tile = ".tile[data-slot='0']"
+const racked_tile = ".tile:last-child"
+
+type CallOff = escape_before_moving | escape_over_the_word | escape_off_the_board | interruption
+
+fn drag_and_call_off(tab: BrowserTab, tile: Str, way: CallOff) {
+  if way is :interruption {
+    tab.finger_down(tile, 10.0, 10.0)
+    wait(1s)
+    tab.finger_move(css(".surface"), 200.0, 30.0)
+    return tab.cancel_touch()
+  }
+
+  tab.hover(tile)
+  tab.pointer_down()
+  if way is :escape_over_the_word { tab.point_at(css(".surface"), 200.0, 30.0) }
+  if way is :escape_off_the_board { tab.hover(css(".advice")) }
+  tab.press("escape")
+  tab.pointer_up()
+}
+
+test "a drag that's called off makes no move, whatever the tile, the room and the way" {
+  set_time_limit(120s)
+  tab = open_to_touch(each(0..=3))
+  before = (tab.screen(), tab.stored(:local, "diary"))
+  for tile in [laid_tile, racked_tile] {
+    for way in CallOff.all {
+      drag_and_call_off(tab, css(tile), way)
+      wait(1s)
+      expect (tab.screen(), tab.stored(:local, "diary")) == before and tab.count(css(".held")) == 0
+    }
+  }
+}
+
 test "a tile isn't dropped in a dream that another tab has opened unheard" {
   tab = open_tab("/")
   type_word(tab, "p")
