@@ -15,6 +15,7 @@ It's written in Stet, whose pages are experimental. It has only been tried in Ch
 | To | Do this | Or press |
 |-|-|-|
 | Lay a letter, or take one out | Tap or drag its tile | The letter, or Backspace |
+| Call off a drag | | Esc |
 | Choose a gap | Tap it | ← or →. Typing a letter that the rack lacks skips a gap |
 | Dream the gap | "Dream this gap" | Enter |
 | Carry a letter back | Tap it in the finished word | The letter |

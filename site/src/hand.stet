@@ -53,11 +53,17 @@ fn drop() {
   game.put_tile(tile, layout.slot_under(game.tonight.current, spot))
 }
 
+// Puts back the tile that's pressed or held, so that letting go of it does nothing.
+pub fn call_off() {
+  @drag.stop()
+  @held = none
+  @was_dragged = true
+}
+
 // A tile is known by its id, which means another tile in another room. So a drag ends with its
 // room.
 task let_go {
   restart on game.tonight.plan.number, game.tonight.depth()
 
-  @drag.stop()
-  @held = none
+  if @drag.is_pressed { call_off() }
 }

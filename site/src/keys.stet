@@ -1,5 +1,6 @@
 // Playing by the keyboard.
 import ./game
+import ./hand
 import ./letters { Letter }
 
 // The id of the element that has the focus while someone is typing.
@@ -12,6 +13,7 @@ pub fn press(event: KeyEvent) {
   if event.repeat and event.key is not "Backspace" | "ArrowLeft" | "ArrowRight" { return }
   match event.key {
     "Enter" if event.target_is_self => game.dream(game.chosen)
+    "Escape" if hand.drag.is_pressed => hand.call_off()
     "Escape" => game.abandon()
     "Backspace" => game.erase()
     "ArrowLeft" => game.choose_previous()
