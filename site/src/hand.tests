@@ -142,3 +142,11 @@ test "a finger taps a tile, and a touch that's interrupted leaves it where it wa
   tab.tap("Lay I")
   expect word(tab) == "PI...."
 }
+
+test "a tap that lasts a quarter of a second lays its tile" {
+  tab = open_to_touch(0)
+  tab.finger_down("Lay I", 10.0, 10.0)
+  wait(250ms)
+  tab.finger_up()
+  expect word(tab) == "PI...."
+}
