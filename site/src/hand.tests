@@ -150,3 +150,66 @@ test "a tap that lasts a quarter of a second lays its tile" {
   tab.finger_up()
   expect word(tab) == "PI...."
 }
+
+type Tap = finger(rest: Duration, slip: F64) | mouse(slip: F64)
+
+fn tap_unsteadily(tab: BrowserTab, tile: Str, how: Tap) {
+  box = tab.bounding_box(tile)
+  (x, y) = (box.x + 12.0, box.y + 12.0)
+  match how {
+    :finger(rest, slip) => {
+      tab.finger_down(css(".game"), x, y)
+      wait(rest)
+      tab.finger_move(css(".game"), x + slip, y)
+      tab.finger_up()
+    }
+    :mouse(slip) => {
+      tab.point_at(css(".game"), x, y)
+      tab.pointer_down()
+      tab.point_at(css(".game"), x + slip, y)
+      tab.pointer_up()
+    }
+  }
+
+  wait(1s)
+}
+
+test "a press that stays in place lays, takes out and carries, even if it's slow or unsteady" {
+  set_time_limit(120s)
+  how = each(Tap.finger(50ms, 0.0), :finger(400ms, 0.0), :finger(400ms, 8.0), :mouse(8.0))
+  tab = open_to_touch(2)
+  tap_unsteadily(tab, "Lay O", how)
+  expect word(tab) == "WO.."
+  tap_unsteadily(tab, "Take W from place 1", how)
+  expect word(tab) == ".O.."
+  type_word(tab, "wod")
+  tab.press("enter")
+  type_word(tab, "nod")
+  wait(1s)
+  tap_unsteadily(tab, "Carry O back", how)
+  expect word(tab) == "WOOD"
+}
+
+test "a tile that's dragged away and back again hasn't been tapped" {
+  tab = open_to_touch(3)
+  tab.hover("Carry N back")
+  tab.pointer_down()
+  box = tab.bounding_box("Carry N back")
+  for away in [30.0, 0.0] {
+    tab.point_at(css(".game"), box.x + box.width / 2.0 + away, box.y + box.height / 2.0)
+  }
+
+  tab.pointer_up()
+  expect word(tab) == "NOD"
+}
+
+test "a second finger doesn't turn a drag into a tap" {
+  tab = open_to_touch(0)
+  tab.finger_down("Lay I", 10.0, 10.0)
+  wait(1s)
+  tab.finger_move("Gap 4", 10.0, 10.0)
+  tab.finger_down("Lay O", 10.0, 10.0, finger: 2)
+  tab.finger_up(finger: 2)
+  tab.finger_up()
+  expect word(tab) == "P..I.."
+}
