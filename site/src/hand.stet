@@ -1,6 +1,6 @@
 // Clicking and dragging tiles.
 import page
-import extra/sortable/dragging
+import extra/sortable/dragging { Point }
 import ./game
 import ./layout { Spot }
 
@@ -11,7 +11,13 @@ pub data Held { tile: Int, spot: Spot }
 
 pub var held: Held? = none
 
-// A dragged tile stays under the pointer, so letting go of it also clicks it.
+// A slow or unsteady tap lifts its tile too. It isn't a drag until it has gone this many pixels.
+const tap_reach = 10.0
+
+var pressed_at = Point { x: 0.0, y: 0.0 }
+
+// A lifted tile stays under the pointer, so letting go of it also clicks it. That counts as a tap
+// unless this is set.
 var was_dragged = false
 
 pub live drag = dragging.drag<Int>(
@@ -22,8 +28,9 @@ pub live drag = dragging.drag<Int>(
 )
 
 pub fn press(tile: Int, event: PointerEvent) {
+  if not @drag.begin(tile, event.handle) { return }
+  @pressed_at = Point { x: event.client_x, y: event.client_y }
   @was_dragged = false
-  @drag.begin(tile, event.handle)
 }
 
 pub fn click(tile: Int, event: PointerEvent) {
@@ -36,7 +43,8 @@ pub fn click(tile: Int, event: PointerEvent) {
 }
 
 fn hold(tile: Int) {
-  @was_dragged = true
+  distance = (@drag.pointer.x - @pressed_at.x).hypot(@drag.pointer.y - @pressed_at.y)
+  if distance > tap_reach { @was_dragged = true }
   box = page.rect("#{surface}") else return
   scale = 100.0 / box.width
   spot = Spot {
@@ -50,7 +58,9 @@ fn hold(tile: Int) {
 
 fn drop() {
   Held { tile, spot } = @held.take() else return
-  game.put_tile(tile, layout.slot_under(game.tonight.current, spot))
+  if @was_dragged {
+    game.put_tile(tile, layout.slot_under(game.tonight.current, spot))
+  }
 }
 
 // Puts back the tile that's pressed or held, so that letting go of it does nothing.
