@@ -193,3 +193,9 @@ test "a phone shows every control without scrolling" {
   box = tab.bounding_box("Leave dream")
   expect box.y + box.height <= 740.0
 }
+
+test "the welcome isn't printed over the room's name on a narrow phone" {
+  tab = open_tab("/")
+  tab.resize(320, 568)
+  expect not tab.bounding_box(css(".welcome p")).overlaps(tab.bounding_box(css(".place")))
+}

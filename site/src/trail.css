@@ -8,10 +8,13 @@
   inset: 0 0 2rem;
   display: grid;
   place-items: center;
-  margin: 0;
   color: var(--soft);
   font: 1.1rem / 1.4 var(--font-heading);
   text-align: center;
+}
+
+.welcome p {
+  margin: 0;
   text-wrap: balance;
 }
 

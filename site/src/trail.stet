@@ -9,9 +9,11 @@ pub view Trail() {
 
   <div class="trail">
     if @night.depth() == 0 and @night.plan.number == 1 {
-      <p class="welcome">
-        "Spell the word to wake up. If a letter is missing, fall asleep in its gap, and bring one back from the dream."
-      </p>
+      <div class="welcome">
+        <p>
+          "Spell the word to wake up. If a letter is missing, fall asleep in its gap, and bring one back from the dream."
+        </p>
+      </div>
     }
     <ol aria-label="Words that are waiting">
       for depth, waiting in @night.above key depth { <WaitingWord waiting={waiting}/> }
