@@ -1,4 +1,4 @@
-import test_tabs { css, open_tab, wait }
+import test_tabs { BrowserTab, css, open_tab, wait }
 import ./player { advice, chosen_gap, descend, rack, riddle, type_word, word }
 
 with test_tabs
@@ -198,4 +198,27 @@ test "the welcome isn't printed over the room's name on a narrow phone" {
   tab = open_tab("/")
   tab.resize(320, 568)
   expect not tab.bounding_box(css(".welcome p")).overlaps(tab.bounding_box(css(".place")))
+}
+
+fn expect_no_overlaps(tab: BrowserTab) {
+  wait(1s)
+  boxes = tab.bounding_boxes(css("h1, h2, p, li, button, .nest"))
+  for index, box in boxes {
+    expect boxes[..index].filter(other => box.overlaps(other)) == []
+  }
+
+  expect not tab.overflows_horizontally(css("html"))
+}
+
+test "nothing is drawn over anything else, from bedtime to morning, on small screens or large" {
+  set_time_limit(120s)
+  (width, height) = each((280, 653), (320, 568), (390, 740), (667, 375), (768, 1024), (1280, 720))
+  tab = open_tab("/")
+  tab.set_reduced_motion(true)
+  tab.resize(width, height)
+  expect_no_overlaps(tab)
+  descend(tab)
+  expect_no_overlaps(tab)
+  type_word(tab, "nododw")
+  expect_no_overlaps(tab)
 }
