@@ -1,25 +1,24 @@
 .trail {
-  position: relative;
+  display: grid;
 }
 
 /* This stands where the waiting words will be. */
 .welcome {
-  position: absolute;
-  inset: 0 0 2rem;
-  display: grid;
-  place-items: center;
+  grid-area: 1 / 1;
+  align-self: center;
   color: var(--soft);
   font: 1.1rem / 1.4 var(--font-heading);
   text-align: center;
 }
 
 .welcome p {
-  margin: 0;
+  margin: 0 0 0.5rem;
   text-wrap: balance;
 }
 
 ol {
   display: grid;
+  grid-area: 1 / 1;
   align-content: end;
   gap: 0.3rem;
   /* There's room for three words, so that the board stays still as dreams open and close. */
@@ -81,7 +80,6 @@ li {
   }
 
   .welcome {
-    bottom: 1.5rem;
     font-size: 0.9rem;
     line-height: 1.2;
   }
