@@ -8,9 +8,12 @@ import ./room { in_rack, in_slots, smallest_size }
 
 // Wakes the sleeper from any position at all, by the moves that a player has.
 pub fn wake(edit night: Night) {
-  claim night.is_awake()
+  claim night.is_awake() and night.plan == old night.plan
   claim terminates
   claim never panics except ["deep recursion"]
+
+  // A player can't start afresh before waking, so nor may the solver.
+  claim never uses Night.new
 
   while night.depth() > 0 { _ = moves.play(edit night, :abandon) }
   answer_riddle(edit night)
