@@ -1,3 +1,4 @@
+import random { Rng }
 import ./letters
 import ./plans
 import ./solver
@@ -77,4 +78,50 @@ test "every night can be won at par with its gaps in the other order" {
   var night = Night(each(plans.all))
   solve_backward(edit night)
   expect night.is_awake() and night.current.memories().size == solver.par(night.plan)
+}
+
+// Lays what the rack has and then dreams the rest, both in any order, as a person might.
+fn solve_in_any_order(edit night: Night, edit rng: Rng) {
+  answer = copy night.current.riddle.answer
+  var slots = List.filled_by(answer.size, slot => slot)
+  rng.shuffle(edit slots)
+  for slot in slots {
+    tile = night.current.rack.first_where(tile => tile.letter == answer[slot]) else continue
+    expect play(edit night, :lay(tile.id, slot))
+  }
+
+  rng.shuffle(edit slots)
+  for gap in slots {
+    if not night.current.is_gap(gap) { continue }
+    expect play(edit night, :dream(gap))
+    solve_in_any_order(edit night, edit rng)
+    expect play(edit night, :carry(night.current.word().find(answer[gap]) else -1))
+  }
+}
+
+test "answering the riddles makes par, whichever gaps are left and taken first" (seed: u16) {
+  var rng = random.new(Int(seed))
+  var night = Night(plans.all[rng.below(plans.all.size)])
+  solve_in_any_order(edit night, edit rng)
+  expect night.is_awake() and night.current.memories().size == solver.par(night.plan)
+}
+
+// Lays the whole rack in any order around a gap, and dreams it.
+fn dream_of_shuffled_rack(edit night: Night, gap: Int, edit rng: Rng) {
+  var slots = List.filled_by(night.current.size(), slot => slot).filter(slot => slot != gap)
+  rng.shuffle(edit slots)
+  for id in 0..night.current.rack.size { expect play(edit night, :lay(id, slots[id])) }
+  expect play(edit night, :dream(gap))
+}
+
+test "a gap's riddle and strange letters don't depend on where the letters were laid" (seed: u16) {
+  var rng = random.new(Int(seed))
+  plan = plans.all[rng.below(plans.all.size)]
+  gap = rng.below(plans.bedroom_size)
+  var first = Night(plan), second = Night(plan)
+  inherited = first.current.rack.size
+  dream_of_shuffled_rack(edit first, gap, edit rng)
+  dream_of_shuffled_rack(edit second, gap, edit rng)
+  expect first.current.riddle == second.current.riddle
+  expect first.current.rack[inherited..] == second.current.rack[inherited..]
 }
