@@ -8,7 +8,30 @@ smaller bedroom. Solve that, and carry one letter back. That word may have gaps 
     stet test           # needs Chromium, as well as Node 22.15 or later
     stet release        # writes the site to site/dist
 
-It's written in Stet, whose pages are experimental. It has only been tried in Chromium.
+It's written in Stet, whose pages are experimental. It has only been tried in Chromium, and not on a
+real phone.
+
+## Questions for the owner
+
+The brief doesn't settle these. Each says what the game does today.
+
+1. **Should leaving a dream ask first?** One Esc, or one press of "Leave dream", loses the dream's
+   word and the letters that were fetched for it, with no undo. Its whispers are forgotten too, but
+   still cost their star.
+2. **Should a saved night survive a change to the riddles?** It's saved as its moves, which then replay
+   into different dreams. Adding one riddle turned 5 of 28 finished nights back into unfinished ones.
+   Their stars were kept. Saving each dream's riddle would prevent that.
+3. **Should the player be told when the saved game can't be read?** One bad entry silently starts the
+   whole month again, with no stars. The old text is kept under `diary.unread`, but nothing restores it.
+4. **Should the cursor wait on a letter that the rack lacks?** It moves on, so that a whole answer can
+   be typed. But the advice says "You can dream its gap", and Enter then dreams the next gap.
+5. **Should dreams know a full dictionary?** The list lacks some ordinary words, such as PAID, PER and
+   OXEN.
+6. **Should the same letters in another order be dealt in the same order?** PILLO and OLIPL give the
+   same riddle and tiles, but each rack begins with the word as it was laid.
+7. **Should two tabs on one night never lose a move?** One that has missed another's moves catches up
+   at its next move, and drops that move. Its "Play again" replaces the other's moves. If two save
+   within a few milliseconds, the later one wins.
 
 ## Playing
 
@@ -33,23 +56,24 @@ for asking for no whispers. The browser keeps your place in each night, and your
 - Any letter of the finished word may be carried back. A wrong one stays as a spare tile.
 - "The same letters" are those that are laid in the word, in the same order. In another order, they
   give the same riddle and strange letters, and are dealt to the rack in that order.
-- Par is the number of dreams that it takes to answer every riddle. An abandoned dream isn't counted,
-  and nor are those inside it, but a whisper counts wherever it was heard.
+- Par is the number of dreams that it takes to answer every riddle, if you lay all the letters that
+  you can before each dream. An abandoned dream isn't counted, and nor are those inside it, but a
+  whisper counts wherever it was heard.
 - No answer has a Q, since no three-letter dream could supply one.
-- Tabs on the same night follow each other. One that has missed another's moves catches up at its next
-  move, and drops that move. If two save within a few milliseconds, the later one wins.
+- A press on a tile is a tap unless it moves more than ten pixels.
+- Tabs on the same night follow each other.
 
 ## The rules that it keeps
 
-These are proved for every night and every position. The page and the solver change a night only
+These are proved for every night and every position. The page and the solver make every move
 through `moves.play`, which the compiler checks in `app.stet`, so the rules are proved of that.
 
 | Rule | Where |
 |-|-|
 | A finished dream returns exactly one letter. The chosen one fills the gap directly above, no other tile in that room changes, and nor does any room above it. An unfinished dream returns nothing. | `moves.play` |
-| Abandoning a dream restores the night as it was when the dream opened, whatever was done in it or deeper. | `promises.stet` |
-| The same gap of the same word, with the same letters laid, gives the same dream that night. | `promises.stet` |
-| Every night has a solution within the depth limit. From any position at all, a solver that makes a player's moves wakes the sleeper, and always ends. | `solver.wake` |
+| Abandoning a dream restores the night as it was when the dream opened, whatever was done in it or deeper. Only its whispers still count against the stars. | `promises.stet` |
+| The same gap of the same word, with the same letters laid in the same order, gives the same dream that night. | `promises.stet` |
+| Every night has a solution within the depth limit. From any position at all, a solver that makes a player's moves wakes the sleeper without starting again, and always ends. | `solver.wake` |
 | Each move that the rules allow is accepted, and does just what it should. So any tile on the rack can be laid in any slot. Any other move changes nothing, and nor does any move after waking. | `moves.play` |
 | There are never more than three dreams open, and each one's word is a letter shorter than the last. | `Night` |
 | A room's word is its laid letters, from left to right. A dream is finished just when that fills the slots, and is the answer or is found in the dictionary. The sleeper wakes only to the night's own answer. | `Room.word`, `Room.is_spelled`, `Night.is_awake` |
@@ -78,11 +102,13 @@ through `moves.play`, which the compiler checks in `app.stet`, so the rules are 
 - Looking a word up. The search is compared with a plain set on every listed word, and on every
   three letters.
 - Each night's par, what its bedside rack lacks, and how many gaps a dream has.
+- That a whisper shows the right letter.
 - That the same letters in another order give the same riddle and strange letters.
 - The rest of the page, which is its clicks, keys, dragging, saving and drawing. The page tests play
   the first and last nights through, and read back the board, the quilts, the journal and the
   calendar. They also wander through five nights beside the rules, comparing the screen and the saved
-  moves at each step, and try two tabs, missed saves and full storage.
+  moves at each step, and try two tabs, missed saves and full storage. They call off drags, tap slowly,
+  and look for overlaps at six screen sizes.
 
 **Neither:** how the animations look, and how the music box sounds. The riddles and the dictionary were
 written by hand, and weren't checked against another dictionary.
@@ -100,8 +126,7 @@ It's all in site/src.
 | The panel | `app`, `masthead`, `puzzle`, `trail`, `board`, `layout`, `coach`, `morning`, `calendar`, `help` |
 | The picture | scene/, starting from `nest` |
 
-A night is saved as its moves, and replayed through the rules, which pass over any that they refuse. So
-changing the riddles changes the dreams under a night that's already saved, though its stars are kept.
+A night is saved as its moves, and replayed through the rules, which pass over any that they refuse.
 
 Of Stet's parts, the page uses the look, icons, dialogs, toasts and extra/sortable's `dragging`. It
 leaves `Sortable` itself, which closes up a list where a word has to keep its gaps, and
