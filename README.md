@@ -11,28 +11,6 @@ smaller bedroom. Solve that, and carry one letter back. That word may have gaps 
 It's written in Stet, whose pages are experimental. It has only been tried in Chromium, and not on a
 real phone.
 
-## Questions for the owner
-
-The brief doesn't settle these. Each says what the game does today.
-
-1. **Should leaving a dream ask first?** One Esc, or one press of "Leave dream", loses the dream's
-   word and the letters that were fetched for it, with no undo. Its whispers are forgotten too, but
-   still cost their star.
-2. **Should a saved night survive a change to the riddles?** It's saved as its moves, which then replay
-   into different dreams. Adding one riddle turned 5 of 28 finished nights back into unfinished ones.
-   Their stars were kept. Saving each dream's riddle would prevent that.
-3. **Should the player be told when the saved game can't be read?** One bad entry silently starts the
-   whole month again, with no stars. The old text is kept under `diary.unread`, but nothing restores it.
-4. **Should the cursor wait on a letter that the rack lacks?** It moves on, so that a whole answer can
-   be typed. But the advice says "You can dream its gap", and Enter then dreams the next gap.
-5. **Should dreams know a full dictionary?** The list lacks some ordinary words, such as PAID, PER and
-   OXEN.
-6. **Should the same letters in another order be dealt in the same order?** PILLO and OLIPL give the
-   same riddle and tiles, but each rack begins with the word as it was laid.
-7. **Should two tabs on one night never lose a move?** One that has missed another's moves catches up
-   at its next move, and drops that move. Its "Play again" replaces the other's moves. If two save
-   within a few milliseconds, the later one wins.
-
 ## Playing
 
 | To | Do this | Or press |
@@ -47,21 +25,35 @@ The brief doesn't settle these. Each says what the game does today.
 There are 28 nights. Each can earn three stars: for waking, for taking no more dreams than par, and
 for asking for no whispers. The browser keeps your place in each night, and your best stars.
 
+**Leaving a dream** asks first if the dream holds a letter that was carried from a deeper one, in its
+word or on its rack, and says how many would be lost. "Stay" has the focus, and changes nothing. A
+fresh press of Esc means Stay, one that's still held down does nothing, and other keys don't reach the
+game. If another tab makes a move in the night, the question closes without leaving. A dream with no
+carried letter is left at once. Either way its whispers are forgotten, but still cost their star.
+
+## Limits
+
+- A saved game that can't be read starts the month afresh, with no stars and no message. One bad entry
+  is enough. The old text is kept under `diary.unread`, but nothing restores it.
+- "The same letters" means laid in the same order. Another order gives the same riddle and strange
+  letters, but each rack begins with the word as it was laid.
+- Tabs on the same night follow each other, but can lose a move. One that has missed another's moves
+  catches up at its next move, and drops that move. Its "Play again" replaces the other's moves. If two
+  save within a few milliseconds, the later one wins.
+- The built-in words aren't a full dictionary, so a dream may refuse a real word.
+
 ## Choices that the brief left open
 
 - The sleeper's word has six letters, and each dream's has one fewer. So the depth limit is three.
 - Every word has a riddle, and a dream's answer always has the letter that the gap needs.
 - A dream also accepts any of about 5,900 built-in words that fits its slots, which is how to beat
-  par. That list isn't a full dictionary. The bedroom accepts only its riddle's answer.
+  par. The bedroom accepts only its riddle's answer.
 - Any letter of the finished word may be carried back. A wrong one stays as a spare tile.
-- "The same letters" are those that are laid in the word, in the same order. In another order, they
-  give the same riddle and strange letters, and are dealt to the rack in that order.
 - Par is the number of dreams that it takes to answer every riddle, if you lay all the letters that
   you can before each dream. An abandoned dream isn't counted, and nor are those inside it, but a
   whisper counts wherever it was heard.
 - No answer has a Q, since no three-letter dream could supply one.
 - A press on a tile is a tap unless it moves more than ten pixels.
-- Tabs on the same night follow each other.
 
 ## The rules that it keeps
 
