@@ -1,0 +1,34 @@
+// Games that earlier versions of the page saved, which have to reopen as they were left. Don't
+// record them again to get these tests to pass, since players still have the old ones.
+import test_tabs { BrowserTab, css, open_blank_tab }
+import ./player { rack, riddle, word }
+
+with test_tabs
+
+fn reopen(diary: Str) -> BrowserTab {
+  tab = open_blank_tab()
+  tab.store(:local, "diary", diary)
+  tab.visit("/")
+  tab
+}
+
+const finished_seventh: Str = embed "old_diaries/finished_seventh.json"
+
+test "a finished night reopens on its morning, with the same journal" {
+  tab = reopen(finished_seventh)
+  expect tab.is_visible("Good morning") and tab.is_visible("6 dreams, par 6")
+  expect tab.texts(css(".journal li")) == ["FENCE", "FERN", "FUR", "FEVER", "TREE", "TIE"]
+  expect tab.texts(css(".journal mark")) == ["C", "N", "R", "F", "R", "T"]
+}
+
+// This has every kind of move. It leaves a dream that holds a carried O, and later lays a carried
+// D.
+const unfinished_first: Str = embed "old_diaries/unfinished_first.json"
+
+test "an unfinished night reopens in its dream, with its tiles and whispers" {
+  tab = reopen(unfinished_first)
+  expect riddle(tab) == "The whole wide one goes round once a day"
+  expect word(tab) == "WD..." and rack(tab) == "PILLORT"
+  expect tab.texts(css(".tile.borrowed")) == ["D"] and tab.texts(css(".gap")) == ["R", "", "D"]
+  expect tab.texts(css(".trail .letters")) == ["P I L L O ?"]
+}
