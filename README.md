@@ -94,6 +94,10 @@ through `moves.play`, which the compiler checks in `app.stet`, so the rules are 
 - Looking a word up. The search is compared with a plain set on every listed word, and on every
   three letters.
 - Each night's par, what its bedside rack lacks, and how many gaps a dream has.
+- That saved nights reopen as they were left after the program changes. A fingerprint of each night
+  covers its bedroom and every dream that's met in answering its riddles, in any order and with any
+  part of an answer laid. It leaves out dreams that were opened with a wrong letter in the word. Two
+  games that an earlier version saved are also reopened in the page.
 - That a whisper shows the right letter.
 - That the same letters in another order give the same riddle and strange letters.
 - The rest of the page, which is its clicks, keys, dragging, saving and drawing. The page tests play
@@ -119,6 +123,14 @@ It's all in site/src.
 | The picture | scene/, starting from `nest` |
 
 A night is saved as its moves, and replayed through the rules, which pass over any that they refuse.
+
+**Before you edit the lists in words/:** a saved night has to reopen as it was left, so the dreams of
+the 28 nights are fixed. Adding, removing or moving one line of riddles.txt deals different dreams, and
+can turn a player's finished night into an unfinished one. So can an edit to nights.txt, or to how
+rooms are made in `dreams`, `plans` and `dream_behind`. `month.tests` then fails, as it does for a
+reworded clue. Undo the edit, and don't replace its fingerprints. Words may be added to
+dictionary.txt, but don't remove one: a saved dream may have been finished with it, and no test
+would notice.
 
 Of Stet's parts, the page uses the look, icons, dialogs, toasts and extra/sortable's `dragging`. It
 leaves `Sortable` itself, which closes up a list where a word has to keep its gaps, and
