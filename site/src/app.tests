@@ -1,5 +1,5 @@
 import test_tabs { BrowserTab, css, open_tab, wait }
-import ./player { advice, chosen_gap, descend, rack, riddle, type_word, word }
+import ./player { advice, chosen_gap, descend, open_night, rack, riddle, type_word, word }
 
 with test_tabs
 
@@ -120,6 +120,19 @@ test "any built-in word finishes a dream" {
     == "PROWL isn't the riddle's answer, but it will do. Choose a letter to carry back."
   tab.click("Carry W back")
   expect tab.is_visible("Good morning")
+}
+
+test "ANODE finishes the fifth night's dream of a raven" {
+  tab = open_night(5)
+  type_word(tab, "garden")
+  tab.click("Gap 6")
+  tab.press("enter")
+  expect riddle(tab) == `Quoth this bird, "Nevermore"` and rack(tab) == "ARDENOT"
+  type_word(tab, "anode")
+  expect advice(tab)
+    == "ANODE isn't the riddle's answer, but it will do. Choose a letter to carry back."
+  tab.press("n")
+  expect word(tab) == ".ARDEN"
 }
 
 test "a finished word that lacks the wanted letter can be taken apart" {

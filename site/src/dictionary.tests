@@ -40,3 +40,7 @@ test "every listed word is found, and its ends only if they're listed too" {
     for part in [word[1..], word[..word.size - 1]] { expect knows(part) == listed.has(part) }
   }
 }
+
+test "ordinary words that players have missed are known" {
+  expect knows(each("anode", "app", "awl", "blog", "ere", "oxen", "paid", "per", "vex"))
+}

@@ -1,22 +1,13 @@
 // Plays the page beside a night that's given the same moves, and compares them after each one.
 import json
 import random { Rng }
-import test_tabs { BrowserTab, css, open_blank_tab }
+import test_tabs { BrowserTab, css }
 import ./letters
 import ./night { Night }
-import ./player { rack, riddle, word }
+import ./player { open_night, rack, riddle, word }
 import ./plans
 
 with test_tabs
-
-// The sound is off, since it would move the test to Chromium, which is slower.
-fn open_night(plan: Plan) -> BrowserTab {
-  tab = open_blank_tab()
-  tab.store(:local, "sound", "false")
-  tab.store(:local, "diary", json.encode(Diary { last_night: plan.number }))
-  tab.visit("/")
-  tab
-}
 
 fn slots_of(room: Room, gap: Str) -> Text {
   room.slots.map(slot => slot.map(tile => letters.capital(tile.letter)) else Text(gap)).join("")
@@ -85,7 +76,7 @@ fn some_move(night: Night, edit rng: Rng) -> Move {
 test "the screen and the saved moves follow the rules through a wandering night" {
   set_time_limit(120s)
   plan = plans.all[each(0, 5, 13, 19, 27)]
-  tab = open_night(plan)
+  tab = open_night(plan.number)
   var night = Night(plan), rng = random.new(plan.number)
   for step in 1..=80 {
     if night.is_awake() { break }

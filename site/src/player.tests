@@ -1,5 +1,16 @@
 // What the page tests do and see, in a player's terms.
-import test_tabs { BrowserTab, css, role }
+import json
+import test_tabs { BrowserTab, css, open_blank_tab, role }
+import ./diary { Diary }
+
+// The sound is off, since it would move the test to Chromium, which is slower.
+pub fn open_night(number: Int) -> BrowserTab {
+  tab = open_blank_tab()
+  tab.store(:local, "sound", "false")
+  tab.store(:local, "diary", json.encode(Diary { last_night: number }))
+  tab.visit("/")
+  tab
+}
 
 pub fn type_word(tab: BrowserTab, word: Str) {
   for letter in word.chars { tab.press("{letter}") }
