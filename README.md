@@ -96,7 +96,7 @@ through `moves.play`, which the compiler checks in `app.stet`, so the rules are 
 - Each night's par, what its bedside rack lacks, and how many gaps a dream has.
 - That saved nights reopen as they were left after the program changes. A fingerprint of each night
   covers its bedroom and every dream that's met in answering its riddles, in any order and with any
-  part of an answer laid. It leaves out dreams that were opened with a wrong letter in the word. Two
+  part of an answer laid. It leaves out dreams that were opened with a wrong letter in the word. Three
   games that an earlier version saved are also reopened in the page.
 - That a whisper shows the right letter.
 - That the same letters in another order give the same riddle and strange letters.

@@ -32,3 +32,10 @@ test "an unfinished night reopens in its dream, with its tiles and whispers" {
   expect tab.texts(css(".tile.borrowed")) == ["D"] and tab.texts(css(".gap")) == ["R", "", "D"]
   expect tab.texts(css(".trail .letters")) == ["P I L L O ?"]
 }
+
+const unknown_anode: Str = embed "old_diaries/unknown_anode.json"
+
+test "a word that wasn't known when it was saved is still laid, and will now do" {
+  tab = reopen(unknown_anode)
+  expect word(tab) == "ANODE" and rack(tab) == "RT" and tab.is_visible("Carry N back")
+}

@@ -1,8 +1,8 @@
-ace act add ado aft age ago aha aid ail aim air ale all and ant any ape apt arc are ark arm art ash
-ask ate awe axe bad bag ban bar bat bay bed bee beg bet bib bid big bin bit boa bob bog boo bow box
+ace act add ado aft age ago aha aid ail aim air ale all and ant any ape app apt arc are ark arm art ash
+ask ate awe awl axe bad bag ban bar bat bay bed bee beg bet bib bid big bin bit boa bob bog boo bow box
 boy bra bud bug bun bus but buy bye cab can cap car cat cob cod cog con coo cop cot cow coy cry cub
 cud cue cup cur cut dab dad dam day den dew did die dig dim din dip doe dog don dot dry dub dud due
-dug duo dye ear eat ebb eel egg ego eke elf elk elm emu end eon era err eve ewe eye fad fan far fat
+dug duo dye ear eat ebb eel egg ego eke elf elk elm emu end eon era ere err eve ewe eye fad fan far fat
 fax fed fee few fez fib fig fin fir fit fix flu fly foe fog for fox fro fry fun fur gag gal gap gas
 gee gel gem get gig gin gnu god goo got gum gun gut guy gym had hag ham has hat hay hem hen her hew
 hex hey hid him hip his hit hoe hog hop hot how hub hue hug hum hut ice icy ilk ill imp ink inn ion
@@ -10,11 +10,11 @@ ire irk its ivy jab jam jar jaw jay jet jig job jog jot joy jug jut keg key kid 
 lap law lax lay lea led lee leg let lid lie lip lit lob log lop lot low lug lye mad man map mar mat
 may men met mew mid mix mob mom moo mop mow mud mug mum nab nag nap nay net new nib nil nip nit nod
 nor not now nth nun nut oaf oak oar oat odd ode off oft ohm oil old one opt orb ore our out owe owl
-own pad pal pan par pat paw pay pea peg pen pet pew pie pig pin pip pit ply pod pop pot pox pro pry
+own pad pal pan par pat paw pay pea peg pen per pet pew pie pig pin pip pit ply pod pop pot pox pro pry
 pub pug pun pup put rag ram ran rap rat raw ray red rev rib rid rig rim rip rob rod roe rot row rub
 rue rug rum run rut rye sad sag sap sat saw sax say sea see set sew sex she shy sin sip sir sit six
 ski sky sly sob sod son sop sow soy spa spy sty sub sue sum sun sup tab tad tag tan tap tar tax tea
-tee ten the thy tic tie tin tip toe ton too top tot tow toy try tub tug two ump urn use van vat vet
+tee ten the thy tic tie tin tip toe ton too top tot tow toy try tub tug two ump urn use van vat vet vex
 via vie vow wad wag wan war was wax way web wed wee wet who why wig win wit woe wok won woo wow wry
 yak yam yap yea yen yep yes yet yew yip you zap zip zoo
 able ably aced aces ache achy acid acme acne acre acts adds afar aged ages ahoy aide aids ails aims
@@ -23,7 +23,7 @@ aqua arch arcs area aria arid arks arms army arts arty ashy asks atom atop aunt 
 away awed awes awry axed axes axis axle babe baby back bade bags bail bait bake bald bale balk ball
 balm band bane bang bank bans barb bard bare bark barn bars base bash bask bass bath bats bays bead
 beak beam bean bear beat beds beef been beep beer bees beet begs bell belt bend bent berg best bets
-bevy bias bibs bide bids bike bile bill bind bins bird bite bits bled blew blip blob bloc blot blow
+bevy bias bibs bide bids bike bile bill bind bins bird bite bits bled blew blip blob bloc blog blot blow
 blue blur boar boas boat bobs bode body bogs boil bold bolt bomb bond bone bony book boom boon boos
 boot bore born boss both bout bowl bows boxy boys brag bran bras brat bray bred brew brim brow buck
 buds bugs bulb bulk bull bump bunk buns buoy burn burp bury bush bust busy buys buzz byte cabs cafe
@@ -74,7 +74,7 @@ mute mutt myth nabs nags nail name nape naps nave navy near neat neck need neon 
 newt next nibs nice nick nigh nine nips node nods none nook noon nope norm nose nosy note noun nude
 null numb nuns nuts oafs oaks oars oath oats obey oboe odes odor ogle ogre oils oily oink okay okra
 omen omit once ones only onto onus onyx oops ooze opal open opts opus oral orbs orca ores ouch ours
-oust outs oval oven over owed owes owls owns pace pack pact pads page pail pain pair pale pall palm
+oust outs oval oven over owed owes owls owns oxen pace pack pact pads page paid pail pain pair pale pall palm
 pals pane pang pans pant papa pare park pars part pass past pate path pats pave pawn paws pays peak
 peal pear peas peat peck peek peel peep peer pegs pelt pens pent perk perm pert pest pets pews pick
 pied pier pies pigs pike pile pill pine ping pink pins pint pipe pips pita pith pits pity plan play
@@ -117,7 +117,7 @@ acute adage adapt added adder adept admit adobe adopt adore adorn adult affix af
 again agape agate agent agile aging aglow agony agree ahead aided aides ailed aimed aired aisle
 alarm album alder alert algae alias alibi alien align alike alive allay alley allot allow alloy
 aloft aloha alone along aloof aloud alpha altar alter amass amaze amber amble amend amiss amity
-among ample amply amuse angel anger angle angry angst anise ankle annex annoy annul antic anvil
+among ample amply amuse angel anger angle angry angst anise ankle annex annoy annul anode antic anvil
 aorta apart aphid aping apple apply apron aptly arbor ardor areas arena argue arias arise armed
 armor aroma arose array arrow arson ashen ashes aside asked askew aspen asset aster atlas atoll
 atoms atone attic audio audit auger aunts auras autos avail avert avian avoid await awake award
