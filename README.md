@@ -17,13 +17,19 @@ real phone.
 |-|-|-|
 | Lay a letter, or take one out | Tap or drag its tile | The letter, or Backspace |
 | Call off a drag | | Esc |
-| Choose a gap | Tap it | ← or →. Typing a letter that the rack lacks skips a gap |
+| Choose a gap | Tap it | ← or → |
 | Dream the gap | "Dream this gap" | Enter |
 | Carry a letter back | Tap it in the finished word | The letter |
 | Give up on a dream | "Leave dream" | Esc |
 
 There are 28 nights. Each can earn three stars: for waking, for taking no more dreams than par, and
 for asking for no whispers. The browser keeps your place in each night, and your best stars.
+
+**A typed letter that the rack lacks** keeps its gap chosen, in every room. Enter, "Dream this gap",
+Whisper and a tapped tile all use that gap, and the arrows move from it. A letter that's typed next
+goes to the following gap, so a whole answer can be typed straight through. Backspace takes the refused
+letter back and moves no tile. So does tabbing to another gap, since Enter would dream that one. As on
+any page, Enter presses a button that has been reached with Tab.
 
 **Leaving a dream** asks first if the dream holds a letter that was carried from a deeper one, in its
 word or on its rack, and says how many would be lost. "Stay" has the focus, and changes nothing. A
@@ -98,6 +104,8 @@ through `moves.play`, which the compiler checks in `app.stet`, so the rules are 
   covers its bedroom and every dream that's met in answering its riddles, in any order and with any
   part of an answer laid. It leaves out dreams that were opened with a wrong letter in the word. Three
   games that an earlier version saved are also reopened in the page.
+- That Enter dreams the gap that the advice offers. A plain model of the cursor is played beside the
+  page, at every depth.
 - That a whisper shows the right letter.
 - That the same letters in another order give the same riddle and strange letters.
 - The rest of the page, which is its clicks, keys, dragging, saving and drawing. The page tests play

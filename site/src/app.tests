@@ -85,6 +85,9 @@ test "a letter that the rack lacks leaves a gap, which Backspace steps over" {
   tab = open_tab("/")
   type_word(tab, "pix")
   expect advice(tab) == "There's no X on the rack. You can dream its gap to borrow one."
+  expect word(tab) == "PI...." and chosen_gap(tab) == "Gap 3"
+  type_word(tab, "z")
+  tab.press("backspace")
   expect word(tab) == "PI...." and chosen_gap(tab) == "Gap 4"
   tab.press("backspace")
   expect word(tab) == "PI...." and chosen_gap(tab) == "Gap 3"
@@ -125,7 +128,6 @@ test "any built-in word finishes a dream" {
 test "ANODE finishes the fifth night's dream of a raven" {
   tab = open_night(5)
   type_word(tab, "garden")
-  tab.click("Gap 6")
   tab.press("enter")
   expect riddle(tab) == `Quoth this bird, "Nevermore"` and rack(tab) == "ARDENOT"
   type_word(tab, "anode")

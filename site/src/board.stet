@@ -53,6 +53,8 @@ view Gap(slot: Int, spot: Spot) {
     }
     aria-pressed={game.chosen == slot}
     on.click={game.choose(slot)}
+    // Enter would now dream this gap, so the advice mustn't go on offering another.
+    on.focus={if slot != game.chosen { game.forget_refusal() }}
     on.keydown.enter.prevent={game.dream(slot)}
   >
     {whisper else ""}

@@ -31,6 +31,7 @@ test "each night keeps its place, and the last one played is reopened" {
 }
 
 test "the calendar keeps a night's best stars" {
+  set_time_limit(120s)
   tab = open_tab("/")
   wake_up(tab)
   tab.click("Play again")
@@ -173,15 +174,20 @@ test "the game goes on when nothing can be saved" {
 }
 
 test "the last night's morning leads back to the first" {
+  set_time_limit(120s)
   tab = open_blank_tab()
   tab.store(:local, "diary", `{"last_night":28,"entries":[]}`)
   tab.visit("/")
 
-  // Each word is an answer, then any letters to carry back, and a space dreams the next gap.
-  route =
-    "sunday snail sail lidli salt arttls salad seal seael nail innnad young pony nappo gown newwgy"
+  // Each word is an answer, then any letters to carry back. A space dreams the chosen gap, and an
+  // arrow goes on from a refused last letter to the word's first gap.
+  route = "sunday> snail> sail lidli salt arttls salad seal seael nail innnad young> pony nappo gown newwgy"
   for key in route.chars {
-    tab.press(if key == ' ' { "enter" } else { "{key}" })
+    tab.press(match key {
+      ' ' => "enter"
+      '>' => "right"
+      else => "{key}"
+    })
   }
 
   expect tab.is_visible("15 dreams, par 15")

@@ -1,6 +1,5 @@
 import random { Rng }
 import test_tabs { BrowserTab, css }
-import ./letters
 import ./player { advice, chosen_gap, descend, open_night, rack, riddle, type_word, word }
 
 with test_tabs

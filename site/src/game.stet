@@ -32,6 +32,9 @@ tested claim @tonight.current.is_gap(@chosen) or @tonight.current.is_full()
 // A letter that was just typed and couldn't be used.
 pub var refused: Letter? = none
 
+// Whether that letter was typed for the chosen gap, and not to be carried back.
+live is_gap_refused = @refused is not none and not @tonight.current.is_full()
+
 // A dream that has ended, but is still shrinking away in the picture. Play doesn't wait for it.
 pub var closing: Room? = none
 
@@ -109,6 +112,9 @@ pub fn choose(gap: Int) {
   @refused = none
 }
 
+// Takes back a refused letter, and keeps its gap chosen.
+pub fn forget_refusal() { @refused = none }
+
 pub fn choose_next() { choose(cursor.next_gap(@tonight.current, @chosen)) }
 
 pub fn choose_previous() { choose(cursor.previous_gap(@tonight.current, @chosen)) }
@@ -121,7 +127,10 @@ fn lift(slot: Int) {
   if play(:lift(slot)) { choose(slot) }
 }
 
-pub fn erase() { lift(cursor.slot_to_erase(@tonight.current, @chosen)) }
+pub fn erase() {
+  if @is_gap_refused { return forget_refusal() }
+  lift(cursor.slot_to_erase(@tonight.current, @chosen))
+}
 
 pub fn clear() {
   if play(:clear) { choose(0) }
@@ -164,16 +173,16 @@ pub fn put_tile(id: Int, target: Int?) {
   if (displaced, source) is (some(other), some(vacated)) { lay(other, vacated) }
 }
 
-// A letter that the rack lacks leaves a gap, so that a whole answer can be typed straight through.
+// A letter that the rack lacks keeps its gap chosen, ready to be dreamed. A letter that's typed
+// next skips that gap, so that a whole answer can be typed straight through.
 pub fn type_letter(letter: Letter) {
   if @tonight.can_carry() { return carry_letter(letter) }
   if @tonight.current.is_full() { return }
-  if @tonight.current.rack.first_where(tile => tile.letter == letter)?.id is some(id) {
-    return lay(id, @chosen)
+  if @is_gap_refused { choose_next() }
+  match @tonight.current.rack.first_where(tile => tile.letter == letter)?.id {
+    some(id) => lay(id, @chosen)
+    none => @refused = letter
   }
-
-  choose_next()
-  @refused = letter
 }
 
 fn carry_letter(letter: Letter) {

@@ -12,7 +12,8 @@ pub view Masthead() {
 
   <header>
     <h1>"Dreams " <em>"Within"</em> " Dreams"</h1>
-    <nav>
+    // A click here leaves the focus on the game, so that Enter still dreams.
+    <nav on.mousedown={event.prevent_default()}>
       <button class="ghost" aria-haspopup="dialog" on.click={@shows_calendar = true}>
         <svg viewBox="-1 -1 2 2" aria-hidden="true"><Moon night={game.tonight.plan.number}/></svg>
         "Night {game.tonight.plan.number}"
