@@ -1,13 +1,16 @@
 import widgets/toasts
 import ./game
 import ./keys
+import ./leaving { LeaveQuestion }
 import ./masthead { Masthead }
 import ./morning { Morning }
 import ./moves
 import ./night { Night }
+import ./playthrough { Playthrough }
 import ./puzzle { Puzzle }
 import ./scene/nest { Nest }
 import ./scene/themes
+import ./sitting { Sitting }
 
 // The page and the solver change a night only through `moves.play`, so its claims cover them both.
 claim never uses Night.lay except [moves.play]
@@ -17,6 +20,9 @@ claim never uses Night.whisper except [moves.play]
 claim never uses Night.dream except [moves.play]
 claim never uses Night.abandon except [moves.play]
 claim never uses Night.carry except [moves.play]
+
+// The page adds a move only through a Sitting, which asks before a carried letter is lost.
+claim never uses Playthrough.play except [Sitting.play, Sitting.leave]
 
 view Page() {
   live theme = themes.of_room(game.tonight.current)
@@ -34,6 +40,7 @@ view Page() {
         if game.tonight.is_awake() { <Morning/> } else { <Puzzle/> }
       </div>
     </main>
+    if game.is_asking { <LeaveQuestion/> }
     <toasts.ToastList/>
   </div>
 }

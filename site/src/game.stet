@@ -8,18 +8,22 @@ import ./music_box
 import ./plans { Plan }
 import ./playthrough { Playthrough }
 import ./room { Room }
+import ./sitting { Sitting }
 import ./tunes
 
 const closing_time = 800ms
 
 pub live saved = storage.slot("diary", Diary {}, on.outside_change: catch_up())
 
-var playthrough = @saved.value.reopen()
+var sitting = Sitting(@saved.value.reopen())
 
-pub live tonight = @playthrough.night
+pub live tonight = @sitting.played.night
+
+// Whether the player is being asked if they really want to leave the dream.
+pub live is_asking = @sitting.is_asking
 
 // The moves that have been made tonight.
-pub live history = @playthrough.history
+pub live history = @sitting.played.history
 
 // Unless the browser has refused to save them, those are the moves that a reload would replay.
 tested claim @saved.has_failed or @saved.value.entry(@tonight.plan.number).moves == @history
@@ -46,13 +50,13 @@ pub live just_carried: Int? = if @history.last() is some(:carry(_)) {
 }
 
 fn load(take loaded: Playthrough) {
-  @playthrough = loaded
+  @sitting = Sitting(loaded)
   @closing = none
   choose(cursor.first_gap(@tonight.current))
 }
 
 fn save() {
-  played = copy @playthrough
+  played = copy @sitting.played
   @saved.change(it => it.record(played))
 
   // If that came upon another tab's save, the night has gone back to the moves that it replaced.
@@ -91,12 +95,17 @@ pub fn start_over() {
 
 fn play(move: Move) -> Bool {
   before = copy @tonight.current
-  if has_missed_moves() or not @playthrough.play(move) { return false }
+  if has_missed_moves() or not @sitting.play(move) { return false }
+  follow(move, before)
+  true
+}
+
+// Saves a move that has just been made in this room, and lets it be seen and heard.
+fn follow(move: Move, before: Room) {
   save()
   music_box.play(tunes.tune_for(move, @tonight))
   if move.descent() < 0 { close(before) }
   if move.descent() > 0 { @closing = none }
-  true
 }
 
 action close(dream: Room) {
@@ -144,9 +153,20 @@ pub fn dream(gap: Int) {
   if play(:dream(gap)) { choose(0) }
 }
 
+// Leaves the dream, or asks first if it holds a carried letter.
 pub fn abandon() {
   gap = @tonight.above.last()?.gap else return
   if play(:abandon) { choose(gap) }
+}
+
+pub fn stay() { @sitting.stay() }
+
+pub fn agree_to_leave() {
+  before = copy @tonight.current
+  gap = @tonight.above.last()?.gap else return
+  if has_missed_moves() or not @sitting.leave() { return }
+  follow(:abandon, before)
+  choose(gap)
 }
 
 fn carry(slot: Int) {

@@ -24,6 +24,14 @@ fn expect_shown(tab: BrowserTab, night: Night) {
     == night.above.map(waiting => slots_of(waiting.room, "")).join("")
 }
 
+fn leave(tab: BrowserTab, room: Room) {
+  tab.press("escape")
+  carried = room.tiles().count(tile => tile.origin is :borrowed(_))
+  if carried == 0 { return }
+  expect tab.texts(css("dialog p")).join("").starts_with("{carried} carried letter")
+  tab.click("Leave")
+}
+
 // Makes the move by the page's own controls, and in the night.
 fn make(tab: BrowserTab, edit night: Night, move: Move) {
   room = copy night.current
@@ -40,7 +48,7 @@ fn make(tab: BrowserTab, edit night: Night, move: Move) {
     :clear => tab.click("Clear")
     :whisper(_) => tab.click("Whisper")
     :dream(_) => tab.press("enter")
-    :abandon => tab.press("escape")
+    :abandon => leave(tab, room)
   }
 
   expect moves.play(edit night, move)

@@ -54,7 +54,9 @@ test "Esc puts a dragged tile back, and leaves the dream only when it's pressed 
   tab.press("escape")
   tab.pointer_up()
   expect word(tab) == "WOOD" and tab.texts(css(".tile.borrowed")) == ["O"]
+  expect tab.count(css("dialog")) == 0
   tab.press("escape")
+  tab.click("Leave")
   expect word(tab) == "WORL."
 }
 

@@ -31,7 +31,8 @@ pub view Help(on.close) {
     </ol>
     <p>
       "If you're stuck, a " <b>"whisper"</b> " tells you a gap's letter, and costs a star. "
-      "Leaving a dream costs nothing, and the same letters will open it again."
+      "Leaving a dream costs only the letters that you've carried into it, "
+      "and the same letters will open it again."
     </p>
     <p class="keys">
       "Type to spell, and to carry a letter back. "

@@ -24,6 +24,7 @@ test "a word of the player's own beats par, and an abandoned dream costs only it
   tab.click("Whisper")
   type_word(tab, "nodo")
   tab.press("escape")
+  tab.click("Leave")
   tab.click("Clear")
   type_word(tab, "prowlw")
   expect tab.texts(css(".awards li")) == ["Woke up", "1 dream, par 3", "1 whisper"]

@@ -51,6 +51,8 @@ view Controls() {
     <button
       class="ghost"
       disabled={@night.depth() == 0}
+      // If this opens the question, the focus comes back to the game afterward.
+      on.mousedown={event.prevent_default()}
       on.click={if event.click_count <= 1 { game.abandon() }}
     >
       <Icon name={icons.corner_left_up}/>

@@ -167,6 +167,15 @@ pub fn Room.slot_of(self, id: Int) -> Int? {
   @slots.find_where(slot => slot?.id == id)
 }
 
+// How many of the room's tiles were carried back from a dream, whether or not they're laid.
+pub fn Room.carried_count(self) -> Int {
+  claim result
+    == @rack.count(tile => tile.origin is :borrowed(_))
+      + @slots.count(slot => slot?.origin is some(:borrowed(_)))
+
+  (@rack + @slots.filter_map(slot => slot)).count(tile => tile.origin is :borrowed(_))
+}
+
 // The dreams that have been finished in this room, each followed by those inside it.
 pub fn Room.memories(self) -> List<Memory> {
   claim result == @remembered()
