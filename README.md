@@ -35,7 +35,7 @@ any page, Enter presses a button that has been reached with Tab.
 word or on its rack, and says how many would be lost. "Stay" has the focus, and changes nothing. A
 fresh press of Esc means Stay, one that's still held down does nothing, and other keys don't reach the
 game. If another tab makes a move in the night, the question closes without leaving. A dream with no
-carried letter is left at once. Either way its whispers are forgotten, but still cost their star.
+carried letter is left at once. A dream that's left forgets its whispers, which still cost their star.
 
 ## Limits
 
@@ -64,12 +64,14 @@ carried letter is left at once. Either way its whispers are forgotten, but still
 ## The rules that it keeps
 
 These are proved for every night and every position. The page and the solver make every move
-through `moves.play`, which the compiler checks in `app.stet`, so the rules are proved of that.
+through `moves.play`, which the compiler checks in `app.stet`, so the rules are proved of that. It
+also checks that the page's moves go through a `Sitting`, which holds the question about leaving.
 
 | Rule | Where |
 |-|-|
 | A finished dream returns exactly one letter. The chosen one fills the gap directly above, no other tile in that room changes, and nor does any room above it. An unfinished dream returns nothing. | `moves.play` |
 | Abandoning a dream restores the night as it was when the dream opened, whatever was done in it or deeper. Only its whispers still count against the stars. | `promises.stet` |
+| A move to leave a dream opens the question just when that dream holds a carried letter, and then isn't made. No move is made while the question is open. Staying changes nothing in the night, and agreeing leaves the very dream that was asked about. The count is of that dream's carried tiles. | `Sitting`, `Room.carried_count` |
 | The same gap of the same word, with the same letters laid in the same order, gives the same dream that night. | `promises.stet` |
 | Every night has a solution within the depth limit. From any position at all, a solver that makes a player's moves wakes the sleeper without starting again, and always ends. | `solver.wake` |
 | Each move that the rules allow is accepted, and does just what it should. So any tile on the rack can be laid in any slot. Any other move changes nothing, and nor does any move after waking. | `moves.play` |
@@ -106,6 +108,8 @@ through `moves.play`, which the compiler checks in `app.stet`, so the rules are 
   games that an earlier version saved are also reopened in the page.
 - That Enter dreams the gap that the advice offers. A plain model of the cursor is played beside the
   page, at every depth.
+- The question's controls: that only "Leave" agrees, where the focus is, what held and other keys do,
+  and that another tab's move closes it.
 - That a whisper shows the right letter.
 - That the same letters in another order give the same riddle and strange letters.
 - The rest of the page, which is its clicks, keys, dragging, saving and drawing. The page tests play
@@ -123,23 +127,24 @@ It's all in site/src.
 
 | Part | Files |
 |-|-|
-| The rules, which have no vars or views | `room`, `dreams`, `night`, `moves`, `playthrough`, `promises`, `solver`, `score`, `diary` |
+| The rules, which have no vars or views | `room`, `dreams`, `night`, `moves`, `playthrough`, `sitting`, `promises`, `solver`, `score`, `diary` |
 | Lemmas about tiles' ids | proofs/ |
 | The words | `letters`, `riddles`, `plans`, `dictionary`, and their text in words/ |
 | The state and the input | `game`, `cursor`, `keys`, `hand`, `music_box`, `tunes` |
-| The panel | `app`, `masthead`, `puzzle`, `trail`, `board`, `layout`, `coach`, `morning`, `calendar`, `help` |
+| The panel | `app`, `masthead`, `puzzle`, `trail`, `board`, `layout`, `coach`, `leaving`, `morning`, `calendar`, `help` |
 | The picture | scene/, starting from `nest` |
 
 A night is saved as its moves, and replayed through the rules, which pass over any that they refuse.
 
 **Before you edit the lists in words/:** a saved night has to reopen as it was left, so the dreams of
-the 28 nights are fixed. Adding, removing or moving one line of riddles.txt deals different dreams, and
-can turn a player's finished night into an unfinished one. So can an edit to nights.txt, or to how
+the 28 nights are fixed. Adding, removing or moving one line of riddles.txt can deal different dreams,
+and turn a player's finished night into an unfinished one. So can an edit to nights.txt, or to how
 rooms are made in `dreams`, `plans` and `dream_behind`. `month.tests` then fails, as it does for a
 reworded clue. Undo the edit, and don't replace its fingerprints. Words may be added to
-dictionary.txt, but don't remove one: a saved dream may have been finished with it, and no test
-would notice.
+dictionary.txt, but don't remove one: a saved dream may have been finished with it, and the tests
+don't check for that.
 
 Of Stet's parts, the page uses the look, icons, dialogs, toasts and extra/sortable's `dragging`. It
 leaves `Sortable` itself, which closes up a list where a word has to keep its gaps, and
-widgets/shortcuts, since the keys are mostly letters being typed and not commands.
+widgets/shortcuts, since the keys are mostly letters being typed and not commands. The question about
+leaving is an `AlertDialog` and not `dialog.confirm`, since it needs its own handler to ignore held keys.
