@@ -22,8 +22,28 @@ real phone.
 | Carry a letter back | Tap it in the finished word | The letter |
 | Give up on a dream | "Leave dream" | Esc |
 
-There are 28 nights. Each can earn three stars: for waking, for taking no more dreams than par, and
-for asking for no whispers. The browser keeps your place in each night, and your best stars.
+There are 28 numbered nights, and a night for every date. Each can earn three stars: for waking, for
+taking no more dreams than par, and for asking for no whispers. The browser keeps your place in each
+night, and your best stars. The calendar marks each night that has moves and is unfinished, and its
+total out of 84 counts only the 28.
+
+**Dated nights** begin on 1 January 2027, and a date's night is the same for everyone. There are 182,
+with answers that the 28 don't use. **They repeat every 182 days,** so 2 July 2027 has the night of
+1 January, but each date keeps its own moves and stars. Par is 3 on Mondays, then 4, 5, 6, 6, 9, and 10
+on Sundays. No riddle comes twice in a night that's played by its riddles, to par.
+
+**Tonight** opens the night of the device's local date, and is marked until you've woken from it. It
+follows midnight, but the night on screen stays. Earlier dates can be played, and a later one only if
+it has been opened before. Before 2027 there's no Tonight. After a dated night or night 28, the
+morning's main button opens tonight's if you haven't woken from it, and otherwise the calendar.
+
+**The streak.** A date is on time once you've woken from its night before noon on the following day.
+The streak is the unbroken run of on-time dates that ends at the latest one, and is 0 once the date
+after that run can no longer be on time. No date ever stops being on time.
+
+**A link,** such as `/?date=2027-03-01`, ends a dated night's "Copy result". It opens that night with
+the visitor's own progress, or else the page opens as usual and says why. Either way the date is taken
+out of the address, so a reload opens the night last played.
 
 **A typed letter that the rack lacks** keeps its gap chosen, in every room. Enter, "Dream this gap",
 Whisper and a tapped tile all use that gap, and the arrows move from it. A letter that's typed next
@@ -39,6 +59,8 @@ carried letter is left at once. A dream that's left forgets its whispers, which 
 
 ## Limits
 
+- **The device's clock and time zone are trusted.** Setting them forward opens later nights, and
+  setting them back lets an old date be woken from on time.
 - A saved game that can't be read starts the month afresh, with no stars and no message. One bad entry
   is enough. The old text is kept under `diary.unread`, but nothing restores it.
 - "The same letters" means laid in the same order. Another order gives the same riddle and strange
