@@ -39,3 +39,14 @@ test "a word that wasn't known when it was saved is still laid, and will now do"
   tab = reopen(unknown_anode)
   expect word(tab) == "ANODE" and rack(tab) == "RT" and tab.is_visible("Carry N back")
 }
+
+// This is from just before there were dated nights.
+const seventh_then_first: Str = embed "old_diaries/seventh_then_first.json"
+
+test "a game from before the dated nights reopens in its dream, with its stars" {
+  tab = reopen(seventh_then_first)
+  expect riddle(tab) == "The whole wide one goes round once a day"
+  expect word(tab) == "....." and rack(tab) == "PILLORTW"
+  tab.click("Night 1")
+  expect tab.is_visible("3 of 84 stars. Each night keeps your place.")
+}
