@@ -1,7 +1,8 @@
 // A night is saved as its moves, which only replay as they were played if its dreams never change.
-// So this holds the month's dreams as they were when players first saved them.
+// So this holds every night's dreams as they were when players first saved them.
 import codec
 import sha256 { Sha256 }
+import time { Date }
 import ./letters { Letter }
 import ./night { dream_behind }
 import ./plans { Plan }
@@ -62,4 +63,18 @@ test "no night's bedroom or dreams have changed, since that would spoil saved ga
   expect fixed.size == plans.all.size
   changed_nights = plans.all.filter(plan => fingerprint(plan) != fixed[plan.number - 1])
   expect changed_nights.map(plan => plan.number) == []
+}
+
+// These are for 1 January to 1 July 2027. plans.tests checks that later dates repeat them.
+const dated_fingerprints: Str = embed "words/dated_fingerprints.txt"
+
+test "no dated night's bedroom or dreams have changed either" {
+  set_time_limit(120s)
+  fixed = dated_fingerprints.lines()
+  expect fixed.size == 182
+  for line in fixed.chunks(14).list()[each(0..13)] {
+    date = Date.parse(line.cut(' ').0) else panic("a line begins with its date")
+    plan = plans.dated(date) else panic("{date} has no night")
+    expect "{date} {fingerprint(plan)}" == line
+  }
 }

@@ -1,5 +1,6 @@
-// What each night of the month has in store.
+// What each night has in store. There are the month's 28, and one for every date.
 import random
+import time { Date, DayNumber }
 import ./letters { Letter }
 import ./riddles { Riddle }
 import ./room { Room, Tile }
@@ -7,10 +8,13 @@ import ./room { Room, Tile }
 // The sleeper's own word has this many letters, and each dream's has one fewer than the last.
 pub const bedroom_size = 6
 
-// `missing` is what the bedside rack is short of. The dreams at the first two depths are short of
-// `first_gaps` and `second_gaps` letters, and the deepest dreams of none.
+// `missing` is what the bedside rack is short of, and `seed` shuffles the rest. The dreams at the
+// first two depths are short of `first_gaps` and `second_gaps` letters, and the deepest of none.
 pub data Plan {
+  // No two nights have the same number, and a night's progress is saved under it. The month's are
+  // numbered from 1, and a dated night has its date's day number.
   number: Int,
+  seed: Int,
   riddle: Riddle,
   missing: List<Letter>,
   first_gaps: Size,
@@ -20,10 +24,17 @@ pub data Plan {
 const source: Str = embed "words/nights.txt"
 pub const all: List<Plan> = parse_all(source)
 
+// The day number of 1 January 2027, which is the first date that has a night.
+pub const first_day = 20_819
+
+// The dated nights go round this list. It's a whole number of weeks, so a weekday keeps its par.
+const cycle_source: Str = embed "words/dated_nights.txt"
+const cycle: List<Plan> = parse_all(cycle_source)
+
 fn parse_all(text: Str) -> List<Plan> {
   var plans = List<Plan>()
   for index, line in text.lines() {
-    plans.push(parse(index + 1, line) else panic("a night in nights.txt can't be read"))
+    plans.push(parse(index + 1, line) else panic("a night in words/ can't be read"))
   }
 
   plans
@@ -34,6 +45,7 @@ fn parse(number: Int, line: Str) -> Plan? {
   [missing, first_gaps, second_gaps, riddle] = line.split_text(" | ").list() else return none
   Plan {
     number,
+    seed: number,
     riddle: riddles.parse(riddle),
     missing: try letters.from_text(missing),
     first_gaps: try Size.of(try first_gaps.to_int()),
@@ -41,9 +53,22 @@ fn parse(number: Int, line: Str) -> Plan? {
   }
 }
 
-// The nights are numbered from 1.
+// The night that has this number, whether it's one of the month's or a date's.
 pub fn numbered(number: Int) -> Plan? {
-  if 1 <= number <= all.size { all[number - 1] } else { none }
+  if 1 <= number <= all.size { all[number - 1] } else { on_day(try DayNumber.of(number)) }
+}
+
+pub fn dated(date: Date) -> Plan? { on_day(date.day_number()) }
+
+fn on_day(day: DayNumber) -> Plan? {
+  if day < first_day { return none }
+  Plan { ..cycle[(day - first_day) % cycle.size], number: day }
+}
+
+// This is none for the month's nights.
+pub fn Plan.date(self) -> Date? {
+  if @number < first_day { return none }
+  Date.from_day_number(try DayNumber.of(@number))
 }
 
 pub fn Plan.gaps_at(self, depth: Int) -> Size {
@@ -58,7 +83,7 @@ pub fn Plan.bedroom(self) -> Room {
   claim result.size() == bedroom_size and result.riddle == @riddle
 
   var present = letters.lacking(@riddle.answer, @missing)
-  var rng = random.new(@number)
+  var rng = random.new(@seed)
   rng.shuffle(edit present)
   Room(@riddle, List.filled_by(present.size, id => Tile {
     id,
