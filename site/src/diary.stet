@@ -1,15 +1,23 @@
-// What the browser remembers of the month.
+// What the browser remembers of every night. A night is known by its plan's number.
 import json { Json }
+import time { DayNumber }
 import ./moves { Move }
 import ./plans { Plan }
 import ./playthrough { Playthrough }
 import ./score { Stars }
+import ./streak { LocalTime }
 
 // A night's latest moves, and the most stars that it has ever earned.
 pub data Entry { moves: List<Move> = [], stars: Stars = 0 }
 Entry is Json
 
-pub data Diary { last_night: Int = 1, entries: Map<Int, Entry> = Map() }
+pub data Diary {
+  last_night: Int = 1,
+  // A night has an entry from when it's first opened.
+  entries: Map<Int, Entry> = Map(),
+  on_time: Set<DayNumber> = Set(),
+}
+
 Diary is Json
 
 pub fn Diary.entry(self, night: Int) -> Entry { @entries.get(night) else Entry {} }
@@ -28,10 +36,30 @@ pub fn Diary.record(edit self, played: Playthrough) {
   // No star is ever recorded for a sleeper who hasn't woken.
   claim played.night.is_awake() or @entry(number).stars == (old self).entry(number).stars
 
+  // Only a move makes a date on time, so reopening a finished night can't, whatever the clock says.
+  claim identical(@on_time, old @on_time)
+
   night = played.night.plan.number
   best = max(@entry(night).stars, score.earned(played))
   @entries[night] = Entry { moves: played.history, stars: best }
   @last_night = night
+}
+
+// Records a night in which a move has just been made. No move follows waking, so if the sleeper is
+// awake, that has just happened.
+pub fn Diary.record_move(edit self, played: Playthrough, now: LocalTime) {
+  spec number = played.night.plan.number
+  spec is_in_time = number >= plans.first_day and streak.can_be_on_time(number, now)
+  claim every day: DayNumber {
+    @on_time.has(day)
+      == ((old @on_time).has(day) or (day == number and played.night.is_awake() and is_in_time))
+  }
+
+  @record(played)
+  day = DayNumber.of(played.night.plan.number) else return
+  if day >= plans.first_day and played.night.is_awake() and streak.can_be_on_time(day, now) {
+    @on_time.add(day)
+  }
 }
 
 // The night as it was left.

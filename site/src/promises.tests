@@ -1,5 +1,8 @@
-import ./plans
+import time { DayNumber }
+import ./plans { Plan }
+import ./routes
 import ./solver
+import ./streak { LocalTime }
 
 // Lays the tile with id 0, which every room has, and dreams the gap beside it.
 fn sink(edit night: Night) {
@@ -31,4 +34,24 @@ test "each night of the month is reopened where it was left" {
   expect played.night.depth() == 1 and played.night.current.word().size == 1
   expect a_recorded_night_comes_back(Diary {}, played)
   expect the_last_night_is_reopened(Diary {}, played)
+}
+
+fn woken(plan: Plan) -> Playthrough { Playthrough(plan, routes.plainest(plan)) }
+
+test "a date is on time only if the move that woke from it came before noon on the next day" {
+  plan = plans.numbered(plans.first_day + 59) else panic("1 March has a night")
+  day = DayNumber(plan.number)
+  early = LocalTime { today: day + 1, is_before_noon: true }
+  late = LocalTime { ..early, is_before_noon: false }
+  var diary = Diary {}
+  diary.record_move(Playthrough(plan, [:lay(0, 0)]), early)
+  diary.record_move(woken(plans.all[0]), LocalTime { today: 1, is_before_noon: true })
+  diary.record_move(woken(plan), late)
+  diary.record(woken(plan))
+  expect diary.on_time.is_empty() and diary.entry(day).stars == 3
+
+  diary.record_move(woken(plan), early)
+  diary.record(Playthrough(plan, []))
+  diary.record_move(woken(plan), late)
+  expect diary.on_time.keys() == [day]
 }

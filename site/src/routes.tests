@@ -1,8 +1,9 @@
 // Every way to play a night by its riddles, laying all that the rack allows before each dream.
 import ./letters { Letter }
-import ./moves
+import ./moves { Move }
 import ./night { Night }
 import ./plans { Plan }
+import ./playthrough { Playthrough }
 
 // The words of the journal at the end of each route. Routes differ in which gap is dreamed next,
 // in where a tile goes if its letter comes twice, and in which missing letter is carried back.
@@ -58,4 +59,27 @@ fn ways_through(take night: Night, gap: Int, lacking: [Letter]) -> List<Night> {
   }
 
   returns
+}
+
+// The moves of one such route, which always dreams the first gap.
+pub fn plainest(plan: Plan) -> List<Move> {
+  var played = Playthrough(plan, [])
+  while not played.night.is_awake() { expect played.play(next_move(played.night)) }
+  played.history
+}
+
+fn next_move(night: Night) -> Move {
+  (room, answer) = (night.current, night.current.riddle.answer)
+  if room.is_full() and night.above.last() is some(waiting) {
+    return :carry(answer.find(waiting.room.riddle.answer[waiting.gap]) else panic("it's offered"))
+  }
+
+  gaps = List.filled_by(room.size(), slot => slot).filter(slot => room.is_gap(slot))
+  for gap in gaps {
+    if room.rack.first_where(tile => tile.letter == answer[gap]) is some(tile) {
+      return :lay(tile.id, gap)
+    }
+  }
+
+  :dream(gaps[0])
 }

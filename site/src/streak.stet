@@ -1,0 +1,71 @@
+// Which dates were woken from on time, and the runs that they make. A date is its day number.
+import time { DayNumber }
+
+// All that the rules need to know of the device's clock.
+pub data LocalTime { today: DayNumber, is_before_noon: Bool }
+
+// Whether it's still before noon on the day after this one.
+pub fn can_be_on_time(day: Int, now: LocalTime) -> Bool {
+  claim result == (half_days(now) < 2 * (day + 1) + 1)
+
+  now.today <= day or (now.today - 1 == day and now.is_before_noon)
+}
+
+// The time in half days, so that day d begins at 2d, and its noon is at 2d + 1.
+pub spec fn half_days(now: LocalTime) -> Int { 2 * now.today + Int(not now.is_before_noon) }
+
+pub fn has(on_time: Set<DayNumber>, day: Int) -> Bool {
+  DayNumber.of(day) is some(number) and on_time.has(number)
+}
+
+// Whether this many dates in a row were on time, ending with the last.
+spec fn is_run(on_time: Set<DayNumber>, last: Int, length: Int) -> Bool {
+  length >= 0 and every day in last - length + 1..=last { has(on_time, day) }
+}
+
+// Whether they were, and the date before them wasn't.
+spec fn is_whole_run(on_time: Set<DayNumber>, last: Int, length: Int) -> Bool {
+  is_run(on_time, last, length) and not has(on_time, last - length)
+}
+
+fn run_ending(on_time: Set<DayNumber>, last: DayNumber) -> Int {
+  claim is_whole_run(on_time, last, result)
+
+  var length = 0
+  while has(on_time, last - length) {
+    invariant is_run(on_time, last, length)
+
+    length += 1
+  }
+
+  length
+}
+
+// The run that ends at the latest on-time date, for as long as the next date could add to it.
+pub fn current(on_time: Set<DayNumber>, now: LocalTime) -> Int {
+  claim if on_time.is_empty() { result == 0 }
+  claim every last in on_time {
+    if every day in on_time { day <= last } {
+      if can_be_on_time(last + 1, now) { is_whole_run(on_time, last, result) } else { result == 0 }
+    }
+  }
+
+  latest = on_time.keys().max() else return 0
+  if can_be_on_time(latest + 1, now) { run_ending(on_time, latest) } else { 0 }
+}
+
+pub fn longest(on_time: Set<DayNumber>) -> Int {
+  claim result == 0 or any last in on_time { is_run(on_time, last, result) }
+  claim every last in on_time {
+    every length: Int {
+      if is_run(on_time, last, length) { length <= result }
+    }
+  }
+
+  var best = 0
+  for day in on_time {
+    if not has(on_time, day + 1) { best = max(best, run_ending(on_time, day)) }
+  }
+
+  best
+}
