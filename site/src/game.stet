@@ -1,6 +1,7 @@
 // The night that's being played, and all that the player's hands can do to it.
 import storage
 import ./cursor
+import ./device
 import ./diary { Diary }
 import ./letters { Letter }
 import ./moves { Move }
@@ -9,6 +10,7 @@ import ./plans { Plan }
 import ./playthrough { Playthrough }
 import ./room { Room }
 import ./sitting { Sitting }
+import ./streak { LocalTime }
 import ./tunes
 
 const closing_time = 800ms
@@ -18,6 +20,12 @@ pub live saved = storage.slot("diary", Diary {}, on.outside_change: catch_up())
 var sitting = Sitting(@saved.value.reopen())
 
 pub live tonight = @sitting.played.night
+
+// The night that the "Tonight" button opens, which needn't be the one that's being played.
+pub live todays_plan = plans.dated(device.today)
+
+// Whether there's such a night, and the player has yet to wake from it.
+pub live is_today_waiting = @todays_plan is some(plan) and @saved.value.entry(plan.number).stars == 0
 
 // Whether the player is being asked if they really want to leave the dream.
 pub live is_asking = @sitting.is_asking
@@ -55,9 +63,10 @@ fn load(take loaded: Playthrough) {
   choose(cursor.first_gap(@tonight.current))
 }
 
-fn save() {
+// If a move has just been made, `moved_at` is when.
+fn save(moved_at: LocalTime? = none) {
   played = copy @sitting.played
-  @saved.change(it => it.record(played))
+  @saved.change(it => if moved_at is some(now) { it.record_move(played, now) } else { it.record(played) })
 
   // If that came upon another tab's save, the night has gone back to the moves that it replaced.
   catch_up()
@@ -88,6 +97,12 @@ pub fn resume_next() {
   resume(plans.numbered(@tonight.plan.number + 1) else plans.all[0])
 }
 
+// Goes to the night of the device's date, if that has one.
+pub fn resume_today() {
+  _ = device.look()
+  resume(@todays_plan else return)
+}
+
 pub fn start_over() {
   load(Playthrough(@tonight.plan, []))
   save()
@@ -102,7 +117,7 @@ fn play(move: Move) -> Bool {
 
 // Saves a move that has just been made in this room, and lets it be seen and heard.
 fn follow(move: Move, before: Room) {
-  save()
+  save(moved_at: device.look())
   music_box.play(tunes.tune_for(move, @tonight))
   if move.descent() < 0 { close(before) }
   if move.descent() > 0 { @closing = none }

@@ -20,6 +20,25 @@ nav {
   display: flex;
 }
 
+.tonight {
+  position: relative;
+}
+
+.tonight.waiting {
+  color: var(--gold);
+}
+
+.tonight.waiting::after {
+  content: "";
+  position: absolute;
+  top: 0.3rem;
+  right: 0.15rem;
+  width: 0.45rem;
+  height: 0.45rem;
+  border-radius: 50%;
+  background: var(--gold);
+}
+
 svg {
   width: 1.1rem;
   height: 1.1rem;

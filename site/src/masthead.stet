@@ -1,6 +1,7 @@
 // The title, and the buttons that aren't part of any one night.
 import icons { Icon }
 import ./calendar { Calendar }
+import ./dates
 import ./game
 import ./help { Help }
 import ./music_box
@@ -9,15 +10,26 @@ import ./scene/moon { Moon }
 pub view Masthead() {
   var shows_calendar = false
   var shows_help = false
+  live plan = game.tonight.plan
 
   <header>
     <h1>"Dreams " <em>"Within"</em> " Dreams"</h1>
     // A click here leaves the focus on the game, so that Enter still dreams.
     <nav on.mousedown={event.prevent_default()}>
       <button class="ghost" aria-haspopup="dialog" on.click={@shows_calendar = true}>
-        <svg viewBox="-1 -1 2 2" aria-hidden="true"><Moon night={game.tonight.plan.number}/></svg>
-        "Night {game.tonight.plan.number}"
+        <svg viewBox="-1 -1 2 2" aria-hidden="true"><Moon night={@plan.number}/></svg>
+        if @plan.date() is some(date) { {dates.short(date)} } else { "Night {@plan.number}" }
       </button>
+      if game.todays_plan is not none {
+        <button
+          class="ghost tonight"
+          class.waiting={game.is_today_waiting}
+          aria-description={if game.is_today_waiting { "Not yet woken from" }}
+          on.click={game.resume_today()}
+        >
+          "Tonight"
+        </button>
+      }
       <button
         class="ghost"
         aria-label="How to play"

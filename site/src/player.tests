@@ -1,7 +1,12 @@
 // What the page tests do and see, in a player's terms.
 import json
-import test_tabs { BrowserTab, css, open_blank_tab, role }
+import test_tabs { BrowserTab, css, open_blank_tab, role, wait }
+import time { Date }
 import ./diary { Diary }
+import ./moves { Move }
+import ./night { Night }
+import ./plans { Plan }
+import ./routes
 
 // The sound is off, since it would move the test to Chromium, which is slower.
 pub fn open_night(number: Int) -> BrowserTab {
@@ -10,6 +15,56 @@ pub fn open_night(number: Int) -> BrowserTab {
   tab.store(:local, "diary", json.encode(Diary { last_night: number }))
   tab.visit("/")
   tab
+}
+
+pub const london = "Europe/London"
+pub const honolulu = "Pacific/Honolulu"
+
+// A test begins at 09:00 UTC on Monday 1 March 2027. Tabs in the same browser share their storage.
+pub fn open_in(zone: Str, address: Str = "/", browser: Str = "tab") -> BrowserTab {
+  tab = open_blank_tab(browser: browser)
+  tab.set_time_zone(zone)
+  tab.store(:local, "sound", "false")
+  tab.visit(address)
+  tab
+}
+
+// Waits until a time such as "03-04T11:59", in 2027 and in UTC.
+pub fn wait_until(when: Str) {
+  wait((time.parse("2027-{when}:00Z") else panic("it isn't a time")) - Clock.now())
+}
+
+// The night of a date such as "03-04", in 2027.
+pub fn night_of(day: Str) -> Plan {
+  plans.dated(Date.parse("2027-{day}") else panic("it isn't a date")) else panic("it has no night")
+}
+
+// The night's number or date, as the masthead shows it.
+pub fn night_name(tab: BrowserTab) -> Text { tab.texts(css("nav button:first-child")).join("") }
+
+pub fn is_tonight_marked(tab: BrowserTab) -> Bool { tab.count(css(".tonight.waiting")) == 1 }
+
+// Plays the night's plainest route by the keyboard, or just the moves from one place to another.
+pub fn answer_riddles(tab: BrowserTab, plan: Plan, from: Int = 0, to: Int? = none) {
+  var night = Night(plan)
+  route = routes.plainest(plan)
+  for index, move in route[..to else route.size] {
+    if index >= from { press_keys_for(tab, night, move) }
+    expect moves.play(edit night, move)
+  }
+}
+
+fn press_keys_for(tab: BrowserTab, night: Night, move: Move) {
+  if move is :lay(_, gap) | :dream(gap) {
+    while not chosen_gap(tab).starts_with("Gap {gap + 1}") { tab.press("right") }
+  }
+
+  match move {
+    :lay(id, _) => tab.press("{Char(night.current.tiles()[id].letter)}")
+    :carry(slot) => tab.press("{Char(night.current.word()[slot])}")
+    :dream(_) => tab.press("enter")
+    else => panic("a route has no other moves")
+  }
 }
 
 pub fn type_word(tab: BrowserTab, word: Str) {

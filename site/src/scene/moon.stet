@@ -1,4 +1,5 @@
-// The month has a night for each phase of the moon, which is full halfway through.
+// The month has a night for each phase of the moon, which is full halfway through. The dated
+// nights go round the same phases.
 import math { tau }
 import ../plans
 
@@ -11,7 +12,8 @@ pub view Moon(night: Int) {
 // The lit part lies between one edge of the disc and half an ellipse.
 fn lit_part(night: Int) -> Text {
   // The month starts and ends a little way from the new moon, so that there's always one to see.
-  age = (F64(night) + 3.0) / F64(plans.all.size + 7)
+  phase = (night - 1) % plans.all.size + 1
+  age = (F64(phase) + 3.0) / F64(plans.all.size + 7)
   bulge = (age * tau).cos()
   is_waxing = age < 0.5
   edge_sweep = if is_waxing { 1 } else { 0 }
@@ -21,4 +23,5 @@ fn lit_part(night: Int) -> Text {
 
 expect lit_part(1) == "M0 -1A1 1 0 0 1 0 1A0.75 1 0 0 0 0 -1Z"
 expect lit_part(14) == "M0 -1A1 1 0 0 1 0 1A1.00 1 0 0 1 0 -1Z"
+expect lit_part(28 * 744 + 14) == lit_part(14)
 expect lit_part(28) == "M0 -1A1 1 0 0 0 0 1A0.75 1 0 0 1 0 -1Z"
