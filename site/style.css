@@ -18,6 +18,10 @@ dialog {
   background: #1d1945;
 }
 
+dialog.calendar {
+  width: min(50rem, 100vw - 1.5rem);
+}
+
 dialog h2 {
   font: italic 400 1.7rem / 1.2 var(--font-heading);
 }

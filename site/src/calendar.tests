@@ -1,12 +1,7 @@
 import test_tabs { BrowserTab, css, open_blank_tab, open_tab, wait }
-import ./player { chosen_gap, descend, riddle, type_word, wake_up, word }
+import ./player { chosen_gap, descend, go_to, riddle, type_word, wake_up, word }
 
 with test_tabs
-
-fn go_to(tab: BrowserTab, night: Str) {
-  tab.click(css("nav button:first-child"))
-  tab.click(night)
-}
 
 test "a reload keeps the sleeper in the same dream" {
   tab = open_tab("/")
@@ -25,7 +20,7 @@ test "each night keeps its place, and the last one played is reopened" {
   go_to(tab, "Night 3, 0 stars")
   tab.reload()
   expect riddle(tab) == "It whistles when it's time for tea" and tab.is_visible("Night 3")
-  go_to(tab, "Night 1, 0 stars")
+  go_to(tab, "Night 1, 0 stars, begun")
   type_word(tab, "lo")
   expect word(tab) == "PILLO."
 }
@@ -96,7 +91,7 @@ test "a tab that has missed another's moves catches up, and doesn't play over th
   save_unheard(tab, `[1,{"moves":[{"dream":5}]}]`)
   type_word(tab, "l")
   expect word(tab) == "....."
-  go_to(tab, "Night 1, 0 stars")
+  go_to(tab, "Night 1, 0 stars, begun")
   tab.reload()
   expect word(tab) == "....."
 }
@@ -106,7 +101,7 @@ test "a missed save of another night doesn't undo a move in this one" {
   save_unheard(tab, `[3,{"stars":2,"moves":[{"dream":0}]}]`)
   type_word(tab, "p")
   expect word(tab) == "P....."
-  go_to(tab, "Night 3, 2 stars")
+  go_to(tab, "Night 3, 2 stars, begun")
   expect word(tab) == "....."
 }
 

@@ -1,6 +1,6 @@
 // What the browser remembers of every night. A night is known by its plan's number.
 import json { Json }
-import time { DayNumber }
+import time { Date, DayNumber }
 import ./moves { Move }
 import ./plans { Plan }
 import ./playthrough { Playthrough }
@@ -65,6 +65,24 @@ pub fn Diary.record_move(edit self, played: Playthrough, now: LocalTime) {
 // The night as it was left.
 pub fn Diary.resume(self, plan: Plan) -> Playthrough {
   Playthrough(plan, @entry(plan.number).moves)
+}
+
+// Whether a night has moves, and is unfinished.
+pub fn Diary.is_begun(self, plan: Plan) -> Bool {
+  not @entry(plan.number).moves.is_empty() and not @resume(plan).night.is_awake()
+}
+
+// A date's night, unless it has none, or it hasn't come yet and has never been opened.
+pub fn Diary.playable(self, date: Date, now: LocalTime) -> Plan? {
+  plan = try plans.dated(date)
+  if plan.number <= now.today or @entries.has(plan.number) { plan } else { none }
+}
+
+// The latest date that can be played, if any can.
+pub fn Diary.last_playable(self, now: LocalTime) -> Date? {
+  opened = @entries.keys().filter_map(number => DayNumber.of(number))
+  last = try (opened + [now.today]).max()
+  if last >= plans.first_day { Date.from_day_number(last) } else { none }
 }
 
 // The night that was played last.

@@ -49,4 +49,6 @@ test "a game from before the dated nights reopens in its dream, with its stars" 
   expect word(tab) == "....." and rack(tab) == "PILLORTW"
   tab.click("Night 1")
   expect tab.is_visible("3 of 84 stars. Each night keeps your place.")
+  expect tab.is_visible("Night 1, 0 stars, begun") and tab.is_visible("Night 7, 3 stars")
+  expect tab.texts(css(".runs")) == ["Streak 0 · Longest run 0"]
 }

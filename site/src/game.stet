@@ -25,7 +25,8 @@ pub live tonight = @sitting.played.night
 pub live todays_plan = plans.dated(device.today)
 
 // Whether there's such a night, and the player has yet to wake from it.
-pub live is_today_waiting = @todays_plan is some(plan) and @saved.value.entry(plan.number).stars == 0
+pub live is_today_waiting =
+  @todays_plan is some(plan) and @saved.value.entry(plan.number).stars == 0
 
 // Whether the player is being asked if they really want to leave the dream.
 pub live is_asking = @sitting.is_asking
@@ -66,7 +67,11 @@ fn load(take loaded: Playthrough) {
 // If a move has just been made, `moved_at` is when.
 fn save(moved_at: LocalTime? = none) {
   played = copy @sitting.played
-  @saved.change(it => if moved_at is some(now) { it.record_move(played, now) } else { it.record(played) })
+  @saved.change(it => if moved_at is some(now) {
+    it.record_move(played, now)
+  } else {
+    it.record(played)
+  })
 
   // If that came upon another tab's save, the night has gone back to the moves that it replaced.
   catch_up()

@@ -8,7 +8,6 @@ import ./music_box
 import ./scene/moon { Moon }
 
 pub view Masthead() {
-  var shows_calendar = false
   var shows_help = false
   live plan = game.tonight.plan
 
@@ -16,7 +15,7 @@ pub view Masthead() {
     <h1>"Dreams " <em>"Within"</em> " Dreams"</h1>
     // A click here leaves the focus on the game, so that Enter still dreams.
     <nav on.mousedown={event.prevent_default()}>
-      <button class="ghost" aria-haspopup="dialog" on.click={@shows_calendar = true}>
+      <button class="ghost" aria-haspopup="dialog" on.click={calendar.open()}>
         <svg viewBox="-1 -1 2 2" aria-hidden="true"><Moon night={@plan.number}/></svg>
         if @plan.date() is some(date) { {dates.short(date)} } else { "Night {@plan.number}" }
       </button>
@@ -48,6 +47,6 @@ pub view Masthead() {
       </button>
     </nav>
   </header>
-  if @shows_calendar { <Calendar on.close={@shows_calendar = false}/> }
+  if calendar.is_open { <Calendar/> }
   if @shows_help { <Help on.close={@shows_help = false}/> }
 }

@@ -31,7 +31,8 @@ pub fn open_in(zone: Str, address: Str = "/", browser: Str = "tab") -> BrowserTa
 
 // Waits until a time such as "03-04T11:59", in 2027 and in UTC.
 pub fn wait_until(when: Str) {
-  wait((time.parse("2027-{when}:00Z") else panic("it isn't a time")) - Clock.now())
+  moment = time.parse("2027-{when}:00Z") else panic("it isn't a time")
+  wait(Duration.from_ms(moment.ms() - Clock.now().ms()))
 }
 
 // The night of a date such as "03-04", in 2027.
@@ -41,6 +42,13 @@ pub fn night_of(day: Str) -> Plan {
 
 // The night's number or date, as the masthead shows it.
 pub fn night_name(tab: BrowserTab) -> Text { tab.texts(css("nav button:first-child")).join("") }
+
+pub fn open_calendar(tab: BrowserTab) { tab.click(css("nav button:first-child")) }
+
+pub fn go_to(tab: BrowserTab, night: Str) {
+  open_calendar(tab)
+  tab.click(night)
+}
 
 pub fn is_tonight_marked(tab: BrowserTab) -> Bool { tab.count(css(".tonight.waiting")) == 1 }
 

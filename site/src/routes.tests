@@ -20,7 +20,9 @@ fn ways_to_answer(night: Night) -> List<Night> {
   for gaps in ways_to_leave_gaps(answer, lacking) {
     laid = lay_around(night, gaps)
     if gaps.is_empty() { ends.push(laid) }
-    for gap in gaps { ends += ways_through(laid, gap, lacking).flat_map(ways_to_answer) }
+    for gap in gaps {
+      ends += ways_through(laid, gap, lacking).flat_map(ways_to_answer)
+    }
   }
 
   ends

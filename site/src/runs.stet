@@ -1,0 +1,13 @@
+// The line that gives the player's streak, and their longest run.
+import ./device
+import ./game
+import ./streak
+
+pub view Runs() {
+  live on_time = game.saved.value.on_time
+
+  <p class="runs">
+    "Streak " <b>{streak.current(@on_time, device.now)}</b>
+    " · Longest run " <b>{streak.longest(@on_time)}</b>
+  </p>
+}

@@ -1,0 +1,204 @@
+// The dated nights in the calendar, and the streak that they make.
+import clock { FakeClock }
+import test_tabs { BrowserTab, css, open_blank_tab, wait }
+import ./player {
+  answer_riddles, go_to, honolulu, london, night_name, night_of, open_calendar, open_in, rack,
+  riddle, type_word, wait_until, wake_up, word,
+}
+
+with test_tabs
+
+fn runs_in_calendar(tab: BrowserTab) -> Text {
+  open_calendar(tab)
+  text = tab.texts(css("dialog .runs")).join("")
+  tab.click("Close")
+  text
+}
+
+// Waits until a time such as "03-02T09:00", and wakes from that date's night.
+fn wake_on_the_day(tab: BrowserTab, when: Str) {
+  wait_until(when)
+  tab.click("Tonight")
+  answer_riddles(tab, night_of(when[..5]))
+}
+
+fn two_days_running() -> BrowserTab {
+  tab = open_in(london)
+  for when in ["03-01T10:00", "03-02T10:00"] { wake_on_the_day(tab, when) }
+  tab
+}
+
+test "a first waking starts a streak, and adds nothing to the month's total" {
+  tab = open_in(london)
+  expect runs_in_calendar(tab) == "Streak 0 · Longest run 0"
+  wake_on_the_day(tab, "03-01T09:01")
+  expect runs_in_calendar(tab) == "Streak 1 · Longest run 1"
+  open_calendar(tab)
+  expect tab.is_visible("0 of 84 stars. Each night keeps your place.")
+  expect tab.is_visible("1 March 2027, 3 stars, on time")
+  expect tab.texts(css(".dates .on-time .stars")) == ["★★★"]
+}
+
+test "a streak ends at noon, and a waking after that earns only stars" {
+  tab = two_days_running()
+  wait_until("03-04T11:59")
+  open_calendar(tab)
+  expect tab.texts(css("dialog .runs")) == ["Streak 2 · Longest run 2"]
+  wait(1m)
+  expect tab.texts(css("dialog .runs")) == ["Streak 0 · Longest run 2"]
+  tab.click("3 March 2027, 0 stars")
+  answer_riddles(tab, night_of("03-03"))
+  expect runs_in_calendar(tab) == "Streak 0 · Longest run 2"
+  wake_on_the_day(tab, "03-04T12:30")
+  expect runs_in_calendar(tab) == "Streak 1 · Longest run 2"
+  open_calendar(tab)
+  expect tab.is_visible("3 March 2027, 3 stars") and tab.count(css(".dates .on-time")) == 3
+}
+
+test "yesterday's night joins two runs before noon, and playing it again shortens neither" {
+  tab = two_days_running()
+  wake_on_the_day(tab, "03-04T09:00")
+  expect runs_in_calendar(tab) == "Streak 1 · Longest run 2"
+  wait(30m)
+  go_to(tab, "3 March 2027, 0 stars")
+  answer_riddles(tab, night_of("03-03"))
+  expect runs_in_calendar(tab) == "Streak 4 · Longest run 4"
+  tab.click("Play again")
+  tab.reload()
+  expect runs_in_calendar(tab) == "Streak 4 · Longest run 4"
+  wait_until("03-04T15:00")
+  go_to(tab, "3 March 2027, 3 stars, on time")
+  answer_riddles(tab, night_of("03-03"))
+  expect runs_in_calendar(tab) == "Streak 4 · Longest run 4"
+}
+
+test "a night that's begun before midnight is marked, comes back, and is still on time" {
+  tab = open_in(london)
+  wait_until("03-01T23:59")
+  tab.click("Tonight")
+  answer_riddles(tab, night_of("03-01"), to: 7)
+  before = (riddle(tab), word(tab), rack(tab))
+  expect tab.count(css(".trail li")) == 1 and tab.count(css(".tile.laid")) == 1
+  wait(2m)
+  tab.click("Tonight")
+  open_calendar(tab)
+  expect tab.is_visible("2 March 2027, 0 stars") and tab.count(css(".dates .begun")) == 1
+  tab.click("1 March 2027, 0 stars, begun")
+  expect (riddle(tab), word(tab), rack(tab)) == before
+  wait_until("03-02T00:10")
+  answer_riddles(tab, night_of("03-01"), from: 7)
+  expect runs_in_calendar(tab) == "Streak 1 · Longest run 1"
+}
+
+test "a late waking isn't made on time by reopening it where noon hasn't come" {
+  first = open_in(london)
+  wait_until("03-02T12:00")
+  go_to(first, "1 March 2027, 0 stars")
+  answer_riddles(first, night_of("03-01"))
+  first.close()
+  tab = open_in(honolulu)
+  go_to(tab, "1 March 2027, 3 stars")
+  expect tab.is_visible("Good morning") and runs_in_calendar(tab) == "Streak 0 · Longest run 0"
+}
+
+test "a waking that couldn't be saved is still on time when saving works again" {
+  tab = open_in(london)
+  tab.click("Tonight")
+  tab.set_storage_full(true)
+  answer_riddles(tab, night_of("03-01"))
+  wait_until("03-02T13:00")
+  tab.set_storage_full(false)
+  tab.click("Tonight")
+  tab.reload()
+  expect runs_in_calendar(tab) == "Streak 1 · Longest run 1"
+}
+
+test "two tabs that wake from two dates at once keep both on time" {
+  (first, second) = (open_in(london), open_in(london))
+  open_calendar(second)
+  second.click("Previous month")
+  second.click("28 February 2027, 0 stars")
+  first.click("Tonight")
+  for step in 0..5 {
+    answer_riddles(first, night_of("03-01"), from: step, to: step + 1)
+    answer_riddles(second, night_of("02-28"), from: step, to: step + 1)
+  }
+
+  answer_riddles(first, night_of("03-01"), from: 5)
+  answer_riddles(second, night_of("02-28"), from: 5)
+  wait(1s)
+  for tab in [first, second] { expect runs_in_calendar(tab) == "Streak 2 · Longest run 2" }
+}
+
+test "a numbered night is marked while it's unfinished, even if it has stars" {
+  tab = open_in(london)
+  wake_up(tab)
+  go_to(tab, "Night 1, 3 stars")
+  tab.click("Play again")
+  go_to(tab, "Night 1, 3 stars")
+  type_word(tab, "p")
+  go_to(tab, "Night 1, 3 stars, begun")
+  expect word(tab) == "P....."
+}
+
+test "the months turn from January 2027 to today's, and a later date can't be chosen" {
+  tab = open_in(honolulu)
+  open_calendar(tab)
+  for button in ["Next month", "Previous month", "Previous month"] {
+    tab.fire_event(button, "click")
+  }
+
+  expect tab.texts(css(".pager h3")) == ["January 2027"] and tab.count(css(".dates button")) == 31
+  expect tab.is_disabled("Previous month")
+  tab.click("Next month")
+  expect tab.texts(css(".pager h3")) == ["February 2027"] and tab.is_disabled("Next month")
+  expect tab.count(css(".dates button:enabled")) == 28
+}
+
+test "a later date that has been opened can still be chosen, and the next can't" {
+  first = open_in(london)
+  first.click("Tonight")
+  type_word(first, "w")
+  first.close()
+  tab = open_in(honolulu)
+  tab.click("Tonight")
+  open_calendar(tab)
+  tab.click("Next month")
+  expect tab.is_disabled("2 March 2027, still to come")
+  tab.click("1 March 2027, 0 stars, begun")
+  expect night_name(tab) == "1 Mar 2027" and word(tab) == "W....."
+}
+
+test "turning the months keeps the focus, so that no key reaches the game or picks a night" {
+  tab = open_in(london)
+  tab.click("Tonight")
+  tab.press("enter")
+  open_calendar(tab)
+  expect tab.is_focused("1 March 2027, 0 stars, begun")
+  for button in ["Previous month", "Next month"] { tab.press_in(button, "enter") }
+  expect tab.is_focused("Next month")
+  tab.press("escape")
+  expect tab.count(css("dialog")) == 0 and word(tab) == "....."
+}
+
+test "a device that thinks it's 1970 keeps its opened dates and its streak"
+    with Clock = FakeClock { ms: 400_000_000 } {
+  tab = open_in(london)
+  open_calendar(tab)
+  expect tab.is_visible("These begin on 1 January 2027.") and not tab.is_visible("Tonight")
+  tab.store(:local, "diary", `{"entries":[[20878,{"stars":2}]],"on_time":[20878]}`)
+  wait(1s)
+  expect tab.texts(css(".runs")) == ["Streak 1 · Longest run 1"]
+  expect tab.count(css(".dates button:enabled")) == 1
+  tab.click("1 March 2027, 2 stars, on time")
+  expect night_name(tab) == "1 Mar 2027"
+}
+
+test "each date stands under its weekday" {
+  tab = open_in(london)
+  open_calendar(tab)
+  for _ in 0..2 { tab.click("Previous month") }
+  (date, weekday) = each(("1 January", "Fri"), ("4 January", "Mon"), ("31 January", "Sun"))
+  expect tab.bounding_box("{date} 2027, 0 stars").x
+    == tab.bounding_box(css(".weekday", text: weekday)).x
+}
