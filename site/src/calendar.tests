@@ -168,7 +168,7 @@ test "the game goes on when nothing can be saved" {
   expect tab.is_visible("Good morning")
 }
 
-test "the last night's morning leads back to the first" {
+test "the last night's morning leads to tonight's" {
   set_time_limit(120s)
   tab = open_blank_tab()
   tab.store(:local, "diary", `{"last_night":28,"entries":[]}`)
@@ -186,8 +186,8 @@ test "the last night's morning leads back to the first" {
   }
 
   expect tab.is_visible("15 dreams, par 15")
-  tab.click("Back to the first night")
-  expect riddle(tab) == "Full of feathers, and under your head"
+  tab.click("Play tonight's")
+  expect riddle(tab) == "The tree that weeps by the river"
 }
 
 test "the calendar, the window and the masthead all show the night's own moon" {

@@ -98,10 +98,6 @@ pub fn resume(plan: Plan) {
   save()
 }
 
-pub fn resume_next() {
-  resume(plans.numbered(@tonight.plan.number + 1) else plans.all[0])
-}
-
 // Goes to the night of the device's date, if that has one.
 pub fn resume_today() {
   _ = device.look()

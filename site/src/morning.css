@@ -10,6 +10,11 @@ h2 {
   text-align: center;
 }
 
+.morning :global(.runs) {
+  margin: 0;
+  text-align: center;
+}
+
 ul,
 ol {
   margin: 0;

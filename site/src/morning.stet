@@ -1,11 +1,35 @@
 // The panel at the end of a night, with its stars and the dreams that it took.
 import icons { Icon }
 import widgets/toasts
+import ./calendar
+import ./device
 import ./game
 import ./letters
-import ./plans { bedroom_size }
+import ./plans { Plan, bedroom_size }
 import ./room { Memory }
+import ./runs { Runs }
 import ./score
+
+// Where the morning's main button leads.
+type Onward = next_night(Plan) | todays_night | calendar
+
+// The month's nights are numbered from 1, so a night's number is the next one's place in the list.
+live onward: Onward = if plans.all.get(game.tonight.plan.number) is some(next) {
+  :next_night(next)
+} else if game.is_today_waiting {
+  :todays_night
+} else {
+  :calendar
+}
+
+fn go_on() {
+  _ = device.look()
+  match @onward {
+    :next_night(plan) => game.resume(plan)
+    :todays_night => game.resume_today()
+    :calendar => calendar.open()
+  }
+}
 
 pub view Morning() {
   live night = game.tonight
@@ -22,6 +46,7 @@ pub view Morning() {
         {@result.whispers.with_noun("whisper", "whispers")}
       </Award>
     </ul>
+    if @night.plan.date() is not none { <Runs/> }
     <div class="journal">
       <h3>{letters.capitals(@night.current.word())}</h3>
       <ol aria-label="The night's dreams">
@@ -29,9 +54,13 @@ pub view Morning() {
       </ol>
     </div>
     <div class="controls">
-      <button class="leading ready" autofocus on.click={game.resume_next()}>
+      <button class="leading ready" autofocus on.click={go_on()}>
         <Icon name={icons.moon}/>
-        if @night.plan.number < plans.all.size { "Next night" } else { "Back to the first night" }
+        match @onward {
+          :next_night(_) => "Next night"
+          :todays_night => "Play tonight's"
+          :calendar => "Choose a night"
+        }
       </button>
       <button class="ghost" on.click={game.start_over()}>
         <Icon name={icons.rotate_ccw}/>"Play again"

@@ -1,5 +1,10 @@
+import clock { FakeClock }
 import test_tabs { BrowserTab, css, open_tab, wait }
-import ./player { descend, riddle, type_word, wake_up, word }
+import ./plans
+import ./player {
+  answer_riddles, descend, london, night_name, night_of, open_in, riddle, save_finished, type_word,
+  wait_until, wake_up, word,
+}
 
 with test_tabs
 
@@ -70,4 +75,65 @@ test "the morning leads to the same night again, or to the next" {
   expect riddle(tab) == "It gets shorter the longer it burns"
   type_word(tab, "candle")
   expect word(tab) == ".ANDLE"
+}
+
+test "tonight's morning shows the streak, and leads to the calendar" {
+  tab = open_in(london)
+  tab.click("Tonight")
+  answer_riddles(tab, night_of("03-01"))
+  expect tab.texts(css(".morning .runs")) == ["Streak 1 · Longest run 1"]
+  expect tab.is_focused("Choose a night")
+  tab.press("enter")
+  tab.click("Night 2, 0 stars")
+  type_word(tab, "candle")
+  tab.press("enter")
+  expect word(tab) == "....."
+}
+
+test "a waking after midnight leads on to the new date" {
+  tab = open_in(london)
+  tab.click("Tonight")
+  wait_until("03-02T00:10")
+  answer_riddles(tab, night_of("03-01"))
+  expect tab.texts(css(".morning .runs")) == ["Streak 1 · Longest run 1"]
+  tab.click("Play tonight's")
+  expect night_name(tab) == "2 Mar 2027" and word(tab) == "......"
+}
+
+test "night 28 and an earlier date lead to tonight's until it's woken from, and then to the calendar" {
+  plan = each(plans.all[27], night_of("02-10"))
+  tab = open_in(london)
+  save_finished(tab, plan)
+  expect tab.is_visible("Play tonight's")
+  expect tab.count(css(".morning .runs")) == Int(plan.number != 28)
+  save_finished(tab, night_of("03-01"))
+  save_finished(tab, plan)
+  tab.click("Choose a night")
+  expect tab.is_visible("A month of nights")
+  tab.click("Close")
+  wait_until("03-02T00:00")
+  tab.click("Play tonight's")
+  expect night_name(tab) == "2 Mar 2027"
+}
+
+test "night 27 still leads to night 28" {
+  tab = open_in(london)
+  save_finished(tab, plans.all[26])
+  tab.click("Next night")
+  expect night_name(tab) == "Night 28"
+}
+
+test "before 2027, night 28 leads to the calendar"
+    with Clock = FakeClock { ms: 1_790_000_000_000 } {
+  tab = open_in(london)
+  save_finished(tab, plans.all[27])
+  tab.click("Choose a night")
+  expect tab.is_visible("These begin on 1 January 2027.")
+}
+
+test "the pars of 22 to 28 February rise through the week" {
+  (day, par) = each((22, 3), (23, 4), (24, 5), (25, 6), (26, 6), (27, 9), (28, 10))
+  tab = open_in(london)
+  save_finished(tab, night_of("02-{day}"))
+  expect awards(tab) == ["Woke up", "{par} dreams, par {par}", "0 whispers"]
 }

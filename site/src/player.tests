@@ -6,6 +6,7 @@ import ./diary { Diary }
 import ./moves { Move }
 import ./night { Night }
 import ./plans { Plan }
+import ./playthrough { Playthrough }
 import ./routes
 
 // The sound is off, since it would move the test to Chromium, which is slower.
@@ -48,6 +49,14 @@ pub fn open_calendar(tab: BrowserTab) { tab.click(css("nav button:first-child"))
 pub fn go_to(tab: BrowserTab, night: Str) {
   open_calendar(tab)
   tab.click(night)
+}
+
+// Saves a night as woken from, and as the one that was played last.
+pub fn save_finished(tab: BrowserTab, plan: Plan) {
+  var diary = json.decode<Diary>(tab.stored(:local, "diary") else "\{}")
+  diary.record(Playthrough(plan, routes.plainest(plan)))
+  tab.store(:local, "diary", json.encode(diary))
+  tab.reload()
 }
 
 pub fn is_tonight_marked(tab: BrowserTab) -> Bool { tab.count(css(".tonight.waiting")) == 1 }
