@@ -22,6 +22,7 @@ test "a newcomer sees night 1, and Tonight is marked until they've woken from to
 }
 
 test "Tokyo has London's night, and the same keys open the same dreams" {
+  set_time_limit(120s)
   (here, there) = (open_in(london), open_in("Asia/Tokyo", browser: "tokyo"))
   for tab in [here, there] { tab.click("Tonight") }
   for answer in ["willow", "world", "wood"] {

@@ -5,6 +5,7 @@ import ./calendar
 import ./device
 import ./game
 import ./letters
+import ./links
 import ./plans { Plan, bedroom_size }
 import ./room { Memory }
 import ./runs { Runs }
@@ -65,7 +66,7 @@ pub view Morning() {
       <button class="ghost" on.click={game.start_over()}>
         <Icon name={icons.rotate_ccw}/>"Play again"
       </button>
-      <button class="ghost" on.click={share(score.summary(@night, @result))}>
+      <button class="ghost" on.click={share(score.summary(@night, @result), @night.plan)}>
         <Icon name={icons.clipboard_copy}/>
         "Copy result"
       </button>
@@ -73,9 +74,10 @@ pub view Morning() {
   </section>
 }
 
-action share(text: Text) {
+action share(summary: Text, plan: Plan) {
   skip if running
 
+  text = if plan.date() is some(date) { "{summary}\n{links.to(date)}" } else { summary }
   if await Clipboard.write(text) {
     toasts.show("Copied, without giving any words away.", kind: :success)
   } else {

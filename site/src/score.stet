@@ -1,4 +1,5 @@
 // How well a night went.
+import ./dates
 import ./moves { Move }
 import ./night { Night }
 import ./playthrough { Playthrough }
@@ -38,7 +39,8 @@ pub fn earned(played: Playthrough) -> Stars {
 
 // The night's story for a friend, with a line for each dream. It gives no word away.
 pub fn summary(night: Night, score: Score) -> Text {
-  var text = "Dreams Within Dreams, night {night.plan.number} {"⭐".repeat(score.stars())}\n"
+  name = night.plan.date().map(dates.long) else "night {night.plan.number}"
+  var text = "Dreams Within Dreams, {name} {"⭐".repeat(score.stars())}\n"
   text.add("🟨".repeat(night.current.size()))
   for memory in night.current.memories() {
     square = if memory.is_lucid { "🟦" } else { "🟪" }

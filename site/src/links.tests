@@ -1,0 +1,99 @@
+import test_tabs { BrowserTab, css }
+import ./letters
+import ./player {
+  answer_riddles, go_to, honolulu, london, night_name, night_of, open_calendar, open_in, riddle,
+  type_word, word,
+}
+import ./playthrough { Playthrough }
+import ./routes
+import ./score
+
+with test_tabs
+
+const first_of_march = "/?date=2027-03-01"
+
+fn notices(tab: BrowserTab) -> Text { tab.texts(css(".toast")).join("").replace(" ×", "") }
+
+test "a dated night's result gives its date, and ends with a link that opens it for a friend" {
+  set_time_limit(120s)
+  tab = open_in(london)
+  tab.click("Tonight")
+  answer_riddles(tab, night_of("03-01"))
+  tab.click("Copy result")
+  (story, some(link)) = (tab.copied() else "").cut_last('\n') else panic("nothing was copied")
+  expect story
+    == "Dreams Within Dreams, 1 March 2027 ⭐⭐⭐\n🟨🟨🟨🟨🟨🟨\n💤🟨🟪🟪🟪🟪\n💤💤🟪🟪🟪🟨\n💤💤💤🟪🟨🟪"
+  [scheme, "", host, query] = link.split('/').list() else panic("it isn't a whole address")
+  expect scheme.starts_with("http") and host != "" and "/{query}" == first_of_march
+
+  friend = open_in(london, "/{query}", browser: "friend")
+  expect night_name(friend) == "1 Mar 2027" and word(friend) == "......" and notices(friend) == ""
+}
+
+test "no dated night's result has any of its words in it" {
+  for day in 0..364 {
+    plan = plans.numbered(plans.first_day + day) else panic("it has a night")
+    played = Playthrough(plan, routes.plainest(plan))
+    text = score.summary(played.night, score.of(played.night, played.history)).upper_ascii()
+    words = played.night.current.memories().map(memory => memory.word) + [plan.riddle.answer]
+    expect words.map(letters.capitals).filter(word => text.contains(word)) == []
+  }
+}
+
+test "a reload stays on a link's night, or on the one that was gone to since" {
+  tab = open_in(london, first_of_march)
+  tab.reload()
+  expect night_name(tab) == "1 Mar 2027"
+  go_to(tab, "Night 4, 0 stars")
+  type_word(tab, "win")
+  tab.reload()
+  expect night_name(tab) == "Night 4" and word(tab) == "WIN..."
+}
+
+test "a link opens the visitor's own progress, and leaves their other nights alone" {
+  tab = open_in(london, first_of_march)
+  type_word(tab, "wi")
+  go_to(tab, "Night 1, 0 stars")
+  type_word(tab, "pil")
+  tab.visit(first_of_march + "&from=a_friend")
+  expect night_name(tab) == "1 Mar 2027" and word(tab) == "WI...."
+  go_to(tab, "Night 1, 0 stars, begun")
+  expect word(tab) == "PIL..."
+}
+
+test "a link to a night that hasn't come says so, and doesn't count as opening it" {
+  tab = open_in(honolulu, first_of_march)
+  expect night_name(tab) == "Night 1"
+  expect notices(tab) == "The night of 1 March 2027 hasn't come yet."
+  open_calendar(tab)
+  expect tab.is_disabled("Next month")
+  tab.reload()
+  expect night_name(tab) == "Night 1" and notices(tab) == ""
+}
+
+test "a link opens a later date that has been opened before" {
+  first = open_in(london, first_of_march)
+  go_to(first, "Night 4, 0 stars")
+  first.close()
+  expect night_name(open_in(honolulu, first_of_march)) == "1 Mar 2027"
+}
+
+test "a link with a bad date opens the page as usual, says why, and saves nothing" {
+  unreadable = "That link's date can't be read."
+  (date, reason) = each(
+    ("2027-02-30", unreadable),
+    ("", unreadable),
+    ("4", unreadable),
+    ("%E0%A4%A", unreadable),
+    ("2026-12-31", "There's no night for 31 December 2026. They begin on 1 January 2027."),
+    ("1970-01-05", "There's no night for 5 January 1970. They begin on 1 January 2027."),
+    ("9999-12-31", "The night of 31 December 9999 hasn't come yet."),
+  )
+  tab = open_in(london, "/?date={date}")
+  expect night_name(tab) == "Night 1" and notices(tab) == reason
+  go_to(tab, "Night 4, 0 stars")
+  type_word(tab, "win")
+  saved = tab.stored(:local, "diary")
+  tab.visit("/?date={date}")
+  expect word(tab) == "WIN..." and notices(tab) == reason and tab.stored(:local, "diary") == saved
+}
