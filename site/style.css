@@ -56,6 +56,24 @@ dialog h2 {
   opacity: 0.3;
 }
 
+/* A phone on its side has room for only one row of them. */
+@media (orientation: landscape) and (min-width: 40rem) and (max-height: 32rem) {
+  .controls {
+    gap: 0.1rem;
+  }
+
+  .controls button {
+    gap: 0.25rem;
+    height: 2.5rem;
+    padding-inline: 0.35rem;
+    font-size: 0.85rem;
+  }
+
+  .controls .leading {
+    flex: 1 0 auto;
+  }
+}
+
 /* A theme colors a room in the picture, and the page takes the current room's. */
 .theme-home {
   --page: #141230;

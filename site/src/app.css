@@ -32,17 +32,10 @@ main {
   align-self: center;
 }
 
-/* A phone on its side has to scroll the panel, and the picture stays in view. */
-@media (orientation: landscape) and (min-width: 40rem) and (max-height: 32rem) {
-  .picture {
-    position: sticky;
-    top: 1.5rem;
-    align-self: start;
-  }
-}
-
+/* On an upright screen the picture has the height that the header and the panel leave. */
 @media (orientation: portrait), (max-width: 40rem) {
   main {
+    --picture-height: max(7rem, 100dvh - 29rem);
     grid-template: "header" "picture" "panel" / minmax(0, 48rem);
     gap: 0.6rem;
     align-self: start;
@@ -51,11 +44,29 @@ main {
 
   .picture {
     justify-self: center;
-    width: min(100%, max(16rem, (100dvh - 28.5rem) * 1.25));
+    width: min(100%, var(--picture-height) * 1.25);
   }
 
   .panel {
     justify-self: center;
     width: min(100%, 27rem);
+  }
+}
+
+/* A phone on its side gives its whole height to the panel. */
+@media (orientation: landscape) and (min-width: 40rem) and (max-height: 32rem) {
+  main {
+    grid-template:
+      "header panel" auto
+      "picture panel" 1fr
+      / minmax(0, calc((100dvh - 6rem) * 1.25)) clamp(23rem, 58vw, 28rem);
+    gap: 0.3rem 0.75rem;
+    align-self: center;
+    padding: 0.4rem 0.75rem;
+  }
+
+  .picture,
+  .panel {
+    width: 100%;
   }
 }

@@ -1,5 +1,8 @@
 import test_tabs { BrowserTab, css, open_tab, wait }
-import ./player { advice, chosen_gap, descend, open_night, rack, riddle, type_word, word }
+import ./plans
+import ./player {
+  advice, chosen_gap, descend, expect_in_sight, open_night, rack, riddle, type_word, word,
+}
 
 with test_tabs
 
@@ -209,6 +212,41 @@ test "a phone shows every control without scrolling" {
   expect box.y + box.height <= 740.0
 }
 
+test "a small phone, upright or on its side, shows the whole puzzle whatever the advice" {
+  set_time_limit(120s)
+  (width, height) = each((360, 640), (740, 360))
+  tab = open_night(1)
+  tab.set_reduced_motion(true)
+  tab.resize(width, height)
+  expect_in_sight(tab, width, height)
+
+  // A space dreams the chosen gap, and a dash is Backspace.
+  for key in "pillow prowl-----world wood z-nod".chars {
+    tab.press(match key {
+      ' ' => "enter"
+      '-' => "backspace"
+      else => "{key}"
+    })
+
+    expect_in_sight(tab, width, height)
+  }
+
+  expect word(tab) == "NOD"
+}
+
+test "a small phone has room for the longest clues, as the riddle and above a dream" {
+  set_time_limit(120s)
+  (width, height) = each((360, 640), (740, 360))
+  nights = plans.all
+    + List.filled_by(182, day => plans.numbered(plans.first_day + day)).filter_map(plan => plan)
+  tab = open_night(nights.sorted_by(plan => -plan.riddle.clue.size)[each(0..3)].number)
+  tab.set_reduced_motion(true)
+  tab.resize(width, height)
+  expect_in_sight(tab, width, height)
+  tab.press("enter")
+  expect_in_sight(tab, width, height)
+}
+
 test "the welcome isn't printed over the room's name on a narrow phone" {
   tab = open_tab("/")
   tab.resize(320, 568)
@@ -227,7 +265,16 @@ fn expect_no_overlaps(tab: BrowserTab) {
 
 test "nothing is drawn over anything else, from bedtime to morning, on small screens or large" {
   set_time_limit(120s)
-  (width, height) = each((280, 653), (320, 568), (390, 740), (667, 375), (768, 1024), (1280, 720))
+  (width, height) = each(
+    (280, 653),
+    (320, 568),
+    (360, 640),
+    (390, 740),
+    (667, 375),
+    (740, 360),
+    (768, 1024),
+    (1280, 720),
+  )
   tab = open_tab("/")
   tab.set_reduced_motion(true)
   tab.resize(width, height)

@@ -124,3 +124,10 @@
   25%, 75% { transform: translateX(-1cqw); }
   50% { transform: translateX(1cqw); }
 }
+
+@media (orientation: landscape) and (min-width: 40rem) and (max-height: 32rem) {
+  .board {
+    justify-self: center;
+    width: min(100%, 92dvh);
+  }
+}

@@ -1,7 +1,7 @@
 // Games that earlier versions of the page saved, which have to reopen as they were left. Don't
 // record them again to get these tests to pass, since players still have the old ones.
 import test_tabs { BrowserTab, css, open_blank_tab }
-import ./player { rack, riddle, word }
+import ./player { expect_in_sight, rack, riddle, word }
 
 with test_tabs
 
@@ -51,4 +51,13 @@ test "a game from before the dated nights reopens in its dream, with its stars" 
   expect tab.is_visible("3 of 84 stars. Each night keeps your place.")
   expect tab.is_visible("Night 1, 0 stars, begun") and tab.is_visible("Night 7, 3 stars")
   expect tab.texts(css(".runs")) == ["Streak 0 · Longest run 0"]
+}
+
+test "that game's riddle, word, rack, advice and buttons are all in sight on a small phone" {
+  set_time_limit(120s)
+  (width, height) = each((360, 640), (740, 360))
+  tab = reopen(seventh_then_first)
+  tab.resize(width, height)
+  expect tab.count(css(".riddle, .gap, .tile, .advice, .controls button")) == 1 + 5 + 8 + 1 + 4
+  expect_in_sight(tab, width, height)
 }

@@ -18,6 +18,12 @@ h1 em {
 
 nav {
   display: flex;
+  flex-wrap: wrap;
+  justify-content: center;
+}
+
+nav button {
+  padding-inline: 0.5rem;
 }
 
 .tonight {
@@ -31,10 +37,10 @@ nav {
 .tonight.waiting::after {
   content: "";
   position: absolute;
-  top: 0.3rem;
-  right: 0.15rem;
-  width: 0.45rem;
-  height: 0.45rem;
+  top: 0.2rem;
+  right: 0;
+  width: 0.4rem;
+  height: 0.4rem;
   border-radius: 50%;
   background: var(--gold);
 }
@@ -44,7 +50,13 @@ svg {
   height: 1.1rem;
 }
 
-@media (orientation: portrait), (max-width: 40rem) {
+@media (max-width: 76rem), (max-height: 32rem) {
+  .wordy {
+    display: none;
+  }
+}
+
+@media (orientation: portrait), (max-width: 40rem), (max-height: 32rem) {
   header {
     display: flex;
     flex-wrap: wrap;
@@ -53,15 +65,27 @@ svg {
     gap: 0;
   }
 
+  /* The title breaks into lines before the buttons do. */
   h1 {
-    font-size: clamp(0.95rem, 4.3vw, 1.6rem);
-  }
-
-  .wordy {
-    display: none;
+    flex: 1 1 min-content;
+    font-size: clamp(0.75rem, 3.7vw, 1.6rem);
+    line-height: 1;
   }
 
   nav button {
-    padding-inline: 0.4rem;
+    padding-inline: 0.35rem;
+  }
+}
+
+@media (orientation: landscape) and (min-width: 40rem) and (max-height: 32rem) {
+  header {
+    justify-content: center;
+  }
+
+  h1 {
+    flex-basis: 100%;
+    font-size: 1.15rem;
+    line-height: 1.5;
+    text-align: center;
   }
 }

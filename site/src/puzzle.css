@@ -37,3 +37,23 @@
     font-size: 1.3rem;
   }
 }
+
+@media (max-width: 40rem) and (max-height: 42rem), (max-height: 32rem) {
+  .riddle {
+    font-size: 1.15rem;
+  }
+
+  .advice {
+    font-size: 0.85rem;
+  }
+}
+
+@media (orientation: landscape) and (min-width: 40rem) and (max-height: 32rem) {
+  .puzzle {
+    gap: 0.3rem;
+  }
+
+  .riddle {
+    margin-top: -0.2rem;
+  }
+}
