@@ -9,6 +9,7 @@
 
 /* On a wide screen the picture is as large as fits, with the panel beside it. */
 main {
+  --panel-height: calc(100dvh - 9rem);
   display: grid;
   grid-template:
     "picture header" auto
@@ -36,10 +37,15 @@ main {
 @media (orientation: portrait), (max-width: 40rem) {
   main {
     --picture-height: max(7rem, 100dvh - 29rem);
+    --panel-height: calc(100dvh - min(var(--picture-height), 80vw) - 5.5rem);
     grid-template: "header" "picture" "panel" / minmax(0, 48rem);
     gap: 0.6rem;
     align-self: start;
     padding: 0.6rem 0.75rem;
+  }
+
+  main.awake {
+    --picture-height: max(7rem, 100dvh - 33rem);
   }
 
   .picture {
@@ -56,6 +62,7 @@ main {
 /* A phone on its side gives its whole height to the panel. */
 @media (orientation: landscape) and (min-width: 40rem) and (max-height: 32rem) {
   main {
+    --panel-height: calc(100dvh - 1rem);
     grid-template:
       "header panel" auto
       "picture panel" 1fr

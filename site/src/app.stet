@@ -33,7 +33,7 @@ view Page() {
     tabindex="-1"
     on.keydown={keys.press(event)}
   >
-    <main>
+    <main class.awake={game.tonight.is_awake()}>
       <Masthead/>
       <div class="picture"><Nest/></div>
       <div class="panel">

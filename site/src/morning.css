@@ -1,6 +1,9 @@
+/* It keeps within the --panel-height that app.css gives it, by letting the journal scroll. */
 .morning {
-  display: grid;
+  display: flex;
+  flex-direction: column;
   gap: 1.1rem;
+  max-height: max(21rem, var(--panel-height));
   animation: dawn 1.2s ease-out;
 }
 
@@ -28,7 +31,7 @@ li {
 
 .awards {
   display: grid;
-  grid-template-columns: repeat(3, 1fr);
+  grid-template-columns: 1fr auto 1fr;
   color: var(--soft);
   text-align: center;
 }
@@ -59,11 +62,36 @@ li {
 }
 
 .journal {
-  max-height: max(12rem, 100dvh - 28rem);
-  padding: 1rem 1.5rem;
+  padding: 1rem 1.5rem 0;
   overflow-y: auto;
   border-radius: 0.8rem;
   color: var(--ink);
+  background: var(--tile);
+}
+
+/* This sign sticks to the journal's foot. The list's own foot covers it once that's in sight. */
+.more {
+  position: sticky;
+  bottom: 0;
+  margin: -1.5rem -1.5rem 0;
+  color: #fff;
+  background: #5a4a9a;
+  font-size: 0.8rem;
+  line-height: 1.5rem;
+  text-align: center;
+}
+
+.more::before {
+  content: "Scroll for more ↓";
+}
+
+.journal ol::after {
+  content: "";
+  display: block;
+  position: relative;
+  z-index: 1;
+  height: 1.5rem;
+  margin-inline: -1.5rem;
   background: var(--tile);
 }
 
@@ -100,6 +128,25 @@ small {
   margin-left: 0.6rem;
   color: #5a4a9a;
   font-style: italic;
+}
+
+@media (max-width: 40rem), (max-height: 42rem) {
+  .morning {
+    gap: 0.55rem;
+  }
+
+  h2 {
+    font-size: 1.7rem;
+  }
+
+  .star :global(svg) {
+    width: 1.8rem;
+    height: 1.8rem;
+  }
+
+  .journal {
+    padding-top: 0.5rem;
+  }
 }
 
 @keyframes dawn {

@@ -53,6 +53,7 @@ pub view Morning() {
       <ol aria-label="The night's dreams">
         for index, memory in @night.current.memories() key index { <Dream memory={memory}/> }
       </ol>
+      <div class="more" aria-hidden="true"></div>
     </div>
     <div class="controls">
       <button class="leading ready" autofocus on.click={go_on()}>
