@@ -25,7 +25,7 @@ test "Tokyo has London's night, and the same keys open the same dreams" {
   set_time_limit(120s)
   (here, there) = (open_in(london), open_in("Asia/Tokyo", browser: "tokyo"))
   for tab in [here, there] { tab.click("Tonight") }
-  for answer in ["willow", "world", "wood"] {
+  for answer in ["willow", "igloo", "gold"] {
     expect here.screen() == there.screen()
     for tab in [here, there] {
       type_word(tab, answer)
@@ -61,10 +61,10 @@ test "midnight leaves a dream on screen, and Tonight then opens the new date wit
   tab.click("Tonight")
   type_word(tab, "willow")
   tab.press("enter")
-  type_word(tab, "w")
+  type_word(tab, "i")
   before = (riddle(tab), word(tab), rack(tab))
   wait(2m)
-  expect (riddle(tab), word(tab), rack(tab)) == before and word(tab) == "W...."
+  expect (riddle(tab), word(tab), rack(tab)) == before and word(tab) == "I...."
   tab.click("Tonight")
   expect night_name(tab) == "2 Mar 2027" and word(tab) == "......"
 }

@@ -22,7 +22,7 @@ test "a dated night's result gives its date, and ends with a link that opens it 
   tab.click("Copy result")
   (story, some(link)) = (tab.copied() else "").cut_last('\n') else panic("nothing was copied")
   expect story
-    == "Dreams Within Dreams, 1 March 2027 ⭐⭐⭐\n🟨🟨🟨🟨🟨🟨\n💤🟨🟪🟪🟪🟪\n💤💤🟪🟪🟪🟨\n💤💤💤🟪🟨🟪"
+    == "Dreams Within Dreams, 1 March 2027 ⭐⭐⭐\n🟨🟨🟨🟨🟨🟨\n💤🟨🟪🟪🟪🟪\n💤💤🟨🟪🟪🟪\n💤💤💤🟪🟪🟨"
   [scheme, "", host, query] = link.split('/').list() else panic("it isn't a whole address")
   expect scheme.starts_with("http") and host != "" and "/{query}" == first_of_march
 
@@ -52,11 +52,11 @@ test "a reload stays on a link's night, or on the one that was gone to since" {
 
 test "a link opens the visitor's own progress, and leaves their other nights alone" {
   tab = open_in(london, first_of_march)
-  type_word(tab, "wi")
+  type_word(tab, "wil")
   go_to(tab, "Night 1, 0 stars")
   type_word(tab, "pil")
   tab.visit(first_of_march + "&from=a_friend")
-  expect night_name(tab) == "1 Mar 2027" and word(tab) == "WI...."
+  expect night_name(tab) == "1 Mar 2027" and word(tab) == "W.L..."
   go_to(tab, "Night 1, 0 stars, begun")
   expect word(tab) == "PIL..."
 }

@@ -57,7 +57,7 @@
 2027-02-26 f58289c23cb46419
 2027-02-27 eff18483bdb26c1e
 2027-02-28 22d2889dd58db738
-2027-03-01 c470f16603bbbdda
+2027-03-01 7e39d393c3dcdc1d
 2027-03-02 7f6c1af947f75649
 2027-03-03 65e974aa8bbcdcca
 2027-03-04 1c795468dc1143ce

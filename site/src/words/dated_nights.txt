@@ -57,7 +57,7 @@ le | 1 | 1 | bottle It has a neck, no head, and perhaps a message
 ay | 1 | 1 | valley The low place between two hills
 tte | 1 | 1 | tiptoe How to walk past a sleeping baby
 cr | 2 | 1 | secret Share it, and it's gone
-w | 1 | 1 | willow The tree that weeps by the river
+i | 1 | 1 | willow The tree that weeps by the river
 ty | 1 | 0 | trophy A silver cup that nobody drinks from
 h | 2 | 1 | sleigh Eight reindeer pull it
 cc | 2 | 0 | cocoon A caterpillar's sleeping bag
