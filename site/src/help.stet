@@ -34,6 +34,20 @@ pub view Help(on.close) {
       "Leaving a dream costs only the letters that you've carried into it, "
       "and the same letters will open it again."
     </p>
+    <p>
+      <b>"Tonight"</b> " opens the night of your device's date, which is the same for everyone. "
+      "Par rises from 3 on Mondays to 10 on Sundays. "
+      "The calendar has the earlier dates, back to 1 January 2027, and marks the nights you've begun."
+    </p>
+    <p>
+      "A date is on time if you wake from it before noon on the next day, and a later waking earns only stars. "
+      "Your " <b>"streak"</b> " is your latest run of on-time dates, and ends when the next date is missed. "
+      "Playing again never shortens it."
+    </p>
+    <p>
+      "After a dated night, " <b>"Copy result"</b>
+      " ends with a link that opens that night for a friend, and gives no word away."
+    </p>
     <p class="keys">
       "Type to spell, and to carry a letter back. "
       <kbd>"←"</kbd> " " <kbd>"→"</kbd> " choose a gap, "
