@@ -36,6 +36,11 @@ pub fn Diary.record(edit self, played: Playthrough) {
   // No star is ever recorded for a sleeper who hasn't woken.
   claim played.night.is_awake() or @entry(number).stars == (old self).entry(number).stars
 
+  // A night that has been opened stays so, and no other is opened with this one.
+  claim every other: Int {
+    @entries.has(other) == (other == number or (old @entries).has(other))
+  }
+
   // Only a move makes a date on time, so reopening a finished night can't, whatever the clock says.
   claim identical(@on_time, old @on_time)
 
@@ -54,6 +59,17 @@ pub fn Diary.record_move(edit self, played: Playthrough, now: LocalTime) {
     @on_time.has(day)
       == ((old @on_time).has(day) or (day == number and played.night.is_awake() and is_in_time))
   }
+
+  claim @entry(number).moves == played.history and @last_night == number
+  claim @entry(number).stars == max((old self).entry(number).stars, score.earned(played))
+  claim every other: Int { other == number or @entry(other) == (old self).entry(other) }
+  claim every other: Int {
+    @entries.has(other) == (other == number or (old @entries).has(other))
+  }
+
+  // Whatever the clock says, no star and no on-time date is ever lost.
+  claim every other: Int { @entry(other).stars >= (old self).entry(other).stars }
+  claim every day in old @on_time { @on_time.has(day) }
 
   @record(played)
   day = DayNumber.of(played.night.plan.number) else return
@@ -74,6 +90,9 @@ pub fn Diary.is_begun(self, plan: Plan) -> Bool {
 
 // A date's night, unless it has none, or it hasn't come yet and has never been opened.
 pub fn Diary.playable(self, date: Date, now: LocalTime) -> Plan? {
+  spec day = date.day_number()
+  claim result == if day <= now.today or @entries.has(day) { plans.dated(date) } else { none }
+
   plan = try plans.dated(date)
   if plan.number <= now.today or @entries.has(plan.number) { plan } else { none }
 }

@@ -41,7 +41,9 @@ pub view Help(on.close) {
     </p>
     <p>
       "A date is on time if you wake from it before noon on the next day, and a later waking earns only stars. "
-      "Your " <b>"streak"</b> " is your latest run of on-time dates, and ends when the next date is missed. "
+      "Your "
+      <b>"streak"</b>
+      " is your latest run of on-time dates, and ends when the next date is missed. "
       "Playing again never shortens it."
     </p>
     <p>

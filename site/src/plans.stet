@@ -58,7 +58,16 @@ pub fn numbered(number: Int) -> Plan? {
   if 1 <= number <= all.size { all[number - 1] } else { on_day(try DayNumber.of(number)) }
 }
 
-pub fn dated(date: Date) -> Plan? { on_day(date.day_number()) }
+pub fn dated(date: Date) -> Plan? {
+  claim (result is none) == (date.day_number() < first_day)
+
+  // Its number is its date's alone, and leads back to it.
+  claim if result is some(plan) {
+    plan.number == date.day_number() and plan.number > all.size and numbered(plan.number) == plan
+  }
+
+  on_day(date.day_number())
+}
 
 fn on_day(day: DayNumber) -> Plan? {
   if day < first_day { return none }

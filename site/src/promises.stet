@@ -7,6 +7,7 @@ import ./moves { Move }
 import ./night { Night }
 import ./plans
 import ./playthrough { Playthrough }
+import ./streak { LocalTime }
 
 // Opens a dream, does anything at all inside it or deeper, and then gives it up.
 fn wander(take night: Night, gap: Int, wanderings: [Move]) -> Night {
@@ -62,6 +63,18 @@ pub fn the_last_night_is_reopened(take diary: Diary, played: Playthrough) -> Boo
 
   diary.record(played)
   diary.reopen() == played
+}
+
+// Playing an on-time date again changes neither run, and nor does waking from a date too late.
+pub fn playing_again_keeps_the_runs(diary: Diary, played: Playthrough, now: LocalTime) -> Bool {
+  require streak.has(diary.on_time, played.night.plan.number)
+    or not streak.can_be_on_time(played.night.plan.number, now)
+  claim result
+
+  var later = diary
+  later.record_move(played, now)
+  streak.current(later.on_time, now) == streak.current(diary.on_time, now)
+    and streak.longest(later.on_time) == streak.longest(diary.on_time)
 }
 
 // The browser keeps the diary as this text.

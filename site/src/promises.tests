@@ -54,4 +54,5 @@ test "a date is on time only if the move that woke from it came before noon on t
   diary.record(Playthrough(plan, []))
   diary.record_move(woken(plan), late)
   expect diary.on_time.keys() == [day]
+  expect playing_again_keeps_the_runs(diary, woken(plan), each(early, late))
 }

@@ -15,17 +15,23 @@ pub fn can_be_on_time(day: Int, now: LocalTime) -> Bool {
 pub spec fn half_days(now: LocalTime) -> Int { 2 * now.today + Int(not now.is_before_noon) }
 
 pub fn has(on_time: Set<DayNumber>, day: Int) -> Bool {
+  claim result == holds(on_time, day)
+
   DayNumber.of(day) is some(number) and on_time.has(number)
+}
+
+spec fn holds(on_time: Set<DayNumber>, day: Int) -> Bool {
+  any number in on_time { number == day }
 }
 
 // Whether this many dates in a row were on time, ending with the last.
 spec fn is_run(on_time: Set<DayNumber>, last: Int, length: Int) -> Bool {
-  length >= 0 and every day in last - length + 1..=last { has(on_time, day) }
+  length >= 0 and every day in last - length + 1..=last { holds(on_time, day) }
 }
 
 // Whether they were, and the date before them wasn't.
 spec fn is_whole_run(on_time: Set<DayNumber>, last: Int, length: Int) -> Bool {
-  is_run(on_time, last, length) and not has(on_time, last - length)
+  is_run(on_time, last, length) and not holds(on_time, last - length)
 }
 
 fn run_ending(on_time: Set<DayNumber>, last: DayNumber) -> Int {
@@ -64,8 +70,32 @@ pub fn longest(on_time: Set<DayNumber>) -> Int {
 
   var best = 0
   for day in on_time {
+    invariant best == 0 or any last in on_time { is_run(on_time, last, best) }
+    invariant every last in on_time {
+      _rest.has(last) or holds(on_time, last + 1) or is_within(on_time, last, best)
+    }
+
     if not has(on_time, day + 1) { best = max(best, run_ending(on_time, day)) }
   }
 
+  prove every last in on_time { is_within(on_time, last, best) } by {
+    a_run_is_within_its_end(on_time, last, best)
+  }
+
   best
+}
+
+// Whether no run that ends with this date is longer than the limit.
+spec fn is_within(on_time: Set<DayNumber>, last: Int, limit: Int) -> Bool {
+  any day in last - limit..=last { not holds(on_time, day) }
+}
+
+// Any run goes on to a date where it stops, so it's enough to measure from those.
+proof fn a_run_is_within_its_end(on_time: Set<DayNumber>, last: Int, limit: Int) {
+  require holds(on_time, last)
+  require every end in on_time { holds(on_time, end + 1) or is_within(on_time, end, limit) }
+  claim is_within(on_time, last, limit)
+  decreases 3_000_000 - last
+
+  if holds(on_time, last + 1) { a_run_is_within_its_end(on_time, last + 1, limit) }
 }
