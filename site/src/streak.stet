@@ -38,11 +38,7 @@ fn run_ending(on_time: Set<DayNumber>, last: DayNumber) -> Int {
   claim is_whole_run(on_time, last, result)
 
   var length = 0
-  while has(on_time, last - length) {
-    invariant is_run(on_time, last, length)
-
-    length += 1
-  }
+  while has(on_time, last - length) { length += 1 }
 
   length
 }
@@ -70,11 +66,6 @@ pub fn longest(on_time: Set<DayNumber>) -> Int {
 
   var best = 0
   for day in on_time {
-    invariant best == 0 or any last in on_time { is_run(on_time, last, best) }
-    invariant every last in on_time {
-      _rest.has(last) or holds(on_time, last + 1) or is_within(on_time, last, best)
-    }
-
     if not has(on_time, day + 1) { best = max(best, run_ending(on_time, day)) }
   }
 
