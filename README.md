@@ -11,6 +11,15 @@ smaller bedroom. Solve that, and carry one letter back. That word may have gaps 
 It's written in Stet, whose pages are experimental. It has only been tried in Chromium, and not on a
 real phone.
 
+## Open questions
+
+- **"No riddle comes twice in a night that's played by its riddles, to par."** I took that as par is
+  defined below, with all that the rack allows laid before each dream. Someone who dreams with tiles
+  held back gets other dreams, and may meet a riddle twice.
+- **Can playing again make a late date on time?** It does here, if the clock has been set back to before
+  that date's deadline. That's the only way in which playing again could shorten a streak, since the
+  date may then be the latest on-time one.
+
 ## Playing
 
 | To | Do this | Or press |
@@ -61,8 +70,11 @@ carried letter is left at once. A dream that's left forgets its whispers, which 
 
 - **The device's clock and time zone are trusted.** Setting them forward opens later nights, and
   setting them back lets an old date be woken from on time.
-- A saved game that can't be read starts the month afresh, with no stars and no message. One bad entry
+- A saved game that can't be read starts afresh, with no stars, no streak and no message. One bad entry
   is enough. The old text is kept under `diary.unread`, but nothing restores it.
+- A version of the page from before the dated nights, after a rollback or in a tab that's been open
+  since, keeps their moves and stars when it saves, but drops which dates were on time.
+- A year of nights saves about 190 KB, of the 5 MB that a browser allows.
 - "The same letters" means laid in the same order. Another order gives the same riddle and strange
   letters, but each rack begins with the word as it was laid.
 - Tabs on the same night follow each other, but can lose a move. One that has missed another's moves
@@ -104,6 +116,10 @@ also checks that the page's moves go through a `Sitting`, which holds the questi
 | A room's journal has each dream that was finished in it, in order, followed by those inside that dream. | `Room.memories`, `moves.play` |
 | A night earns no star until the sleeper wakes. Then it earns one, another if the journal is no longer than par, and another if there was no whisper. | `score.earned` |
 | Recording a night keeps its best stars, and leaves every other night as it was. | `Diary.record` |
+| Every date from 1 January 2027 has a night, and no earlier one does. It depends on the date alone, and is saved under its day number, which is none of the 28's. | `plans.dated` |
+| A date is playable just when it has a night, and has come or has been opened. Recording a night opens no other, and closes none. | `Diary.playable`, `Diary.record` |
+| A recorded move makes its own date on time just when the sleeper is then awake and it's before noon on the following day. Reopening a night never does. Whatever the time, recording loses no star, no on-time date and no other night's moves. | `Diary.record_move`, `Diary.record`, `streak.can_be_on_time` |
+| The streak is the whole run that ends at the latest on-time date, or 0 once the next date can't be on time. The longest run is a run, and none is longer. Playing an on-time date again, or any date too late, changes neither. | `streak.stet`, `promises.stet` |
 | The night that's being played is the one that its moves replay to. A diary reads back from its saved text, and gives back the night that was recorded. | `Playthrough`, `promises.stet` |
 | Moving the cursor to the next or the previous gap finds one, if the word has any. | `cursor.stet` |
 
@@ -114,7 +130,8 @@ also checks that the page's moves go through a `Sitting`, which holds the questi
 - They take the dictionary's verdict on a word, and each night's par, as given.
 - They're about calls that return. `moves.play` and `solver.wake` are also proved to end and not to
   panic, short of running out of memory or stack.
-- None covers which move a click or a key makes, when the page saves, or what it draws.
+- None covers which move a click or a key makes, when the page saves, what time it reads from the
+  device, or what it draws.
 
 **Only tested:**
 
@@ -124,10 +141,16 @@ also checks that the page's moves go through a `Sitting`, which holds the questi
 - Looking a word up. The search is compared with a plain set on every listed word, and on every
   three letters.
 - Each night's par, what its bedside rack lacks, and how many gaps a dream has.
-- That saved nights reopen as they were left after the program changes. A fingerprint of each night
-  covers its bedroom and every dream that's met in answering its riddles, in any order and with any
-  part of an answer laid. It leaves out dreams that were opened with a wrong letter in the word. Three
-  games that an earlier version saved are also reopened in the page.
+- That the 182 answers differ, and that each dated night takes its weekday's par and has no riddle
+  twice. That's tried on every route: any order of gaps, either place for a letter that comes twice,
+  and any missing letter carried back.
+- Reading the local date and noon, following midnight, and that the calendar and links open only
+  playable dates. The page tests cover several time zones, and clocks from before 2027. They can't
+  change the clock or the zone of a page that's open.
+- That saved nights reopen as they were left after the program changes. A fingerprint of each night,
+  numbered or dated, covers its bedroom and every dream that's met in answering its riddles, in any
+  order and with any part of an answer laid. It leaves out dreams that were opened with a wrong letter
+  in the word. Four games that earlier versions saved are also reopened in the page.
 - That Enter dreams the gap that the advice offers. A plain model of the cursor is played beside the
   page, at every depth.
 - The question's controls: that only "Leave" agrees, where the focus is, what held and other keys do,
@@ -138,7 +161,8 @@ also checks that the page's moves go through a `Sitting`, which holds the questi
   the first and last nights through, and read back the board, the quilts, the journal and the
   calendar. They also wander through five nights beside the rules, comparing the screen and the saved
   moves at each step, and try two tabs, missed saves and full storage. They call off drags, tap slowly,
-  and look for overlaps at six screen sizes.
+  and look for overlaps at eight screen sizes. At 360×640 and 740×360 they check that the puzzle and
+  the morning's buttons are in sight. A rack of more than eight tiles may need scrolling there.
 
 **Neither:** how the animations look, and how the music box sounds. The riddles and the dictionary were
 written by hand, and weren't checked against another dictionary.
@@ -149,24 +173,26 @@ It's all in site/src.
 
 | Part | Files |
 |-|-|
-| The rules, which have no vars or views | `room`, `dreams`, `night`, `moves`, `playthrough`, `sitting`, `promises`, `solver`, `score`, `diary` |
+| The rules, which have no vars or views | `room`, `dreams`, `night`, `moves`, `playthrough`, `sitting`, `promises`, `solver`, `score`, `diary`, `streak` |
 | Lemmas about tiles' ids | proofs/ |
 | The words | `letters`, `riddles`, `plans`, `dictionary`, and their text in words/ |
-| The state and the input | `game`, `cursor`, `keys`, `hand`, `music_box`, `tunes` |
-| The panel | `app`, `masthead`, `puzzle`, `trail`, `board`, `layout`, `coach`, `leaving`, `morning`, `calendar`, `help` |
+| The state and the input | `game`, `device`, `links`, `cursor`, `keys`, `hand`, `music_box`, `tunes` |
+| The panel | `app`, `masthead`, `puzzle`, `trail`, `board`, `layout`, `coach`, `leaving`, `morning`, `calendar`, `runs`, `dates`, `help` |
 | The picture | scene/, starting from `nest` |
 
 A night is saved as its moves, and replayed through the rules, which pass over any that they refuse.
 
 **Before you edit the lists in words/:** a saved night has to reopen as it was left, so the dreams of
-the 28 nights and of the dated ones are fixed. Adding, removing or moving one line of riddles.txt can deal different dreams,
-and turn a player's finished night into an unfinished one. So can an edit to nights.txt or
-dated_nights.txt, or to how rooms are made in `dreams`, `plans` and `dream_behind`. `month.tests` then fails, as it does for a
-reworded clue. Undo the edit, and don't replace its fingerprints. Words may be added to
-dictionary.txt, but don't remove one: a saved dream may have been finished with it, and the tests
-don't check for that.
+the 28 nights and of the dated ones are fixed. Adding, removing or moving one line of riddles.txt can
+deal different dreams, and turn a player's finished night into an unfinished one. So can an edit to
+nights.txt or dated_nights.txt, or to how rooms are made in `dreams`, `plans` and `dream_behind`.
+`month.tests` then fails, as it does for a reworded clue, or `plans.tests` if a dated night is added.
+Undo the edit, and don't replace the fingerprints. Words may be added to dictionary.txt, but don't
+remove one: a saved dream may have been finished with it, and the tests don't check for that.
 
 Of Stet's parts, the page uses the look, icons, dialogs, toasts and extra/sortable's `dragging`. It
 leaves `Sortable` itself, which closes up a list where a word has to keep its gaps, and
 widgets/shortcuts, since the keys are mostly letters being typed and not commands. The question about
 leaving is an `AlertDialog` and not `dialog.confirm`, since it needs its own handler to ignore held keys.
+The calendar leaves extra/data_table, since a month is a grid of buttons with no rows to sort or
+filter, and widgets/tabs, so that both kinds of night are one press away.
