@@ -74,6 +74,20 @@ dialog h2 {
   }
 }
 
+/* On a phone a notice goes over the picture, where it hides nothing that's needed to play. */
+@media (max-width: 40rem) {
+  .toasts {
+    --toasts-inset: 3.5rem 1rem auto auto;
+  }
+}
+
+@media (orientation: landscape) and (min-width: 40rem) and (max-height: 32rem) {
+  .toasts {
+    --toasts-inset: auto auto 1rem 0.75rem;
+    max-width: 34vw;
+  }
+}
+
 /* A theme colors a room in the picture, and the page takes the current room's. */
 .theme-home {
   --page: #141230;
