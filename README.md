@@ -13,12 +13,10 @@ real phone.
 
 ## Open questions
 
-- **"No riddle comes twice in a night that's played by its riddles, to par."** I took that as par is
-  defined below, with all that the rack allows laid before each dream. Someone who dreams with tiles
-  held back gets other dreams, and may meet a riddle twice.
-- **Can playing again make a late date on time?** It does here, if the clock has been set back to before
-  that date's deadline. That's the only way in which playing again could shorten a streak, since the
-  date may then be the latest on-time one.
+- **Should undoing a whisper give its star back?** It doesn't here. The ticket says that Undo leaves the
+  night as it was, but doesn't name the rule that a whisper costs a star wherever it was heard. If Undo
+  gave the star back, every letter could be had for free. So the whisper leaves the board and still
+  counts, as it does when its dream is left.
 
 ## Playing
 
@@ -30,6 +28,7 @@ real phone.
 | Dream the gap | "Dream this gap" | Enter |
 | Carry a letter back | Tap it in the finished word | The letter |
 | Give up on a dream | "Leave dream" | Esc |
+| Take back a move | "Undo" | Ctrl+Z or ⌘Z |
 
 There are 28 numbered nights, and a night for every date. Each can earn three stars: for waking, for
 taking no more dreams than par, and for asking for no whispers. The browser keeps your place in each
@@ -66,10 +65,24 @@ fresh press of Esc means Stay, one that's still held down does nothing, and othe
 game. If another tab makes a move in the night, the question closes without leaving. A dream with no
 carried letter is left at once. A dream that's left forgets its whispers, which still cost their star.
 
+**Undo** takes back the last move in this night, and each press goes one further, back to the night's
+start. It works after a reload or a visit to another night, but not in the morning, while a dialog is
+open, or past "Play again". There's no redo, so a key that's held down undoes only one move.
+
+- A drag is one move, and so is Clear. Whatever changed nothing isn't one, such as a refused letter,
+  Backspace on a gap, or a tile that's dropped where it was. Those don't mark a night as begun either.
+- Undoing a carry or "Leave dream" goes back into that dream. An undone dream isn't in the journal, and
+  doesn't count against par. Undoing costs no star, but a whisper that's undone still costs its own.
+- If the undone move filled or dreamed a gap, that gap is chosen again. Otherwise the first gap is.
+
 ## Limits
 
 - **The device's clock and time zone are trusted.** Setting them forward opens later nights, and
-  setting them back lets an old date be woken from on time.
+  setting them back lets an old date be woken from on time, even by playing it again. That date may
+  then be the latest on-time one, which is the only way in which playing again can shorten a streak.
+- A night is played "by its riddles" if all that the rack allows is laid before each dream. Someone who
+  dreams with tiles held back gets other dreams, and may meet a riddle twice.
+- A drag that was saved before there was Undo may take up to three presses to undo.
 - A saved game that can't be read starts afresh, with no stars, no streak and no message. One bad entry
   is enough. The old text is kept under `diary.unread`, but nothing restores it.
 - A version of the page from before the dated nights, after a rollback or in a tab that's been open
