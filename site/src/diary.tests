@@ -61,3 +61,20 @@ test "that game's riddle, word, rack, advice and buttons are all in sight on a s
   expect tab.count(css(".riddle, .gap, .tile, .advice, .controls button")) == 1 + 5 + 8 + 1 + 4
   expect_in_sight(tab, width, height)
 }
+
+// These two are from just before there was Undo.
+const dream_of_world: Str = embed "old_diaries/dream_of_world.json"
+
+// Its moves were Backspace, PIL, a drag of the P onto the L, a whisper, and Backspace on a gap.
+const dragged_first: Str = embed "old_diaries/dragged_first.json"
+
+test "a game from before Undo reopens in its dream" {
+  tab = reopen(dream_of_world)
+  expect riddle(tab) == "The whole wide one goes round once a day"
+  expect word(tab) == "....." and rack(tab) == "PILLORTW"
+}
+
+test "a game from before Undo reopens with its dragged tiles and its whisper" {
+  tab = reopen(dragged_first)
+  expect word(tab) == "LIP..." and rack(tab) == "OL" and tab.texts(css(".gap")) == ["L", "", ""]
+}
