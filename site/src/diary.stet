@@ -8,8 +8,13 @@ import ./score { Stars }
 import ./streak { LocalTime }
 
 // A night's latest moves, and the most stars that it has ever earned.
-pub data Entry { moves: List<Move> = [], stars: Stars = 0 }
+pub data Entry { moves: List<Move> = [], stars: Stars = 0, undone_whispers: Size = 0 }
 Entry is Json
+
+// Whether this is the record of just that play.
+pub fn Entry.records(self, played: Playthrough) -> Bool {
+  @moves == played.history and @undone_whispers == played.undone_whispers
+}
 
 pub data Diary {
   last_night: Int = 1,
@@ -26,7 +31,7 @@ pub fn Diary.total_stars(self) -> Int { plans.all.sum(plan => Int(@entry(plan.nu
 
 pub fn Diary.record(edit self, played: Playthrough) {
   spec number = played.night.plan.number
-  claim @entry(number).moves == played.history and @last_night == number
+  claim @entry(number).records(played) and @last_night == number
   claim @entry(number).stars == max((old self).entry(number).stars, score.earned(played))
   claim every other: Int { other == number or @entry(other) == (old self).entry(other) }
 
@@ -46,7 +51,7 @@ pub fn Diary.record(edit self, played: Playthrough) {
 
   night = played.night.plan.number
   best = max(@entry(night).stars, score.earned(played))
-  @entries[night] = Entry { moves: played.history, stars: best }
+  @entries[night] = Entry { moves: played.history, stars: best, undone_whispers: played.undone_whispers }
   @last_night = night
 }
 
@@ -60,7 +65,7 @@ pub fn Diary.record_move(edit self, played: Playthrough, now: LocalTime) {
       == ((old @on_time).has(day) or (day == number and played.night.is_awake() and is_in_time))
   }
 
-  claim @entry(number).moves == played.history and @last_night == number
+  claim @entry(number).records(played) and @last_night == number
   claim @entry(number).stars == max((old self).entry(number).stars, score.earned(played))
   claim every other: Int { other == number or @entry(other) == (old self).entry(other) }
   claim every other: Int {
@@ -80,7 +85,8 @@ pub fn Diary.record_move(edit self, played: Playthrough, now: LocalTime) {
 
 // The night as it was left.
 pub fn Diary.resume(self, plan: Plan) -> Playthrough {
-  Playthrough(plan, @entry(plan.number).moves)
+  entry = @entry(plan.number)
+  Playthrough(plan, entry.moves, undone_whispers: entry.undone_whispers)
 }
 
 // Whether a night has moves, and is unfinished.

@@ -31,11 +31,11 @@ pub live is_today_waiting =
 // Whether the player is being asked if they really want to leave the dream.
 pub live is_asking = @sitting.is_asking
 
-// The moves that have been made tonight.
-pub live history = @sitting.played.history
+// Tonight, with the moves that have been made in it.
+pub live played = @sitting.played
 
 // Unless the browser has refused to save them, those are the moves that a reload would replay.
-tested claim @saved.has_failed or @saved.value.entry(@tonight.plan.number).moves == @history
+tested claim @saved.has_failed or @saved.value.entry(@tonight.plan.number).records(@played)
 
 // The gap that the next letter goes into, and that a dream would open in.
 pub var chosen = cursor.first_gap(@tonight.current)
@@ -52,7 +52,7 @@ live is_gap_refused = @refused is not none and not @tonight.current.is_full()
 pub var closing: Room? = none
 
 // The id of the tile that the last move brought back from a dream, if it did.
-pub live just_carried: Int? = if @history.last() is some(:carry(_)) {
+pub live just_carried: Int? = if @played.history.last() is some(:carry(_)) {
   @tonight.current.tiles().last()?.id
 } else {
   none
@@ -66,11 +66,11 @@ fn load(take loaded: Playthrough) {
 
 // If a move has just been made, `moved_at` is when.
 fn save(moved_at: LocalTime? = none) {
-  played = copy @sitting.played
+  latest = copy @played
   @saved.change(it => if moved_at is some(now) {
-    it.record_move(played, now)
+    it.record_move(latest, now)
   } else {
-    it.record(played)
+    it.record(latest)
   })
 
   // If that came upon another tab's save, the night has gone back to the moves that it replaced.
@@ -80,15 +80,15 @@ fn save(moved_at: LocalTime? = none) {
 // Another tab may be playing the same night, and a move here would overwrite what it has done.
 fn catch_up() {
   plan = @tonight.plan
-  if @saved.value.entry(plan.number).moves != @history { load(@saved.value.resume(plan)) }
+  if not @saved.value.entry(plan.number).records(@played) { load(@saved.value.resume(plan)) }
 }
 
 // A tab that was frozen may not have been told of another's moves. If so, this catches up with
 // them.
 fn has_missed_moves() -> Bool {
-  seen = copy @history
+  seen = copy @played
   @saved.read_again()
-  @history != seen
+  @played != seen
 }
 
 // Goes to a night, wherever it was left.

@@ -34,7 +34,7 @@ test "no dated night's result has any of its words in it" {
   for day in 0..364 {
     plan = plans.numbered(plans.first_day + day) else panic("it has a night")
     played = Playthrough(plan, routes.plainest(plan))
-    text = score.summary(played.night, score.of(played.night, played.history)).upper_ascii()
+    text = score.summary(played.night, score.of(played)).upper_ascii()
     words = played.night.current.memories().map(memory => memory.word) + [plan.riddle.answer]
     expect words.map(letters.capitals).filter(word => text.contains(word)) == []
   }

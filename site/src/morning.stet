@@ -34,7 +34,7 @@ fn go_on() {
 
 pub view Morning() {
   live night = game.tonight
-  live result = score.of(@night, game.history)
+  live result = score.of(game.played)
 
   <section class="morning" aria-label="Morning">
     <h2>"Good morning"</h2>

@@ -3,7 +3,12 @@ import ./moves { Move }
 import ./night { Night }
 import ./plans { Plan }
 
-pub type Playthrough { pub readonly night: Night, pub readonly history: List<Move> }
+pub type Playthrough {
+  pub readonly night: Night,
+  pub readonly history: List<Move>,
+  // These have left the history, but can't be unheard.
+  pub readonly undone_whispers: Size,
+}
   claim @night == replayed(@night.plan, @history)
 
 // What these moves make of a night's start. One that the rules refuse is passed over.
@@ -18,8 +23,13 @@ fn after(take night: Night, move: Move) -> Night {
 }
 
 // Saved moves go through the rules again, so not even an edited diary can break them.
-pub fn Playthrough.new(plan: Plan, take history: List<Move>) -> Playthrough {
+pub fn Playthrough.new(
+  plan: Plan,
+  take history: List<Move>,
+  undone_whispers: Size = 0,
+) -> Playthrough {
   claim result.night.plan == plan and result.history == history
+  claim result.undone_whispers == undone_whispers
 
   var night = Night(plan)
   for done, move in history {
@@ -28,7 +38,7 @@ pub fn Playthrough.new(plan: Plan, take history: List<Move>) -> Playthrough {
     _ = moves.play(edit night, move)
   }
 
-  Playthrough { night, history }
+  Playthrough { night, history, undone_whispers }
 }
 
 // Makes the move if the rules allow it, and returns whether they did.
@@ -39,4 +49,36 @@ pub fn Playthrough.play(edit self, move: Move) -> Bool {
   if not moves.play(edit @night, move) { return false }
   @history.push(move)
   true
+}
+
+// Every whisper that has been heard, even if it was undone or its dream was left.
+pub fn Playthrough.whispers(self) -> Int { whispers_in(@history) + @undone_whispers }
+
+fn whispers_in(history: [Move]) -> Int { history.count(move => move is :whisper(_)) }
+
+// Whether the sleeper is asleep, and has made a move that changed something.
+pub fn Playthrough.can_undo(self) -> Bool {
+  // The start is nearly always different from now, which saves replaying the night.
+  not @night.is_awake() and (@night != Night(@night.plan) or @last_change() is not none)
+}
+
+// Takes back the last move that changed something, and returns whether it could.
+pub fn Playthrough.undo(edit self) -> Bool {
+  if @night.is_awake() { return false }
+  kept = @last_change() else return false
+  undone_whispers = @undone_whispers + whispers_in(@history[kept..])
+  self = Playthrough(@night.plan, copy @history[..kept], undone_whispers: undone_whispers)
+  true
+}
+
+// The place in the history of the last move that changed something. The rules allow some that
+// don't, such as lifting from a gap.
+fn Playthrough.last_change(self) -> Int? {
+  var night = Night(@night.plan), found: Int? = none
+  for place, move in @history {
+    if night != @night { found = place }
+    _ = moves.play(edit night, move)
+  }
+
+  found
 }

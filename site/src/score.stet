@@ -1,22 +1,22 @@
 // How well a night went.
 import ./dates
-import ./moves { Move }
 import ./night { Night }
 import ./playthrough { Playthrough }
 import ./solver
 
 pub type Stars = Int where 0 <= it <= 3
 
-// An abandoned dream isn't counted, but a whisper is, wherever it was heard.
+// A dream that was abandoned or undone isn't counted, but a whisper always is.
 pub data Score { dreams: Int, par: Int, whispers: Int }
 
-pub fn of(night: Night, history: [Move]) -> Score {
+pub fn of(played: Playthrough) -> Score {
+  spec night = played.night
   claim result.dreams == night.current.remembered().size and result.par == solver.par(night.plan)
 
   Score {
-    dreams: night.current.memories().size,
-    par: solver.par(night.plan),
-    whispers: history.count(move => move is :whisper(_)),
+    dreams: played.night.current.memories().size,
+    par: solver.par(played.night.plan),
+    whispers: played.whispers(),
   }
 }
 
@@ -31,10 +31,10 @@ pub fn Score.stars(self) -> Stars { 1 + Int(@is_within_par()) + Int(@is_unaided(
 pub fn earned(played: Playthrough) -> Stars {
   spec night = played.night
   spec is_within_par = night.current.remembered().size <= solver.par(night.plan)
-  spec is_unaided = every move in played.history { move is not :whisper(_) }
+  spec is_unaided = played.undone_whispers == 0 and every move in played.history { move is not :whisper(_) }
   claim result == if night.is_awake() { 1 + Int(is_within_par) + Int(is_unaided) } else { 0 }
 
-  if played.night.is_awake() { of(played.night, played.history).stars() } else { 0 }
+  if played.night.is_awake() { of(played).stars() } else { 0 }
 }
 
 // The night's story for a friend, with a line for each dream. It gives no word away.
