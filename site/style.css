@@ -26,7 +26,7 @@ dialog h2 {
   font: italic 400 1.7rem / 1.2 var(--font-heading);
 }
 
-/* The buttons under a panel, of which the leading one has a row to itself. */
+/* The buttons under a panel, of which the leading one has a row above the rest. */
 .controls {
   display: flex;
   flex-wrap: wrap;

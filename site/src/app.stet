@@ -23,6 +23,7 @@ claim never uses Night.carry except [moves.play]
 
 // The page adds a move only through a Sitting, which asks before a carried letter is lost.
 claim never uses Playthrough.play except [Sitting.play, Sitting.leave]
+claim never uses Playthrough.undo except [Sitting.undo]
 
 view Page() {
   live theme = themes.of_room(game.tonight.current)

@@ -1,4 +1,5 @@
 // Where the next letter goes. The cursor rests on a gap for as long as the word has one.
+import ./night { Night }
 import ./room { Room }
 
 // The first gap after this slot, going round to the start of the word. With no gaps, it's the slot.
@@ -35,6 +36,19 @@ pub fn previous_gap(room: Room, slot: Int) -> Int {
 }
 
 pub fn first_gap(room: Room) -> Int { next_gap(room, room.size() - 1) }
+
+// The gap that an undone move had filled or dreamed, or else the first. `undone` is the night as
+// that move had left it.
+pub fn after_undo(night: Night, undone: Night) -> Int {
+  if undone.above.get(night.depth()) is some(waiting) { return waiting.gap }
+  if undone.depth() == night.depth() {
+    for slot in 0..night.current.size() {
+      if night.current.is_gap(slot) and not undone.current.is_gap(slot) { return slot }
+    }
+  }
+
+  first_gap(night.current)
+}
 
 // Backspace undoes typing, so it takes the last tile, or steps back over a gap that was left.
 pub fn slot_to_erase(room: Room, cursor: Int) -> Int {

@@ -51,7 +51,12 @@ pub fn Diary.record(edit self, played: Playthrough) {
 
   night = played.night.plan.number
   best = max(@entry(night).stars, score.earned(played))
-  @entries[night] = Entry { moves: played.history, stars: best, undone_whispers: played.undone_whispers }
+  @entries[night] = Entry {
+    moves: played.history,
+    stars: best,
+    undone_whispers: played.undone_whispers,
+  }
+
   @last_night = night
 }
 
@@ -89,9 +94,9 @@ pub fn Diary.resume(self, plan: Plan) -> Playthrough {
   Playthrough(plan, entry.moves, undone_whispers: entry.undone_whispers)
 }
 
-// Whether a night has moves, and is unfinished.
+// Whether a night is unfinished, and has a move that changed something.
 pub fn Diary.is_begun(self, plan: Plan) -> Bool {
-  not @entry(plan.number).moves.is_empty() and not @resume(plan).night.is_awake()
+  not @entry(plan.number).moves.is_empty() and @resume(plan).can_undo()
 }
 
 // A date's night, unless it has none, or it hasn't come yet and has never been opened.

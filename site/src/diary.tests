@@ -1,7 +1,7 @@
 // Games that earlier versions of the page saved, which have to reopen as they were left. Don't
 // record them again to get these tests to pass, since players still have the old ones.
 import test_tabs { BrowserTab, css, open_blank_tab }
-import ./player { expect_in_sight, rack, riddle, word }
+import ./player { chosen_gap, expect_in_sight, rack, riddle, word }
 
 with test_tabs
 
@@ -58,7 +58,7 @@ test "that game's riddle, word, rack, advice and buttons are all in sight on a s
   (width, height) = each((360, 640), (740, 360))
   tab = reopen(seventh_then_first)
   tab.resize(width, height)
-  expect tab.count(css(".riddle, .gap, .tile, .advice, .controls button")) == 1 + 5 + 8 + 1 + 4
+  expect tab.count(css(".riddle, .gap, .tile, .advice, .controls button")) == 1 + 5 + 8 + 1 + 5
   expect_in_sight(tab, width, height)
 }
 
@@ -68,13 +68,26 @@ const dream_of_world: Str = embed "old_diaries/dream_of_world.json"
 // Its moves were Backspace, PIL, a drag of the P onto the L, a whisper, and Backspace on a gap.
 const dragged_first: Str = embed "old_diaries/dragged_first.json"
 
-test "a game from before Undo reopens in its dream" {
+test "a game from before Undo reopens in its dream, with five buttons in sight, and is undone" {
+  set_time_limit(120s)
+  (width, height) = each((360, 640), (740, 360))
   tab = reopen(dream_of_world)
+  tab.resize(width, height)
   expect riddle(tab) == "The whole wide one goes round once a day"
   expect word(tab) == "....." and rack(tab) == "PILLORTW"
+  expect tab.count(css(".riddle, .gap, .tile, .advice, .controls button")) == 1 + 5 + 8 + 1 + 5
+  expect_in_sight(tab, width, height)
+  tab.click("Undo")
+  expect word(tab) == "PILLO." and chosen_gap(tab) == "Gap 6"
 }
 
-test "a game from before Undo reopens with its dragged tiles and its whisper" {
+test "a game from before Undo reopens with its dragged tiles and its whisper, and is undone" {
   tab = reopen(dragged_first)
   expect word(tab) == "LIP..." and rack(tab) == "OL" and tab.texts(css(".gap")) == ["L", "", ""]
+  for earlier in ["LIP...", ".IP...", ".IL...", "PIL...", "PI....", "P.....", "......"] {
+    tab.click("Undo")
+    expect word(tab) == earlier and tab.texts(css(".gap")).join("") == ""
+  }
+
+  expect tab.is_disabled("Undo")
 }

@@ -120,8 +120,20 @@ fn play(move: Move) -> Bool {
 fn follow(move: Move, before: Room) {
   save(moved_at: device.look())
   music_box.play(tunes.tune_for(move, @tonight))
-  if move.descent() < 0 { close(before) }
-  if move.descent() > 0 { @closing = none }
+  show_descent(move.descent(), before)
+}
+
+pub fn undo() {
+  before = copy @tonight
+  if has_missed_moves() or not @sitting.undo() { return }
+  save()
+  show_descent(@tonight.depth() - before.depth(), before.current)
+  choose(cursor.after_undo(@tonight, before))
+}
+
+fn show_descent(descent: Int, before: Room) {
+  if descent < 0 { close(before) }
+  if descent > 0 { @closing = none }
 }
 
 action close(dream: Room) {

@@ -27,6 +27,16 @@
   font-weight: 600;
 }
 
+/* Undo shares the leading button's row, since a phone has no room for it in the next. */
+.leading {
+  flex: 1 0 calc(100% - 6rem);
+}
+
+.undo {
+  height: 3rem;
+  border-radius: 1.5rem;
+}
+
 @media (max-width: 40rem), (max-height: 42rem) {
   .puzzle {
     gap: 0.5rem;
@@ -55,5 +65,20 @@
 
   .riddle {
     margin-top: -0.2rem;
+  }
+
+  .controls .leading {
+    flex-basis: auto;
+  }
+
+  /* Any spare width keeps a thumb away from Whisper, which costs a star. */
+  .controls .undo {
+    flex-grow: 1;
+    height: 2.5rem;
+  }
+
+  /* All five buttons have to fit in one row. */
+  .controls .ghost :global(svg) {
+    display: none;
   }
 }

@@ -36,6 +36,10 @@ view Controls() {
       <Icon name={icons.moon_star}/>
       "Dream this gap"
     </button>
+    <button class="ghost undo" disabled={not game.played.can_undo()} on.click={game.undo()}>
+      <Icon name={icons.undo_2}/>
+      "Undo"
+    </button>
     <button
       class="ghost"
       disabled={not @night.current.can_whisper(game.chosen)}

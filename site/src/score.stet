@@ -31,7 +31,8 @@ pub fn Score.stars(self) -> Stars { 1 + Int(@is_within_par()) + Int(@is_unaided(
 pub fn earned(played: Playthrough) -> Stars {
   spec night = played.night
   spec is_within_par = night.current.remembered().size <= solver.par(night.plan)
-  spec is_unaided = played.undone_whispers == 0 and every move in played.history { move is not :whisper(_) }
+  spec is_unaided = played.undone_whispers == 0
+    and every move in played.history { move is not :whisper(_) }
   claim result == if night.is_awake() { 1 + Int(is_within_par) + Int(is_unaided) } else { 0 }
 
   if played.night.is_awake() { of(played).stars() } else { 0 }

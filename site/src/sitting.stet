@@ -60,3 +60,6 @@ pub fn Sitting.leave(edit self) -> Bool {
 
   replace(edit @is_asking, false) and @played.play(:abandon)
 }
+
+// Takes back the last move, and returns whether it could. It can't while the question is open.
+pub fn Sitting.undo(edit self) -> Bool { not @is_asking and @played.undo() }

@@ -1,0 +1,132 @@
+// The Undo button and its keys.
+import test_tabs { BrowserTab, css, wait }
+import ./player {
+  chosen_gap, descend, go_to, open_calendar, open_night, rack, type_word, wake_up, word,
+}
+
+with test_tabs
+
+fn undo(tab: BrowserTab, presses: Int = 1) {
+  for _ in 0..presses { tab.click("Undo") }
+}
+
+// The first night, with WORLD's L carried back by a slip.
+fn open_pillol() -> BrowserTab {
+  tab = open_night(1)
+  descend(tab)
+  type_word(tab, "nododl")
+  expect word(tab) == "PILLOL"
+  tab
+}
+
+fn expect_three_stars(tab: BrowserTab) {
+  expect tab.texts(css(".awards .earned")) == ["Woke up", "3 dreams, par 3", "0 whispers"]
+  expect tab.texts(css(".journal li")) == ["WORLD", "WOOD", "NOD"]
+}
+
+test "undoing a carry goes back to the finished dream, and costs no star" {
+  tab = open_pillol()
+  undo(tab)
+  expect word(tab) == "WORLD" and rack(tab) == "PILT"
+  expect tab.texts(css(".trail .letters")) == ["P I L L O ?"]
+  tab.click("Carry W back")
+  expect_three_stars(tab)
+  expect not tab.is_visible("Undo")
+  wait(1s)
+  tab.click("Play again")
+  expect tab.is_disabled("Undo")
+  open_calendar(tab)
+  expect tab.is_visible("Night 1, 3 stars")
+}
+
+test "each press goes one move further, through a reload, back to the night's start" {
+  tab = open_pillol()
+  undo(tab, presses: 3)
+  expect word(tab) == "NOD" and tab.is_visible("Carry O back")
+  undo(tab, presses: 4)
+  expect word(tab) == "WO.D" and chosen_gap(tab) == "Gap 3"
+  tab.reload()
+  expect word(tab) == "WO.D"
+  undo(tab, presses: 9)
+  expect word(tab) == "PILLO."
+  undo(tab, presses: 5)
+  expect word(tab) == "......" and rack(tab) == "OPILL" and tab.is_disabled("Undo")
+  open_calendar(tab)
+  expect tab.is_visible("Night 1, 0 stars")
+}
+
+test "undoing Leave dream goes back to that dream, with its tiles" {
+  tab = open_night(1)
+  descend(tab)
+  type_word(tab, "nodo")
+  tab.press("escape")
+  tab.click("Leave")
+  expect word(tab) == "WORL."
+  undo(tab)
+  expect word(tab) == "WOOD" and rack(tab) == "RLEI" and tab.is_visible("Carry D back")
+  tab.press("escape")
+  expect tab.is_visible("1 carried letter would be lost.")
+}
+
+test "a refused letter and Backspace in an empty word aren't moves" {
+  tab = open_night(1)
+  tab.press("backspace")
+  expect tab.is_disabled("Undo")
+  type_word(tab, "pizl")
+  expect word(tab) == "PI.L.."
+  undo(tab)
+  expect word(tab) == "PI...." and chosen_gap(tab) == "Gap 4"
+  undo(tab, presses: 2)
+  expect word(tab) == "......" and tab.is_disabled("Undo")
+  open_calendar(tab)
+  expect tab.is_visible("Night 1, 0 stars")
+}
+
+test "the gap that was dreamed is chosen again, but after any other move the first is" {
+  tab = open_night(1)
+  type_word(tab, "pizl")
+  tab.press("enter")
+  undo(tab)
+  expect word(tab) == "PI.L.." and chosen_gap(tab) == "Gap 5"
+  tab.click(each("Take L from place 4", "Clear", "Whisper"))
+  undo(tab)
+  expect word(tab) == "PI.L.." and chosen_gap(tab) == "Gap 3"
+}
+
+test "each night has its own moves to undo" {
+  tab = open_night(1)
+  type_word(tab, "pil")
+  go_to(tab, "Night 4, 0 stars")
+  expect tab.is_disabled("Undo")
+  type_word(tab, "win")
+  go_to(tab, "Night 1, 0 stars, begun")
+  undo(tab)
+  expect word(tab) == "PI...."
+  go_to(tab, "Night 4, 0 stars, begun")
+  expect word(tab) == "WIN..."
+}
+
+test "an undone whisper leaves the board, but costs its star until the night is played again" {
+  tab = open_night(1)
+  tab.click("Whisper")
+  expect tab.texts(css(".gap")).join("") == "P"
+  undo(tab)
+  expect tab.texts(css(".gap")).join("") == "" and tab.is_disabled("Undo")
+  tab.reload()
+  wake_up(tab)
+  expect tab.is_visible("1 whisper") and tab.count(css(".earned")) == 2
+  tab.click("Play again")
+  wake_up(tab)
+  expect_three_stars(tab)
+}
+
+test "an undone dream shrinks out of the picture, and one that's reopened stays in it" {
+  tab = open_night(1)
+  tab.press("enter")
+  undo(tab)
+  expect tab.count(css(".bubble.closing")) == 1
+  tab.press("enter")
+  tab.press("escape")
+  undo(tab)
+  expect tab.count(css(".bubble")) == 1 and tab.count(css(".bubble.closing")) == 0
+}
