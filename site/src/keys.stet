@@ -1,4 +1,5 @@
 // Playing by the keyboard.
+import widgets/shortcuts
 import ./game
 import ./hand
 import ./letters { Letter }
@@ -7,11 +8,13 @@ import ./letters { Letter }
 pub const home = "game"
 
 pub fn press(event: KeyEvent) {
-  if event.ctrl or event.meta or event.alt or game.tonight.is_awake() { return }
+  is_undo = shortcuts.keys_of(event) == "mod+z"
+  if game.tonight.is_awake() or ((event.ctrl or event.meta or event.alt) and not is_undo) { return }
 
   // A key that's held down would run on into the next room.
   if event.repeat and event.key is not "Backspace" | "ArrowLeft" | "ArrowRight" { return }
   match event.key {
+    _ if is_undo => game.undo()
     "Enter" if event.target_is_self => game.dream(game.chosen)
     "Escape" if hand.drag.is_pressed => hand.call_off()
     "Escape" => game.abandon()

@@ -1,7 +1,7 @@
 // The Undo button and its keys.
 import test_tabs { BrowserTab, css, wait }
 import ./player {
-  chosen_gap, descend, go_to, open_calendar, open_night, rack, type_word, wake_up, word,
+  chosen_gap, descend, go_to, open_calendar, open_night, rack, riddle, type_word, wake_up, word,
 }
 
 with test_tabs
@@ -30,6 +30,8 @@ test "undoing a carry goes back to the finished dream, and costs no star" {
   expect word(tab) == "WORLD" and rack(tab) == "PILT"
   expect tab.texts(css(".trail .letters")) == ["P I L L O ?"]
   tab.click("Carry W back")
+  expect_three_stars(tab)
+  tab.press("ctrl+z")
   expect_three_stars(tab)
   expect not tab.is_visible("Undo")
   wait(1s)
@@ -60,6 +62,8 @@ test "undoing Leave dream goes back to that dream, with its tiles" {
   descend(tab)
   type_word(tab, "nodo")
   tab.press("escape")
+  tab.press("ctrl+z")
+  expect tab.is_visible("1 carried letter would be lost.") and word(tab) == "WOOD"
   tab.click("Leave")
   expect word(tab) == "WORL."
   undo(tab)
@@ -129,4 +133,79 @@ test "an undone dream shrinks out of the picture, and one that's reopened stays 
   tab.press("escape")
   undo(tab)
   expect tab.count(css(".bubble")) == 1 and tab.count(css(".bubble.closing")) == 0
+}
+
+test "Ctrl+Z and ⌘Z undo, and an undone dream isn't in the journal" {
+  keys = each("ctrl+z", "meta+z")
+  tab = open_night(1)
+  type_word(tab, "pillow")
+  tab.press("enter")
+  type_word(tab, "trillt")
+  expect word(tab) == "PILLOT"
+  for _ in 0..6 { tab.press(keys) }
+  expect word(tab) == "....." and riddle(tab) == "The whole wide one goes round once a day"
+  for answer in ["world", "wood"] {
+    type_word(tab, answer)
+    tab.press("enter")
+  }
+
+  type_word(tab, "nododw")
+  expect_three_stars(tab)
+}
+
+test "the keys for redo, and other shortcuts, do nothing" {
+  tab = open_night(1)
+  type_word(tab, "pi")
+  tab.press(each("ctrl+shift+z", "meta+shift+z", "ctrl+y", "ctrl+alt+z", "alt+z", "ctrl+l"))
+  expect word(tab) == "PI...."
+}
+
+test "a Ctrl+Z that's held down undoes one move" {
+  tab = open_night(1)
+  type_word(tab, "pil")
+  for key in ["ctrl", "z"] { tab.key_down(key) }
+  for _ in 0..3 { tab.key_repeat("z") }
+  expect word(tab) == "PI...."
+}
+
+test "Ctrl+Z does nothing while a dialog is open, wherever the focus has gone" {
+  set_time_limit(120s)
+  tab = open_night(1)
+  tab.set_reduced_motion(true)  // This needs Chromium, which moves the focus as a browser does.
+  type_word(tab, "pil")
+  tab.click(each("How to play", "Night 1"))
+  match each(0..4) {
+    0 => {}
+    1 => tab.click(css("dialog footer p, dialog .keys"))
+    2 => for _ in 0..3 { tab.press("shift+tab") }
+    else => {
+      tab.point_at(css("dialog"), -40.0, 40.0)
+      tab.pointer_down()
+    }
+  }
+
+  tab.press("ctrl+z")
+  expect tab.count(css("dialog")) == 1 and word(tab) == "PIL..."
+}
+
+test "Ctrl+Z does nothing in the calendar after a press on a date that's still to come" {
+  tab = open_night(1)
+  type_word(tab, "pil")
+  open_calendar(tab)
+  tab.point_at(css(".dates > div:last-child"), 10.0, 10.0)
+  tab.pointer_down()
+  tab.pointer_up()
+  tab.press("ctrl+z")
+  expect tab.count(css("dialog")) == 1 and word(tab) == "PIL..."
+}
+
+test "Enter presses Undo again if it was reached by the keyboard, but dreams after a click on it" {
+  tab = open_night(1)
+  type_word(tab, "pill")
+  tab.focus("Undo")
+  for _ in 0..2 { tab.press("enter") }
+  expect word(tab) == "PI...."
+  undo(tab, presses: each(1, 2))
+  tab.press("enter")
+  expect word(tab) == "....."
 }
