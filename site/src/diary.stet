@@ -7,13 +7,14 @@ import ./playthrough { Playthrough }
 import ./score { Stars }
 import ./streak { LocalTime }
 
-// A night's latest moves, and the most stars that it has ever earned.
-pub data Entry { moves: List<Move> = [], stars: Stars = 0, undone_whispers: Size = 0 }
+// A night's latest play, as a Playthrough has it, and the most stars that it has ever earned. Undo
+// adds fields and no kind of move, since an older page can't read a diary that has a new kind.
+pub data Entry { moves: List<Move> = [], stars: Stars = 0, joined: Set<Int> = Set(), undone_whispers: Size = 0 }
 Entry is Json
 
 // Whether this is the record of just that play.
 pub fn Entry.records(self, played: Playthrough) -> Bool {
-  @moves == played.history and @undone_whispers == played.undone_whispers
+  @moves == played.history and @joined == played.joined and @undone_whispers == played.undone_whispers
 }
 
 pub data Diary {
@@ -54,6 +55,7 @@ pub fn Diary.record(edit self, played: Playthrough) {
   @entries[night] = Entry {
     moves: played.history,
     stars: best,
+    joined: played.joined,
     undone_whispers: played.undone_whispers,
   }
 
@@ -91,7 +93,7 @@ pub fn Diary.record_move(edit self, played: Playthrough, now: LocalTime) {
 // The night as it was left.
 pub fn Diary.resume(self, plan: Plan) -> Playthrough {
   entry = @entry(plan.number)
-  Playthrough(plan, entry.moves, undone_whispers: entry.undone_whispers)
+  Playthrough(plan, entry.moves, joined: entry.joined, undone_whispers: entry.undone_whispers)
 }
 
 // Whether a night is unfinished, and has a move that changed something.

@@ -109,9 +109,9 @@ pub fn start_over() {
   save()
 }
 
-fn play(move: Move) -> Bool {
+fn play(move: Move, is_joined: Bool = false) -> Bool {
   before = copy @tonight.current
-  if has_missed_moves() or not @sitting.play(move) { return false }
+  if has_missed_moves() or not @sitting.play(move, is_joined: is_joined) { return false }
   follow(move, before)
   true
 }
@@ -156,8 +156,8 @@ pub fn choose_next() { choose(cursor.next_gap(@tonight.current, @chosen)) }
 
 pub fn choose_previous() { choose(cursor.previous_gap(@tonight.current, @chosen)) }
 
-fn lay(tile: Int, slot: Int) {
-  if play(:lay(tile, slot)) { choose(cursor.next_gap(@tonight.current, slot)) }
+fn lay(tile: Int, slot: Int, is_joined: Bool = false) {
+  if play(:lay(tile, slot), is_joined: is_joined) { choose(cursor.next_gap(@tonight.current, slot)) }
 }
 
 fn lift(slot: Int) {
@@ -210,15 +210,16 @@ pub fn press_tile(id: Int) {
   }
 }
 
-// Puts a dragged tile in a slot, or else on the rack. Two tiles of the word change places.
+// Puts a dragged tile in a slot, or else on the rack. Two tiles of the word change places. To Undo,
+// it's all one move.
 pub fn put_tile(id: Int, target: Int?) {
   if has_missed_moves() { return }
   source = @tonight.current.slot_of(id)
   if source is some(slot) { lift(slot) }
   slot = target else return
   displaced = @tonight.current.slots[slot]?.id
-  lay(id, slot)
-  if (displaced, source) is (some(other), some(vacated)) { lay(other, vacated) }
+  lay(id, slot, is_joined: source is not none)
+  if (displaced, source) is (some(other), some(vacated)) { lay(other, vacated, is_joined: true) }
 }
 
 // A letter that the rack lacks keeps its gap chosen, ready to be dreamed. A letter that's typed

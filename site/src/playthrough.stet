@@ -6,6 +6,8 @@ import ./plans { Plan }
 pub type Playthrough {
   pub readonly night: Night,
   pub readonly history: List<Move>,
+  // The places in the history whose moves go with the one before, as the parts of a drag do.
+  pub readonly joined: Set<Int>,
   // These have left the history, but can't be unheard.
   pub readonly undone_whispers: Size,
 }
@@ -26,10 +28,11 @@ fn after(take night: Night, move: Move) -> Night {
 pub fn Playthrough.new(
   plan: Plan,
   take history: List<Move>,
+  take joined: Set<Int> = Set(),
   undone_whispers: Size = 0,
 ) -> Playthrough {
   claim result.night.plan == plan and result.history == history
-  claim result.undone_whispers == undone_whispers
+  claim result.joined == joined and result.undone_whispers == undone_whispers
 
   var night = Night(plan)
   for done, move in history {
@@ -38,15 +41,17 @@ pub fn Playthrough.new(
     _ = moves.play(edit night, move)
   }
 
-  Playthrough { night, history, undone_whispers }
+  Playthrough { night, history, joined, undone_whispers }
 }
 
-// Makes the move if the rules allow it, and returns whether they did.
-pub fn Playthrough.play(edit self, move: Move) -> Bool {
+// Makes the move if the rules allow it, and returns whether they did. One that's joined is undone
+// together with the move before it.
+pub fn Playthrough.play(edit self, move: Move, is_joined: Bool = false) -> Bool {
   claim result == moves.is_allowed(old @night, move) and @night == after(old @night, move)
   claim @history == if result { old @history + [move] } else { old @history }
 
   if not moves.play(edit @night, move) { return false }
+  if is_joined { @joined.add(@history.size) } else { @joined.swap_remove(@history.size) }
   @history.push(move)
   true
 }
@@ -66,17 +71,23 @@ pub fn Playthrough.can_undo(self) -> Bool {
 pub fn Playthrough.undo(edit self) -> Bool {
   if @night.is_awake() { return false }
   kept = @last_change() else return false
+  joined = @joined.filter(place => place < kept)
   undone_whispers = @undone_whispers + whispers_in(@history[kept..])
-  self = Playthrough(@night.plan, copy @history[..kept], undone_whispers: undone_whispers)
+  self = Playthrough(
+    @night.plan,
+    copy @history[..kept],
+    joined: joined,
+    undone_whispers: undone_whispers,
+  )
   true
 }
 
-// The place in the history of the last move that changed something. The rules allow some that
-// don't, such as lifting from a gap.
+// The place in the history where the last move that changed something begins. The rules allow some
+// that don't, such as lifting from a gap, or dragging a tile to where it was.
 fn Playthrough.last_change(self) -> Int? {
   var night = Night(@night.plan), found: Int? = none
   for place, move in @history {
-    if night != @night { found = place }
+    if (place == 0 or not @joined.has(place)) and night != @night { found = place }
     _ = moves.play(edit night, move)
   }
 

@@ -58,7 +58,9 @@ fn any_move(night: Night, edit rng: Rng) -> Move {
   }
 }
 
-test "undoing matches a stack of the nights before each move" (seed: u16) {
+test "undoing matches a stack of the nights before each move, or each run of joined ones" (
+  seed: u16,
+) {
   var rng = random.new(Int(seed))
   var played = Playthrough(plans.all[rng.below(7)], []), earlier = List<Night>(), whispers = 0
   for _ in 0..120 {
@@ -69,8 +71,14 @@ test "undoing matches a stack of the nights before each move" (seed: u16) {
       expect played.undo() == not earlier.is_empty()
       expect played.night == (earlier.pop() else before)
     } else {
-      move = any_move(before, edit rng)
-      if played.play(move) and move is :whisper(_) { whispers += 1 }
+      var is_joined = false
+      for _ in 0..[1, 1, 1, 2, 3][rng.below(5)] {
+        move = any_move(played.night, edit rng)
+        if not played.play(move, is_joined: is_joined) { continue }
+        is_joined = true
+        if move is :whisper(_) { whispers += 1 }
+      }
+
       if played.night != before { earlier.push(before) }
     }
 

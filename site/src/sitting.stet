@@ -24,7 +24,7 @@ pub fn Sitting.new(take played: Playthrough) -> Sitting {
 
 // Makes the move if the rules allow it, and returns whether it was made. One that would lose a
 // carried letter opens the question instead, and none is made while that's open.
-pub fn Sitting.play(edit self, move: Move) -> Bool {
+pub fn Sitting.play(edit self, move: Move, is_joined: Bool = false) -> Bool {
   spec before = old @played.night
   claim @is_asking == (old @is_asking or (move is :abandon and has_work_to_lose(before)))
   claim result == (not @is_asking and moves.is_allowed(before, move))
@@ -38,7 +38,7 @@ pub fn Sitting.play(edit self, move: Move) -> Bool {
     @is_asking = true
   }
 
-  not @is_asking and @played.play(move)
+  not @is_asking and @played.play(move, is_joined: is_joined)
 }
 
 pub fn Sitting.stay(edit self) {

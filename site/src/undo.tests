@@ -209,3 +209,63 @@ test "Enter presses Undo again if it was reached by the keyboard, but dreams aft
   tab.press("enter")
   expect word(tab) == "....."
 }
+
+// A tile is still sliding for a moment after it has been moved.
+fn drag(tab: BrowserTab, from: Str, to: Str) {
+  wait(1s)
+  tab.drag(from, to)
+}
+
+test "a drag is one move, and so is Clear, even after a reload" {
+  tab = open_night(1)
+  type_word(tab, "pil")
+  drag(tab, "Take P from place 1", "Take L from place 3")
+  expect word(tab) == "LIP..."
+  tab.click("Clear")
+  tab.reload()
+  for (earlier, gap) in [("LIP...", 4), ("PIL...", 4), ("PI....", 3)] {
+    undo(tab)
+    expect word(tab) == earlier and chosen_gap(tab) == "Gap {gap}"
+  }
+
+  // These take the drag's place in the history, but are each a move.
+  type_word(tab, "llo")
+  undo(tab)
+  expect word(tab) == "PILL.."
+}
+
+test "every kind of drag is undone by one press, which chooses the gap that it filled" {
+  set_time_limit(120s)
+  tab = open_night(1)
+  type_word(tab, "pil")
+  drags: List<(Text, Text, Text, Int)> = [
+    ("Take P from place 1", "Gap 5", ".IL.P.", 5),
+    ("Take I from place 2", css(".advice"), "P.L...", 4),
+    ("Lay O", "Gap 6", "PIL..O", 6),
+    ("Lay O", "Take P from place 1", "OIL...", 4),
+  ]
+  for (from, to, dragged, gap) in drags {
+    drag(tab, from, to)
+    expect word(tab) == dragged
+    undo(tab)
+    expect word(tab) == "PIL..." and rack(tab) == "OL" and chosen_gap(tab) == "Gap {gap}"
+  }
+}
+
+test "a tile that's dragged back to where it was hasn't made a move" {
+  tab = open_night(1)
+  type_word(tab, "pi")
+  wait(1s)
+  box = tab.bounding_box("Take P from place 1")
+  tab.hover("Take P from place 1")
+  tab.pointer_down()
+  for away in [30.0, 0.0] {
+    tab.point_at(css(".game"), box.x + box.width / 2.0 + away, box.y + box.height / 2.0)
+  }
+
+  tab.pointer_up()
+  drag(tab, "Lay O", css(".advice"))
+  expect word(tab) == "PI...."
+  undo(tab)
+  expect word(tab) == "P....." and chosen_gap(tab) == "Gap 2"
+}
