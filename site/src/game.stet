@@ -157,7 +157,9 @@ pub fn choose_next() { choose(cursor.next_gap(@tonight.current, @chosen)) }
 pub fn choose_previous() { choose(cursor.previous_gap(@tonight.current, @chosen)) }
 
 fn lay(tile: Int, slot: Int, is_joined: Bool = false) {
-  if play(:lay(tile, slot), is_joined: is_joined) { choose(cursor.next_gap(@tonight.current, slot)) }
+  if play(:lay(tile, slot), is_joined: is_joined) {
+    choose(cursor.next_gap(@tonight.current, slot))
+  }
 }
 
 fn lift(slot: Int) {

@@ -95,3 +95,24 @@ test "the screen and the saved moves follow the rules through a wandering night"
     }
   }
 }
+
+test "Undo retraces a wandering night, on the screen and in the saved moves" {
+  set_time_limit(120s)
+  plan = plans.all[each(5, 19, 27)]
+  tab = open_night(plan.number)
+  var night = Night(plan), earlier = List<Night>(), rng = random.new(plan.number)
+  for step in 1..=80 {
+    if rng.below(4) > 0 and step <= 60 {
+      earlier.push(night)
+      make(tab, edit night, some_move(night, edit rng))
+      if night.is_awake() { break }
+    } else {
+      tab.press("ctrl+z")
+      night = earlier.pop() else night
+      if step % 5 == 0 { tab.reload() }
+      expect_shown(tab, night)
+    }
+
+    expect tab.is_disabled("Undo") == earlier.is_empty()
+  }
+}

@@ -1,8 +1,14 @@
 // The Undo button and its keys.
-import test_tabs { BrowserTab, css, wait }
+import json
+import test_tabs { BrowserTab, css, open_tab, wait }
+import ./diary { Diary }
+import ./plans
 import ./player {
-  chosen_gap, descend, go_to, open_calendar, open_night, rack, riddle, type_word, wake_up, word,
+  answer_riddles, chosen_gap, descend, go_to, london, night_of, open_calendar, open_in, open_night,
+  rack, riddle, type_word, wait_until, wake_up, word,
 }
+import ./playthrough { Playthrough }
+import ./routes
 
 with test_tabs
 
@@ -268,4 +274,77 @@ test "a tile that's dragged back to where it was hasn't made a move" {
   expect word(tab) == "PI...."
   undo(tab)
   expect word(tab) == "P....." and chosen_gap(tab) == "Gap 2"
+}
+
+test "two tabs on one night undo each other's moves, and a drag in one is one move in the other" {
+  (first, second) = (open_night(1), open_tab("/"))
+  type_word(first, "pil")
+  drag(first, "Take P from place 1", "Take L from place 3")
+  wait(1s)
+  undo(second)
+  wait(1s)
+  expect word(first) == "PIL..."
+
+  // Each press counts, though the second tab has had no time to hear of the first.
+  for tab in [first, second] { tab.press("ctrl+z") }
+  wait(1s)
+  first.reload()
+  expect word(first) == "P....." and word(second) == "P....."
+}
+
+// Saves as another tab would while this one is frozen, so that this one isn't told.
+fn save_unheard(tab: BrowserTab, played: Playthrough) {
+  var diary = Diary {}
+  diary.record(played)
+  tab.store(:local, "diary", json.encode(diary), is_heard: false)
+}
+
+test "Undo in a tab that has missed another's waking catches up, and takes nothing back" {
+  tab = open_pillol()
+  save_unheard(tab, Playthrough(plans.all[0], routes.plainest(plans.all[0])))
+  saved = tab.stored(:local, "diary")
+  undo(tab)
+  expect_three_stars(tab)
+  expect tab.stored(:local, "diary") == saved
+}
+
+test "a tab that has missed another's Undo doesn't bring the move back" {
+  tab = open_night(1)
+  type_word(tab, "pi")
+  save_unheard(tab, Playthrough(plans.all[0], [:lay(1, 0)]))
+  type_word(tab, "l")
+  tab.reload()
+  expect word(tab) == "P....."
+}
+
+test "a whisper that another tab has undone unheard still costs its star" {
+  tab = open_night(1)
+  save_unheard(tab, Playthrough(plans.all[0], [], undone_whispers: 1))
+  type_word(tab, "p")
+  expect word(tab) == "......"
+  wake_up(tab)
+  expect tab.is_visible("1 whisper")
+}
+
+test "undoing a date that's played again keeps its stars, and keeps it on time" {
+  tab = open_in(london)
+  tab.click("Tonight")
+  answer_riddles(tab, night_of("03-01"))
+  tab.click("Play again")
+  type_word(tab, "wi")
+  wait_until("03-02T13:00")
+  for _ in 0..3 { tab.press("ctrl+z") }
+  tab.reload()
+  expect word(tab) == "......" and tab.is_disabled("Undo")
+  open_calendar(tab)
+  expect tab.is_visible("1 March 2027, 3 stars, on time")
+}
+
+test "Undo works when nothing can be saved" {
+  tab = open_night(1)
+  type_word(tab, "pi")
+  tab.set_storage_full(true)
+  type_word(tab, "l")
+  undo(tab, presses: 2)
+  expect word(tab) == "P....."
 }
