@@ -184,7 +184,8 @@ test "the help opens and closes, and leaves the word as it was" {
   type_word(tab, "pi")
   tab.click("How to play")
   expect tab.has_text(css("dialog"), "down to 3 dreams deep")
-  expect tab.texts(css("dialog b"))[4..] == ["Tonight", "streak", "Copy result"]
+  expect tab.texts(css("dialog b"))[4..] == ["Undo", "Tonight", "streak", "Copy result"]
+  expect tab.has_text(css("dialog .keys"), "Ctrl+Z or ⌘Z undoes a move.")
   tab.click("Back to sleep")
   type_word(tab, "l")
   expect tab.count(css("dialog")) == 0 and word(tab) == "PIL..."

@@ -35,6 +35,10 @@ pub view Help(on.close) {
       "and the same letters will open it again."
     </p>
     <p>
+      <b>"Undo"</b> " takes back your last move, and each press goes one further. "
+      "It costs no star, but won't give back the one for a whisper."
+    </p>
+    <p>
       <b>"Tonight"</b> " opens the night of your device's date, which is the same for everyone. "
       "Par rises from 3 on Mondays to 10 on Sundays. "
       "The calendar has the earlier dates, back to 1 January 2027, and marks the nights you've begun."
@@ -54,8 +58,9 @@ pub view Help(on.close) {
       "Type to spell, and to carry a letter back. "
       <kbd>"←"</kbd> " " <kbd>"→"</kbd> " choose a gap, "
       <kbd>"Enter"</kbd> " dreams it, "
-      <kbd>"Esc"</kbd> " leaves a dream, and "
-      <kbd>"Backspace"</kbd> " takes a letter out."
+      <kbd>"Esc"</kbd> " leaves a dream, "
+      <kbd>"Backspace"</kbd> " takes a letter out, and "
+      <kbd>"Ctrl+Z"</kbd> " or " <kbd>"⌘Z"</kbd> " undoes a move."
     </p>
     <footer><button class="primary" on.click={on.close()}>"Back to sleep"</button></footer>
   </dialog.Dialog>
