@@ -249,6 +249,12 @@ test "a small phone has room for the longest clues, as the riddle and above a dr
   expect_in_sight(tab, width, height)
 }
 
+test "Undo stays beside Dream this gap on the narrowest phone" {
+  tab = open_tab("/")
+  tab.resize(280, 653)
+  expect tab.bounding_box("Undo").y == tab.bounding_box("Dream this gap").y
+}
+
 test "the welcome isn't printed over the room's name on a narrow phone" {
   tab = open_tab("/")
   tab.resize(320, 568)

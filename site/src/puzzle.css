@@ -30,6 +30,7 @@
 /* Undo shares the leading button's row, since a phone has no room for it in the next. */
 .leading {
   flex: 1 0 calc(100% - 6rem);
+  padding-inline: 0.35rem;
 }
 
 .undo {
