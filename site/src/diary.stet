@@ -9,12 +9,20 @@ import ./streak { LocalTime }
 
 // A night's latest play, as a Playthrough has it, and the most stars that it has ever earned. Undo
 // adds fields and no kind of move, since an older page can't read a diary that has a new kind.
-pub data Entry { moves: List<Move> = [], stars: Stars = 0, joined: Set<Int> = Set(), undone_whispers: Size = 0 }
+pub data Entry {
+  moves: List<Move> = [],
+  stars: Stars = 0,
+  joined: Set<Int> = Set(),
+  undone_whispers: Size = 0,
+}
+
 Entry is Json
 
 // Whether this is the record of just that play.
 pub fn Entry.records(self, played: Playthrough) -> Bool {
-  @moves == played.history and @joined == played.joined and @undone_whispers == played.undone_whispers
+  @moves == played.history
+    and @joined == played.joined
+    and @undone_whispers == played.undone_whispers
 }
 
 pub data Diary {

@@ -49,6 +49,9 @@ pub fn Playthrough.new(
 pub fn Playthrough.play(edit self, move: Move, is_joined: Bool = false) -> Bool {
   claim result == moves.is_allowed(old @night, move) and @night == after(old @night, move)
   claim @history == if result { old @history + [move] } else { old @history }
+  claim if result { @joined.has(old @history.size) == is_joined } else { identical(self, old self) }
+  claim every place in 0..old @history.size { @joined.has(place) == (old @joined).has(place) }
+  claim @whispers() == old @whispers() + Int(result and move is :whisper(_))
 
   if not moves.play(edit @night, move) { return false }
   if is_joined { @joined.add(@history.size) } else { @joined.swap_remove(@history.size) }
@@ -61,14 +64,39 @@ pub fn Playthrough.whispers(self) -> Int { whispers_in(@history) + @undone_whisp
 
 fn whispers_in(history: [Move]) -> Int { history.count(move => move is :whisper(_)) }
 
+// Whether one of the player's moves begins at this place, and the night was different before it.
+pub spec fn Playthrough.was_different_at(self, place: Int) -> Bool {
+  0 <= place < @history.size
+    and (place == 0 or not @joined.has(place))
+    and replayed(@night.plan, @history[..place]) != @night
+}
+
 // Whether the sleeper is asleep, and has made a move that changed something.
 pub fn Playthrough.can_undo(self) -> Bool {
+  claim result
+    == (not @night.is_awake() and any place in 0..@history.size { @was_different_at(place) })
+
+  // Undo never stops short of the night's start.
+  claim result or @night.is_awake() or @night == Night(@night.plan)
+
   // The start is nearly always different from now, which saves replaying the night.
   not @night.is_awake() and (@night != Night(@night.plan) or @last_change() is not none)
 }
 
 // Takes back the last move that changed something, and returns whether it could.
 pub fn Playthrough.undo(edit self) -> Bool {
+  spec before = old self
+  claim result == before.can_undo() and (result or identical(self, before))
+  claim @night.plan == before.night.plan and @history == before.history[..@history.size]
+  claim if result { before.was_different_at(@history.size) }
+  claim every place in @history.size + 1..before.history.size { not before.was_different_at(place) }
+
+  // The moves that are left will be undone just as they would have been.
+  claim every place in 0..@history.size { @joined.has(place) == before.joined.has(place) }
+
+  // Undo can't be used to hear a letter for nothing, and doesn't count as a whisper either.
+  claim @whispers() == before.whispers()
+
   if @night.is_awake() { return false }
   kept = @last_change() else return false
   joined = @joined.filter(place => place < kept)
@@ -85,8 +113,15 @@ pub fn Playthrough.undo(edit self) -> Bool {
 // The place in the history where the last move that changed something begins. The rules allow some
 // that don't, such as lifting from a gap, or dragging a tile to where it was.
 fn Playthrough.last_change(self) -> Int? {
+  claim if result is some(place) { @was_different_at(place) }
+  claim every place in (result else -1) + 1..@history.size { not @was_different_at(place) }
+
   var night = Night(@night.plan), found: Int? = none
   for place, move in @history {
+    invariant night == replayed(@night.plan, @history[..place])
+    invariant if found is some(earlier) { @was_different_at(earlier) }
+    invariant every later in (found else -1) + 1..place { not @was_different_at(later) }
+
     if (place == 0 or not @joined.has(place)) and night != @night { found = place }
     _ = moves.play(edit night, move)
   }

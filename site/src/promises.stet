@@ -77,6 +77,40 @@ pub fn playing_again_keeps_the_runs(diary: Diary, played: Playthrough, now: Loca
     and streak.longest(later.on_time) == streak.longest(diary.on_time)
 }
 
+// Makes a move of one part or several, as a drag has. Unless that changes nothing or wakes the
+// sleeper, one Undo brings back the night and the history from before it.
+pub fn undo_takes_back_one_move(played: Playthrough, first: Move, rest: [Move]) -> Bool {
+  claim result
+
+  var later = played
+  if not later.play(first) { return later == played }
+  for part in rest {
+    invariant later.night.plan == played.night.plan and later.history.size > played.history.size
+    invariant later.history[..played.history.size] == played.history
+    invariant not later.joined.has(played.history.size)
+    invariant every place in played.history.size + 1..later.history.size { later.joined.has(place) }
+
+    _ = later.play(part, is_joined: true)
+  }
+
+  if later.night == played.night or later.night.is_awake() { return true }
+  later.undo() and later.night == played.night and later.history == played.history
+}
+
+// Saving an Undo changes no other night, and loses no star and no on-time date. What was undone
+// stays so when the night is reopened.
+pub fn undo_loses_nothing_earned(diary: Diary, take played: Playthrough, other: Int) -> Bool {
+  claim result
+
+  var later = diary
+  _ = played.undo()
+  later.record(played)
+  (other == played.night.plan.number or later.entry(other) == diary.entry(other))
+    and later.entry(other).stars >= diary.entry(other).stars
+    and later.on_time == diary.on_time
+    and later.resume(played.night.plan) == played
+}
+
 // The browser keeps the diary as this text.
 pub proof fn a_diary_reads_back(diary: Diary) {
   claim json.try_decode<Diary>(json.encode(diary)) == diary

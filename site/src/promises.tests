@@ -56,3 +56,11 @@ test "a date is on time only if the move that woke from it came before noon on t
   expect diary.on_time.keys() == [day]
   expect playing_again_keeps_the_runs(diary, woken(plan), each(early, late))
 }
+
+test "a drag that changes two tiles' places is taken back, and nothing that was earned is lost" {
+  played = Playthrough(plans.all[0], [:lay(1, 0), :lay(2, 1)])
+  expect undo_takes_back_one_move(played, :lift(0), [:lay(1, 1), :lay(2, 0)])
+  var diary = Diary {}
+  for plan in plans.all[..2] { diary.record(woken(plan)) }
+  expect undo_loses_nothing_earned(diary, played, each(1, 2))
+}
