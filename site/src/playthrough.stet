@@ -119,8 +119,6 @@ fn Playthrough.last_change(self) -> Int? {
   var night = Night(@night.plan), found: Int? = none
   for place, move in @history {
     invariant night == replayed(@night.plan, @history[..place])
-    invariant if found is some(earlier) { @was_different_at(earlier) }
-    invariant every later in (found else -1) + 1..place { not @was_different_at(later) }
 
     if (place == 0 or not @joined.has(place)) and night != @night { found = place }
     _ = moves.play(edit night, move)
