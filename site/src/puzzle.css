@@ -36,6 +36,8 @@
 .undo {
   height: 3rem;
   border-radius: 1.5rem;
+  /* It's tapped many times running, which mustn't zoom the page. */
+  touch-action: manipulation;
 }
 
 @media (max-width: 40rem), (max-height: 42rem) {

@@ -63,6 +63,22 @@ test "each press goes one move further, through a reload, back to the night's st
   expect tab.is_visible("Night 1, 0 stars")
 }
 
+test "quick taps in one place each undo a move, through every room of a small phone" {
+  set_time_limit(120s)
+  (width, height) = each((360, 640), (740, 360))
+  tab = open_pillol()
+  tab.resize(width, height)
+  wait(1s)
+  box = tab.bounding_box("Undo")
+  tab.point_at(css(".game"), box.x + box.width / 2.0, box.y + box.height / 2.0)
+  for _ in 0..20 {
+    tab.pointer_down()
+    tab.pointer_up()
+  }
+
+  expect word(tab) == "P....."
+}
+
 test "undoing Leave dream goes back to that dream, with its tiles" {
   tab = open_night(1)
   descend(tab)
