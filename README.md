@@ -71,6 +71,7 @@ open, or past "Play again". There's no redo, so a key that's held down undoes on
 
 - A drag is one move, and so is Clear. Whatever changed nothing isn't one, such as a refused letter,
   Backspace on a gap, or a tile that's dropped where it was. Those don't mark a night as begun either.
+  Swapping two tiles is a move even if they have the same letter.
 - Undoing a carry or "Leave dream" goes back into that dream. An undone dream isn't in the journal, and
   doesn't count against par. Undoing costs no star, but a whisper that's undone still costs its own.
 - If the undone move filled or dreamed a gap, that gap is chosen again. Otherwise the first gap is.
@@ -87,12 +88,14 @@ open, or past "Play again". There's no redo, so a key that's held down undoes on
   is enough. The old text is kept under `diary.unread`, but nothing restores it.
 - A version of the page from before the dated nights, after a rollback or in a tab that's been open
   since, keeps their moves and stars when it saves, but drops which dates were on time.
-- A year of nights saves about 190 KB, of the 5 MB that a browser allows.
+- One from before Undo keeps every move and star too, but drops which moves were one drag, and which
+  whispers were undone. Those drags then take several presses, and those whispers no longer count.
+- A year of nights saves about 200 KB, of the 5 MB that a browser allows.
 - "The same letters" means laid in the same order. Another order gives the same riddle and strange
   letters, but each rack begins with the word as it was laid.
 - Tabs on the same night follow each other, but can lose a move. One that has missed another's moves
-  catches up at its next move, and drops that move. Its "Play again" replaces the other's moves. If two
-  save within a few milliseconds, the later one wins.
+  catches up at its next move or Undo, and drops that one. Its "Play again" replaces the other's moves.
+  If two save within a few milliseconds, the later one wins.
 - The built-in words aren't a full dictionary, so a dream may refuse a real word.
 
 ## Choices that the brief left open
@@ -112,7 +115,8 @@ open, or past "Play again". There's no redo, so a key that's held down undoes on
 
 These are proved for every night and every position. The page and the solver make every move
 through `moves.play`, which the compiler checks in `app.stet`, so the rules are proved of that. It
-also checks that the page's moves go through a `Sitting`, which holds the question about leaving.
+also checks that the page's moves and its Undo go through a `Sitting`, which holds the question about
+leaving.
 
 | Rule | Where |
 |-|-|
@@ -127,7 +131,9 @@ also checks that the page's moves go through a `Sitting`, which holds the questi
 | A dream opens with an empty word. Its rack is the unfinished word's letters and three strange ones, and the gap's letter is both on that rack and in its answer. | `moves.play` |
 | No two tiles in a room have the same id. Moving them about never makes, loses or alters one, or forgets the dream that it came from. | `Room`, `moves.play` |
 | A room's journal has each dream that was finished in it, in order, followed by those inside that dream. | `Room.memories`, `moves.play` |
-| A night earns no star until the sleeper wakes. Then it earns one, another if the journal is no longer than par, and another if there was no whisper. | `score.earned` |
+| A night earns no star until the sleeper wakes. Then it earns one, another if the journal is no longer than par, and another if there was no whisper, not even an undone one. | `score.earned` |
+| Undo brings back the night, journal and all, as it was before the last move that changed it. Moves that were joined count as one, and those that changed nothing are passed over. It's refused just when the sleeper is awake, the question about leaving is open, or no such move is left, and in that last case the night is at its start. It never changes the count of whispers. | `Playthrough.undo`, `Playthrough.can_undo`, `Sitting.undo`, `promises.stet` |
+| Recording an Undo changes no other night, and loses no star and no on-time date. The diary then gives back the night as Undo left it. | `promises.stet` |
 | Recording a night keeps its best stars, and leaves every other night as it was. | `Diary.record` |
 | Every date from 1 January 2027 has a night, and no earlier one does. It depends on the date alone, and is saved under its day number, which is none of the 28's. | `plans.dated` |
 | A date is playable just when it has a night, and has come or has been opened. Recording a night opens no other, and closes none. | `Diary.playable`, `Diary.record` |
@@ -163,11 +169,14 @@ also checks that the page's moves go through a `Sitting`, which holds the questi
 - That saved nights reopen as they were left after the program changes. A fingerprint of each night,
   numbered or dated, covers its bedroom and every dream that's met in answering its riddles, in any
   order and with any part of an answer laid. It leaves out dreams that were opened with a wrong letter
-  in the word. Four games that earlier versions saved are also reopened in the page.
+  in the word. Six games that earlier versions saved are also reopened in the page.
 - That Enter dreams the gap that the advice offers. A plain model of the cursor is played beside the
   page, at every depth.
 - The question's controls: that only "Leave" agrees, where the focus is, what held and other keys do,
   and that another tab's move closes it.
+- Undo's controls: that a drag's parts are joined, which gap is then chosen, that it stops at "Play
+  again", and that its keys do nothing in the calendar or the help. It's also played beside a plain
+  stack of earlier nights, both in the rules and in the page.
 - That a whisper shows the right letter.
 - That the same letters in another order give the same riddle and strange letters.
 - The rest of the page, which is its clicks, keys, dragging, saving and drawing. The page tests play
@@ -194,6 +203,7 @@ It's all in site/src.
 | The picture | scene/, starting from `nest` |
 
 A night is saved as its moves, and replayed through the rules, which pass over any that they refuse.
+Undo cuts that list short, and replays what's left.
 
 **Before you edit the lists in words/:** a saved night has to reopen as it was left, so the dreams of
 the 28 nights and of the dated ones are fixed. Adding, removing or moving one line of riddles.txt can
@@ -203,9 +213,10 @@ nights.txt or dated_nights.txt, or to how rooms are made in `dreams`, `plans` an
 Undo the edit, and don't replace the fingerprints. Words may be added to dictionary.txt, but don't
 remove one: a saved dream may have been finished with it, and the tests don't check for that.
 
-Of Stet's parts, the page uses the look, icons, dialogs, toasts and extra/sortable's `dragging`. It
-leaves `Sortable` itself, which closes up a list where a word has to keep its gaps, and
-widgets/shortcuts, since the keys are mostly letters being typed and not commands. The question about
-leaving is an `AlertDialog` and not `dialog.confirm`, since it needs its own handler to ignore held keys.
+Of Stet's parts, the page uses the look, icons, dialogs, toasts, extra/sortable's `dragging`, and
+widgets/shortcuts to recognize Ctrl+Z. It leaves `Sortable` itself, which closes up a list where a word
+has to keep its gaps, and the shortcuts' `Listener`, since the keys are mostly letters being typed and
+not commands. The question about leaving is an `AlertDialog` and not `dialog.confirm`, since it needs
+its own handler to ignore held keys.
 The calendar leaves extra/data_table, since a month is a grid of buttons with no rows to sort or
 filter, and widgets/tabs, so that both kinds of night are one press away.
