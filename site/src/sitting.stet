@@ -64,7 +64,12 @@ pub fn Sitting.leave(edit self) -> Bool {
 // Takes back the last move, and returns whether it could. It can't while the question is open.
 pub fn Sitting.undo(edit self) -> Bool {
   claim result == (not old @is_asking and old @played.can_undo())
-  claim if result { (old @played).was_different_at(@played.history.size) } else { identical(self, old self) }
+  claim if result {
+    (old @played).was_different_at(@played.history.size)
+  } else {
+    identical(self, old self)
+  }
+
   claim @is_asking == old @is_asking
 
   not @is_asking and @played.undo()
