@@ -113,33 +113,33 @@ open, or past "Play again". There's no redo, so a key that's held down undoes on
 
 ## The rules that it keeps
 
-These are proved for every night and every position. The page and the solver make every move
-through `moves.play`, which the compiler checks in `app.stet`, so the rules are proved of that. It
-also checks that the page's moves and its Undo go through a `Sitting`, which holds the question about
-leaving.
+These are proved for every night and every position. The compiler also checks, in `app.stet`, that the
+page makes and undoes its moves only through these rules. A room is the bedroom or a dream, and the
+journal is the list of finished dreams.
 
 | Rule | Where |
 |-|-|
 | A finished dream returns exactly one letter. The chosen one fills the gap directly above, no other tile in that room changes, and nor does any room above it. An unfinished dream returns nothing. | `moves.play` |
 | Abandoning a dream restores the night as it was when the dream opened, whatever was done in it or deeper. Only its whispers still count against the stars. | `promises.stet` |
-| A move to leave a dream opens the question just when that dream holds a carried letter, and then isn't made. No move is made while the question is open. Staying changes nothing in the night, and agreeing leaves the very dream that was asked about. The count is of that dream's carried tiles. | `Sitting`, `Room.carried_count` |
+| Leaving a dream asks first if it holds a carried letter, and only then. It counts that dream's carried tiles. No move is made while it asks. Staying changes nothing, and agreeing leaves the very dream that was asked about. | `Sitting`, `Room.carried_count` |
 | The same gap of the same word, with the same letters laid in the same order, gives the same dream that night. | `promises.stet` |
 | Every night has a solution within the depth limit. From any position at all, a solver that makes a player's moves wakes the sleeper without starting again, and always ends. | `solver.wake` |
-| Each move that the rules allow is accepted, and does just what it should. So any tile on the rack can be laid in any slot. Any other move changes nothing, and nor does any move after waking. | `moves.play` |
+| Every legal move is accepted. Any tile on the rack can be laid in any slot or taken out again, and no other slot changes. An illegal move changes nothing, and nor does any move after waking. | `moves.play` |
 | There are never more than three dreams open, and each one's word is a letter shorter than the last. | `Night` |
 | A room's word is its laid letters, from left to right. A dream is finished just when that fills the slots, and is the answer or is found in the dictionary. The sleeper wakes only to the night's own answer. | `Room.word`, `Room.is_spelled`, `Night.is_awake` |
 | A dream opens with an empty word. Its rack is the unfinished word's letters and three strange ones, and the gap's letter is both on that rack and in its answer. | `moves.play` |
 | No two tiles in a room have the same id. Moving them about never makes, loses or alters one, or forgets the dream that it came from. | `Room`, `moves.play` |
 | A room's journal has each dream that was finished in it, in order, followed by those inside that dream. | `Room.memories`, `moves.play` |
 | A night earns no star until the sleeper wakes. Then it earns one, another if the journal is no longer than par, and another if there was no whisper, not even an undone one. | `score.earned` |
-| Undo brings back the night, journal and all, as it was before the last move that changed it. Moves that were joined count as one, and those that changed nothing are passed over. It's refused just when the sleeper is awake, the question about leaving is open, or no such move is left, and in that last case the night is at its start. It never changes the count of whispers. | `Playthrough.undo`, `Playthrough.can_undo`, `Sitting.undo`, `promises.stet` |
-| Recording an Undo changes no other night, and loses no star and no on-time date. The diary then gives back the night as Undo left it. | `promises.stet` |
-| Recording a night keeps its best stars, and leaves every other night as it was. | `Diary.record` |
-| Every date from 1 January 2027 has a night, and no earlier one does. It depends on the date alone, and is saved under its day number, which is none of the 28's. | `plans.dated` |
-| A date is playable just when it has a night, and has come or has been opened. Recording a night opens no other, and closes none. | `Diary.playable`, `Diary.record` |
-| A recorded move makes its own date on time just when the sleeper is then awake and it's before noon on the following day. Reopening a night never does. Whatever the time, recording loses no star, no on-time date and no other night's moves. | `Diary.record_move`, `Diary.record`, `streak.can_be_on_time` |
+| Undo brings back the night, journal and all, as it was before the last move that changed it. A whisper that's undone still counts. That the button and the keys keep to this is only tested. | `Playthrough.undo`, `promises.stet` |
+| Undo can go all the way back to the night's start. Short of that, the rules refuse it only in the morning, or while the question about leaving is open. | `Playthrough.can_undo`, `Sitting.undo` |
+| Saving an Undo changes no other night, and loses no star and no on-time date. The night then reopens as Undo left it. | `promises.stet` |
+| Saving a night keeps its best stars, and leaves every other night as it was. | `Diary.record` |
+| Every date from 1 January 2027 has a night, and no earlier one does. It depends on the date alone, and shares its progress with no other night. | `plans.dated` |
+| A date is playable just when it has a night, and has come or has been opened. Saving a night opens no other, and closes none. | `Diary.playable`, `Diary.record` |
+| A date becomes on time just when a move wakes its sleeper before noon on the following day. Reopening a night never makes it so. Whatever the time, saving loses no star, no on-time date and no other night's moves. | `Diary.record_move`, `Diary.record`, `streak.can_be_on_time` |
 | The streak is the whole run that ends at the latest on-time date, or 0 once the next date can't be on time. The longest run is a run, and none is longer. Playing an on-time date again, or any date too late, changes neither. | `streak.stet`, `promises.stet` |
-| The night that's being played is the one that its moves replay to. A diary reads back from its saved text, and gives back the night that was recorded. | `Playthrough`, `promises.stet` |
+| A saved night reopens just as it was left, in the same version of the page. | `Playthrough`, `promises.stet` |
 | Moving the cursor to the next or the previous gap finds one, if the word has any. | `cursor.stet` |
 
 **Where the proofs stop:**
@@ -149,8 +149,12 @@ leaving.
 - They take the dictionary's verdict on a word, and each night's par, as given.
 - They're about calls that return. `moves.play` and `solver.wake` are also proved to end and not to
   panic, short of running out of memory or stack.
-- None covers which move a click or a key makes, when the page saves, what time it reads from the
-  device, or what it draws.
+- None covers which move a click or a key makes, what time the page reads from the device, or what it
+  draws. Nor does any cover when the page saves, whether it saves a move or just a visit, or whether
+  the browser keeps it.
+- The page reaches the rule for Undo through `Sitting`, whose own claims say less. So it's only tested
+  that a press in the page takes back exactly one move, that a drag is one move, and that an undone
+  whisper still costs its star.
 
 **Only tested:**
 
@@ -174,9 +178,9 @@ leaving.
   page, at every depth.
 - The question's controls: that only "Leave" agrees, where the focus is, what held and other keys do,
   and that another tab's move closes it.
-- Undo's controls: that a drag's parts are joined, which gap is then chosen, that it stops at "Play
-  again", and that its keys do nothing in the calendar or the help. It's also played beside a plain
-  stack of earlier nights, both in the rules and in the page.
+- Undo's controls: which gap is then chosen, that it stops at "Play again", and that its keys do nothing
+  in the calendar or the help. It's also played beside a plain stack of earlier nights, both in the
+  rules and in the page.
 - That a whisper shows the right letter.
 - That the same letters in another order give the same riddle and strange letters.
 - The rest of the page, which is its clicks, keys, dragging, saving and drawing. The page tests play
