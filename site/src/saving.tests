@@ -1,7 +1,14 @@
 // Saves that the browser refuses, and what other tabs save in the meantime.
+import json
+import random
 import test_tabs { BrowserTab, css, wait }
+import time { DayNumber }
+import ./diary { Diary }
+import ./letters
+import ./plans { Plan }
 import ./player {
-  descend, go_to, london, night_name, open_calendar, open_in, type_word, wake_up, word,
+  answer_riddles, go_to, london, night_name, night_of, open_calendar, open_in, type_word, wake_up,
+  word,
 }
 
 with test_tabs
@@ -63,4 +70,103 @@ test "a waking that was refused is saved from another night, beside another tab'
   expect night_name(tab) == "Night 2" and word(tab) == laid
   go_to(tab, "Night 1, 3 stars")
   expect tab.is_visible("Good morning") and word_of(tab, fourth_of_january) == laid_in_january
+}
+
+// A tab, and what its player has seen there.
+data Seat {
+  tab: BrowserTab,
+  plan: Plan,
+  stars: Map<Int, Int> = Map(),
+  // The word that was left in each night whose moves were refused, unless another tab has saved
+  // that night since.
+  refused: Map<Int, Text> = Map(),
+  // Every night whose moves were refused, and may yet replace another tab's.
+  contested: Set<Int> = Set(),
+}
+
+fn is_morning(tab: BrowserTab) -> Bool { tab.is_visible("Good morning") }
+
+fn letters_shown(tab: BrowserTab) -> Text {
+  if is_morning(tab) { tab.texts(css(".journal h3"))[0] } else { word(tab).replace(".", "") }
+}
+
+fn letters_saved(diary: Diary, plan: Plan) -> Text {
+  letters.capitals(diary.resume(plan).night.current.word())
+}
+
+fn stored(tab: BrowserTab) -> Diary { json.decode<Diary>(tab.stored(:local, "diary") else "\{}") }
+
+fn make_a_move(tab: BrowserTab) {
+  if is_morning(tab) {
+    tab.click("Play again")
+  } else if letters_shown(tab).size < 3 {
+    tab.press(tab.texts(css(".tile:not(.laid)"))[0].lower_ascii())
+  } else {
+    tab.click("Clear")
+  }
+
+  wait(1s)
+}
+
+fn wake(edit seat: Seat, is_helped: Bool) {
+  while not letters_shown(seat.tab).is_empty() { make_a_move(seat.tab) }
+  if is_helped and seat.tab.is_enabled("Whisper") { seat.tab.click("Whisper") }
+  answer_riddles(seat.tab, seat.plan)
+  earned = seat.tab.count(css(".awards .earned"))
+  seat.stars[seat.plan.number] = max(seat.stars.get(seat.plan.number) else 0, earned)
+}
+
+// What a move that had room has to leave in storage, given what was there before it.
+fn expect_saved(seat: Seat, nights: [Plan], before: Diary, after: Diary) {
+  expect after.last_night == seat.plan.number
+  for plan in nights {
+    earned = seat.stars.get(plan.number) else 0
+    expect after.entry(plan.number).stars == max(before.entry(plan.number).stars, earned)
+    day = DayNumber(plan.number)
+    expect after.on_time.has(day)
+      == (before.on_time.has(day) or (earned > 0 and plan.date() is not none))
+
+    if plan == seat.plan {
+      expect letters_saved(after, plan) == letters_shown(seat.tab)
+    } else if seat.refused.get(plan.number) is some(left) {
+      expect letters_saved(after, plan) == left
+    } else if not seat.contested.has(plan.number) {
+      expect after.entry(plan.number).moves == before.entry(plan.number).moves
+    }
+  }
+}
+
+test "a move that has room saves all that its tab has played, and keeps what others have saved" {
+  set_time_limit(120s)
+  var rng = random.new(each(1..=8))
+  nights = [plans.all[0], plans.all[1], night_of("03-01")]
+  names = ["Night 1", "Night 2", "1 March 2027"]
+  var seats = List.filled_by(2, _ => Seat { tab: open_in(london), plan: nights[0] })
+  for _ in 0..16 {
+    (turn, is_full) = (rng.below(2), rng.below(3) == 0)
+    var seat = seats[turn]
+    seat.tab.set_storage_full(is_full)
+    before = stored(seat.tab)
+    if rng.below(2) == 0 {
+      place = rng.below(nights.size)
+      go_to(seat.tab, css("dialog [aria-label^='{names[place]},']"))
+      seat.plan = nights[place]
+    }
+
+    make_a_move(seat.tab)
+    if rng.below(4) == 0 { wake(edit seat, rng.below(2) == 0) }
+    wait(1s)
+    after = stored(seat.tab)
+    if is_full {
+      seat.refused[seat.plan.number] = letters_shown(seat.tab)
+      seat.contested.add(seat.plan.number)
+    } else {
+      expect_saved(seat, nights, before, after)
+      seat.refused.clear()
+      seat.contested.clear()
+      seats[1 - turn].refused.retain((night, _) => after.entry(night) == before.entry(night))
+    }
+
+    seats[turn] = seat
+  }
 }
