@@ -76,6 +76,11 @@ open, or past "Play again". There's no redo, so a key that's held down undoes on
   doesn't count against par. Undoing costs no star, but a whisper that's undone still costs its own.
 - If the undone move filled or dreamed a gap, that gap is chosen again. Otherwise the first gap is.
 
+**If the browser refuses a save,** a notice says so, and play goes on. Once there's room, that tab's next
+move saves what was refused too, and keeps what other tabs have saved meanwhile. If both played the same
+night, the refused moves win, and the night keeps the stars and the on-time date from either. A move
+that has room saves every star and on-time date that its tab has earned since it was opened.
+
 ## Limits
 
 - **The device's clock and time zone are trusted.** Setting them forward opens later nights, and
@@ -95,7 +100,8 @@ open, or past "Play again". There's no redo, so a key that's held down undoes on
   letters, but each rack begins with the word as it was laid.
 - Tabs on the same night follow each other, but can lose a move. One that has missed another's moves
   catches up at its next move or Undo, and drops that one. Its "Play again" replaces the other's moves.
-  If two save within a few milliseconds, the later one wins.
+  If two save within a few milliseconds, the later one wins. A tab whose last save was refused doesn't
+  follow the others until its next move, and loses what was refused if it's closed or reloaded first.
 - The built-in words aren't a full dictionary, so a dream may refuse a real word.
 
 ## Choices that the brief left open
@@ -134,9 +140,10 @@ journal is the list of finished dreams.
 | Undo brings back the night, journal and all, as it was before the last move that changed it. A whisper that's undone still counts. That the button and the keys keep to this is only tested. | `Playthrough.undo`, `promises.stet` |
 | Undo can go all the way back to the night's start. Short of that, the rules refuse it only in the morning, or while the question about leaving is open. | `Playthrough.can_undo`, `Sitting.undo` |
 | Saving an Undo changes no other night, and loses no star and no on-time date. The night then reopens as Undo left it. | `promises.stet` |
-| Saving a night keeps its best stars, and leaves every other night as it was. | `Diary.record` |
+| Saving keeps each night's best stars and every on-time date, whichever tab earned them. It replaces the moves only of nights that this tab has changed since its last accepted save. | `Notebook.note`, `Notebook.copy_into`, `Diary.record` |
+| A move whose save was refused is in the next save. So are the stars and the date that it earned, even if they were saved before and then overwritten. Trying again, and reading what other tabs have saved, are only tested. | `promises.stet` |
 | Every date from 1 January 2027 has a night, and no earlier one does. It depends on the date alone, and shares its progress with no other night. | `plans.dated` |
-| A date is playable just when it has a night, and has come or has been opened. Saving a night opens no other, and closes none. | `Diary.playable`, `Diary.record` |
+| A date is playable just when it has a night, and has come or has been opened. Saving opens no night that its tab hasn't, and closes none. | `Diary.playable`, `Diary.record`, `Notebook.copy_into` |
 | A date becomes on time just when a move wakes its sleeper before noon on the following day. Reopening a night never makes it so. Whatever the time, saving loses no star, no on-time date and no other night's moves. | `Diary.record_move`, `Diary.record`, `streak.can_be_on_time` |
 | The streak is the whole run that ends at the latest on-time date, or 0 once the next date can't be on time. The longest run is a run, and none is longer. Playing an on-time date again, or any date too late, changes neither. | `streak.stet`, `promises.stet` |
 | A saved night reopens just as it was left, in the same version of the page. | `Playthrough`, `promises.stet` |
@@ -161,6 +168,8 @@ journal is the list of finished dreams.
 - That the moves in the browser's storage are those of the night on the screen, unless the browser
   has refused a save, and that the cursor rests on a gap. These are the two `tested claim`s in
   `game.stet`, which every page test checks after every event. The released page doesn't check them.
+- That a move which has room saves all that its tab has played. Two tabs play three nights at random,
+  while storage fills and empties, and what's stored is compared with what each player saw.
 - Looking a word up. The search is compared with a plain set on every listed word, and on every
   three letters.
 - Each night's par, what its bedside rack lacks, and how many gaps a dream has.
@@ -199,7 +208,7 @@ It's all in site/src.
 
 | Part | Files |
 |-|-|
-| The rules, which have no vars or views | `room`, `dreams`, `night`, `moves`, `playthrough`, `sitting`, `promises`, `solver`, `score`, `diary`, `streak` |
+| The rules, which have no vars or views | `room`, `dreams`, `night`, `moves`, `playthrough`, `sitting`, `promises`, `solver`, `score`, `diary`, `notebook`, `streak` |
 | Lemmas about tiles' ids | proofs/ |
 | The words | `letters`, `riddles`, `plans`, `dictionary`, and their text in words/ |
 | The state and the input | `game`, `device`, `links`, `cursor`, `keys`, `hand`, `music_box`, `tunes` |
@@ -207,7 +216,8 @@ It's all in site/src.
 | The picture | scene/, starting from `nest` |
 
 A night is saved as its moves, and replayed through the rules, which pass over any that they refuse.
-Undo cuts that list short, and replays what's left.
+Undo cuts that list short, and replays what's left. A tab notes what it plays in its own `Notebook`, and
+each save copies that into the newest diary.
 
 **Before you edit the lists in words/:** a saved night has to reopen as it was left, so the dreams of
 the 28 nights and of the dated ones are fixed. Adding, removing or moving one line of riddles.txt can

@@ -1,4 +1,5 @@
 // The night that's being played, and all that the player's hands can do to it.
+import json
 import storage
 import ./cursor
 import ./device
@@ -6,16 +7,19 @@ import ./diary { Diary }
 import ./letters { Letter }
 import ./moves { Move }
 import ./music_box
+import ./notebook { Notebook, Occasion }
 import ./plans { Plan }
 import ./playthrough { Playthrough }
 import ./room { Room }
 import ./sitting { Sitting }
-import ./streak { LocalTime }
 import ./tunes
 
 const closing_time = 800ms
+const diary_key = "diary"
 
-pub live saved = storage.slot("diary", Diary {}, on.outside_change: catch_up())
+pub live saved = storage.slot(diary_key, Diary {}, on.outside_change: catch_up())
+
+var notebook = Notebook()
 
 var sitting = Sitting(@saved.value.reopen())
 
@@ -64,17 +68,32 @@ fn load(take loaded: Playthrough) {
   choose(cursor.first_gap(@tonight.current))
 }
 
-// If a move has just been made, `moved_at` is when.
-fn save(moved_at: LocalTime? = none) {
-  latest = copy @played
-  @saved.change(it => if moved_at is some(now) {
-    it.record_move(latest, now)
-  } else {
-    it.record(latest)
-  })
+fn save(occasion: Occasion) {
+  @notebook.note(@played, occasion)
+  write()
+}
 
-  // If that came upon another tab's save, the night has gone back to the moves that it replaced.
+fn write() {
+  latest = copy @notebook
+  if @saved.has_failed {
+    // The slot holds on to a value that was refused. Until it's set, it takes in nothing that
+    // another tab has saved, and won't save a change over that either.
+    var diary = json.try_decode<Diary>(Storage.get(:local, diary_key) else "") else Diary {}
+    latest.copy_into(edit diary)
+    @saved.set(diary)
+  } else {
+    @saved.change(it => latest.copy_into(edit it))
+  }
+
+  if not @saved.has_failed { @notebook.mark_saved() }
+
+  // If that came upon another tab's save, the night may have moves that haven't been seen here.
   catch_up()
+}
+
+// Takes in what other tabs have saved. After a refused save, that means trying it again.
+fn read_again() {
+  if @saved.has_failed { write() } else { @saved.read_again() }
 }
 
 // Another tab may be playing the same night, and a move here would overwrite what it has done.
@@ -87,15 +106,15 @@ fn catch_up() {
 // them.
 fn has_missed_moves() -> Bool {
   seen = copy @played
-  @saved.read_again()
+  read_again()
   @played != seen
 }
 
 // Goes to a night, wherever it was left.
 pub fn resume(plan: Plan) {
-  @saved.read_again()
+  read_again()
   load(@saved.value.resume(plan))
-  save()
+  save(:visit)
 }
 
 // Goes to the night of the device's date, if that has one.
@@ -106,7 +125,7 @@ pub fn resume_today() {
 
 pub fn start_over() {
   load(Playthrough(@tonight.plan, []))
-  save()
+  save(:rewind)
 }
 
 fn play(move: Move, is_joined: Bool = false) -> Bool {
@@ -118,7 +137,7 @@ fn play(move: Move, is_joined: Bool = false) -> Bool {
 
 // Saves a move that has just been made in this room, and lets it be seen and heard.
 fn follow(move: Move, before: Room) {
-  save(moved_at: device.look())
+  save(:move(device.look()))
   music_box.play(tunes.tune_for(move, @tonight))
   show_descent(move.descent(), before)
 }
@@ -126,7 +145,7 @@ fn follow(move: Move, before: Room) {
 pub fn undo() {
   before = copy @tonight
   if has_missed_moves() or not @sitting.undo() { return }
-  save()
+  save(:rewind)
   show_descent(@tonight.depth() - before.depth(), before.current)
   choose(cursor.after_undo(@tonight, before))
 }

@@ -2,11 +2,14 @@
 // end well, whatever the night and whatever the moves. Every move goes through `moves.play`, as a
 // player's do.
 import json
+import time { DayNumber }
 import ./diary { Diary }
 import ./moves { Move }
 import ./night { Night }
+import ./notebook { Notebook, Occasion }
 import ./plans
 import ./playthrough { Playthrough }
+import ./score
 import ./streak { LocalTime }
 
 // Opens a dream, does anything at all inside it or deeper, and then gives it up.
@@ -109,6 +112,55 @@ pub fn undo_loses_nothing_earned(diary: Diary, take played: Playthrough, other: 
     and later.entry(other).stars >= diary.entry(other).stars
     and later.on_time == diary.on_time
     and later.resume(played.night.plan) == played
+}
+
+// Whatever else a tab has played, and whatever the diary holds by then, a night whose save was
+// refused comes back as it was left once the next save is made, in that night or another.
+pub fn a_refused_night_comes_back(
+  take notes: Notebook,
+  take diary: Diary,
+  refused: Playthrough,
+  now: LocalTime,
+  next: Playthrough,
+  occasion: Occasion,
+) -> Bool {
+  require occasion != :visit
+  claim result
+
+  notes.note(refused, :move(now))
+  notes.note(next, occasion)
+  notes.copy_into(edit diary)
+  prove next.night.plan.number == refused.night.plan.number
+    or diary.entry(refused.night.plan.number).records(refused)
+  prove diary.entry(next.night.plan.number).records(next)
+  diary.resume(next.night.plan) == next
+    and (next.night.plan.number == refused.night.plan.number
+      or diary.resume(refused.night.plan) == refused)
+}
+
+// Once a tab has earned a night's stars, and perhaps its date, any later save of that tab's has
+// them. It doesn't matter whether the save that came between was accepted, or what has become of
+// it.
+pub fn what_was_earned_is_saved(
+  take notes: Notebook,
+  take diary: Diary,
+  woken: Playthrough,
+  now: LocalTime,
+  was_accepted: Bool,
+  next: Playthrough,
+  occasion: Occasion,
+) -> Bool {
+  claim result
+
+  notes.note(woken, :move(now))
+  if was_accepted { notes.mark_saved() }
+  notes.note(next, occasion)
+  notes.copy_into(edit diary)
+  night = woken.night.plan.number
+  is_on_time =
+    night >= plans.first_day and woken.night.is_awake() and streak.can_be_on_time(night, now)
+  diary.entry(night).stars >= score.earned(woken)
+    and (not is_on_time or DayNumber.of(night) is none or streak.has(diary.on_time, night))
 }
 
 // The browser keeps the diary as this text.

@@ -64,3 +64,21 @@ test "a drag that changes two tiles' places is taken back, and nothing that was 
   for plan in plans.all[..2] { diary.record(woken(plan)) }
   expect undo_loses_nothing_earned(diary, played, each(1, 2))
 }
+
+test "a waking that was refused is saved with the next move, beside another tab's night" {
+  plan = plans.numbered(plans.first_day) else panic("1 January has a night")
+  now = LocalTime { today: plans.first_day, is_before_noon: false }
+  next = Playthrough(each(plan, plans.all[0]), [:lay(0, 0)])
+  var diary = Diary {}
+  diary.record(woken(plans.all[1]))
+  expect a_refused_night_comes_back(Notebook(), diary, woken(plan), now, next, :move(now))
+  expect what_was_earned_is_saved(
+    Notebook(),
+    diary,
+    woken(plan),
+    now,
+    each(true, false),
+    next,
+    :visit,
+  )
+}

@@ -72,6 +72,46 @@ test "a waking that was refused is saved from another night, beside another tab'
   expect tab.is_visible("Good morning") and word_of(tab, fourth_of_january) == laid_in_january
 }
 
+test "a night that was only visited while storage was full keeps another tab's moves" {
+  tab = open_in(london)
+  tab.set_storage_full(true)
+  tab.click("Tonight")
+  go_to(tab, "Night 1, 0 stars")
+  tab.set_storage_full(false)
+  laid = lay_a_tile_in_another_tab("/?date=2027-03-01")
+  type_word(tab, "p")
+  expect word_of(tab, "/?date=2027-03-01") == laid
+}
+
+test "refused moves replace another tab's in the same night, but not its stars or its date" {
+  (first, second) = (open_in(london), open_in(london))
+  first.click("Tonight")
+  first.set_storage_full(true)
+  type_word(first, "l")
+  first.set_storage_full(false)
+  second.click("Tonight")
+  answer_riddles(second, night_of("03-01"))
+  wait(1s)
+  type_word(first, "o")
+  first.reload()
+  expect word(first) == "LO...."
+  open_calendar(first)
+  expect first.is_visible("1 March 2027, 3 stars, on time, begun")
+}
+
+test "a move saves its tab's stars and dates again, if another tab's save has replaced them" {
+  tab = open_in(london)
+  tab.click("Tonight")
+  answer_riddles(tab, night_of("03-01"))
+  go_to(tab, "Night 1, 0 stars")
+  tab.store(:local, "diary", json.encode(Diary {}), is_heard: each(true, false))
+  wait(1s)
+  type_word(tab, "p")
+  tab.reload()
+  open_calendar(tab)
+  expect tab.is_visible("1 March 2027, 3 stars, on time")
+}
+
 // A tab, and what its player has seen there.
 data Seat {
   tab: BrowserTab,
@@ -138,16 +178,17 @@ fn expect_saved(seat: Seat, nights: [Plan], before: Diary, after: Diary) {
 
 test "a move that has room saves all that its tab has played, and keeps what others have saved" {
   set_time_limit(120s)
-  var rng = random.new(each(1..=8))
+  var rng = random.new(each(1..=6))
   nights = [plans.all[0], plans.all[1], night_of("03-01")]
   names = ["Night 1", "Night 2", "1 March 2027"]
   var seats = List.filled_by(2, _ => Seat { tab: open_in(london), plan: nights[0] })
-  for _ in 0..16 {
-    (turn, is_full) = (rng.below(2), rng.below(3) == 0)
+  for step in 0..20 {
+    // Storage is full for a spell, so that refused moves pile up in several nights.
+    (turn, is_full) = (rng.below(2), step % 7 < 4 and rng.below(6) > 0)
     var seat = seats[turn]
     seat.tab.set_storage_full(is_full)
     before = stored(seat.tab)
-    if rng.below(2) == 0 {
+    if rng.below(3) > 0 {
       place = rng.below(nights.size)
       go_to(seat.tab, css("dialog [aria-label^='{names[place]},']"))
       seat.plan = nights[place]
