@@ -1,6 +1,8 @@
 // What's in sight without scrolling. A touch screen has larger buttons and text than a mouse gets.
+import random
 import test_tabs { BrowserTab, css, open_blank_tab }
-import ./player { expect_in_sight, type_word }
+import ./plans
+import ./player { expect_in_sight, night_of, save_finished, type_word }
 
 with test_tabs
 
@@ -46,4 +48,42 @@ test "night 1 is in sight on phones and tablets, at bedtime, in a dream and in t
   type_word(tab, "nododw")
   expect tab.is_visible("Good morning")
   expect_to_fit(tab, pointer, phones_and_tablets)
+}
+
+// The screens that are promised room: a phone on its side, and upright ones from 360×640. The
+// layout changes at 640 and 672 pixels, so those have the least to spare. The rest are drawn.
+fn promised_screens(seed: Int) -> List<(Int, Int)> {
+  var rng = random.new(seed)
+  var screens: List<(Int, Int)> = [
+    (740, 360), (360, 640), (360, 673), (640, 640), (640, 673), (641, 641), (641, 673),
+  ]
+  for _ in 0..12 {
+    width = 360 + rng.below(1 + rng.below(1000))
+    screens.push((width, max(width, 640) + rng.below(1 + rng.below(600))))
+  }
+
+  screens
+}
+
+test "the longest clue, the longest advice and the longest journal fit every promised screen" {
+  set_time_limit(120s)
+  pointer = each(Pointer.all)
+  tab = open_for(pointer)
+  type_word(tab, "pillow")
+  tab.press("enter")
+  type_word(tab, "prowl")
+  expect_to_fit(tab, pointer, promised_screens(1))
+
+  dated = List.filled_by(182, day => plans.numbered(plans.first_day + day)).filter_map(plan => plan)
+  wordiest = dated.max_by(plan => plan.riddle.clue.size) else panic("there are dated nights")
+  save_finished(tab, wordiest)
+  tab.click("Play again")
+  expect_to_fit(tab, pointer, promised_screens(2))
+  tab.press("enter")
+  expect_to_fit(tab, pointer, promised_screens(3))
+
+  for plan in [plans.all[27], night_of("02-28")] {
+    save_finished(tab, plan)
+    expect_to_fit(tab, pointer, promised_screens(plan.number))
+  }
 }
