@@ -81,6 +81,11 @@ move saves what was refused too, and keeps what other tabs have saved meanwhile.
 night, the refused moves win, and the night keeps the stars and the on-time date from either. A move
 that has room saves every star and on-time date that its tab has earned since it was opened.
 
+**Screens.** The riddle, word, rack, advice and buttons are in sight on every upright screen of at least
+360×640, and at 740×360, by touch or mouse. So are the morning's buttons. For a finger, the five buttons
+are at least 44 pixels tall. Smaller screens may scroll, and so may a rack of more than eight tiles,
+counting the places of those that have been laid.
+
 ## Limits
 
 - **The device's clock and time zone are trusted.** Setting them forward opens later nights, and
@@ -196,8 +201,9 @@ journal is the list of finished dreams.
   the first and last nights through, and read back the board, the quilts, the journal and the
   calendar. They also wander through five nights beside the rules, comparing the screen and the saved
   moves at each step, and try two tabs, missed saves and full storage. They call off drags, tap slowly,
-  and look for overlaps at eight screen sizes. At 360×640 and 740×360 they check that the puzzle and
-  the morning's buttons are in sight. A rack of more than eight tiles may need scrolling there.
+  and look for overlaps at eight screen sizes.
+- What's in sight. That's tried by finger and by mouse, at 740×360 and on some seventy upright screens,
+  with the fonts of the machine that runs the tests.
 
 **Neither:** how the animations look, and how the music box sounds. The riddles and the dictionary were
 written by hand, and weren't checked against another dictionary.

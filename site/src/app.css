@@ -33,10 +33,14 @@ main {
   align-self: center;
 }
 
-/* On an upright screen the picture has the height that the header and the panel leave. */
+/* On an upright screen the picture has the height that the header and the panel leave. That's worked
+   out beforehand, with a finger's larger buttons, so that the board stays still under quick taps. */
 @media (orientation: portrait), (max-width: 40rem) {
   main {
-    --picture-height: max(7rem, 100dvh - 29rem);
+    /* This is `height` in layout.stet, for a rack of one row. */
+    --board-height: calc(0.344 * min(100vw - 1.5rem, 27rem));
+    --other-height: 26rem;
+    --picture-height: max(7rem, 100dvh - var(--board-height) - var(--other-height));
     --panel-height: calc(100dvh - min(var(--picture-height), 80vw) - 5.5rem);
     grid-template: "header" "picture" "panel" / minmax(0, 48rem);
     gap: 0.6rem;
@@ -56,6 +60,13 @@ main {
   .panel {
     justify-self: center;
     width: min(100%, 27rem);
+  }
+}
+
+/* A narrow screen has a smaller riddle, and less space round it. */
+@media (max-width: 40rem) {
+  main {
+    --other-height: 23.5rem;
   }
 }
 

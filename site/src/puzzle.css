@@ -40,6 +40,13 @@
   touch-action: manipulation;
 }
 
+/* The other three have to fit in one row. */
+@media (max-width: 25rem) {
+  .ghost {
+    padding-inline: 0.4rem;
+  }
+}
+
 @media (max-width: 40rem), (max-height: 42rem) {
   .puzzle {
     gap: 0.5rem;
