@@ -40,4 +40,28 @@ await run({
     await tap(phone, ["Carry O", "Carry O"])
     await expectWord(phone, "WOOD")
   },
+
+  async "a press of two seconds lays a tile, and takes it out"(phone) {
+    await tap(phone, ["Lay P"], { rest: 2000 })
+    await expectWord(phone, "P.....")
+    await tap(phone, ["Take P"], { rest: 2000 })
+    await expectWord(phone, "......")
+  },
+
+  async "a press of a second carries a letter, as one move"(phone) {
+    await phone.type(goDown + "nod")
+    await tap(phone, ["Carry O"], { rest: 1000 })
+    await expectWord(phone, "WOOD")
+    await tap(phone, ["Undo"])
+    await expectWord(phone, "NOD")
+  },
+
+  async "a finger that has rested for a second still drags"(phone) {
+    const gap = await phone.at("Gap 3")
+    phone.finger("mousePressed", await phone.at("Lay P"))
+    await phone.pause(1000)
+    await phone.until(() => document.querySelector(".held") !== null)
+    for (const type of ["mouseMoved", "mouseReleased"]) phone.finger(type, gap)
+    await expectWord(phone, "..P...")
+  },
 })
