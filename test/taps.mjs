@@ -1,6 +1,6 @@
 #!/usr/bin/env node
 // Taps on tiles, with a phone's gestures.
-import { equal } from "node:assert/strict"
+import { deepEqual, equal } from "node:assert/strict"
 import { run } from "./support/phone.mjs"
 
 const goDown = "pillow world wood "
@@ -14,6 +14,22 @@ async function expectWord(phone, word) {
 async function tap(phone, names, how) {
   await phone.tap(await Promise.all(names.map(name => phone.at(name))), how)
 }
+
+// The same numbers on every run.
+let seed = 1
+function draw(choices) {
+  seed = seed * 48271 % 2147483647
+  return choices[seed % choices.length]
+}
+
+// Each tile's middle, in the order of their ids, and whether it's laid.
+const tiles = phone => phone.read(() => [...document.querySelectorAll(".tile")].map(tile => {
+  const { x, y, width, height } = tile.getBoundingClientRect()
+  return { x: x + width / 2, y: y + height / 2, isLaid: tile.matches(".laid") }
+}))
+
+const savedMoves = phone =>
+  phone.read(() => JSON.parse(localStorage.diary ?? "{}").entries?.[0][1].moves.length ?? 0)
 
 await run({
   async "quick taps on neighboring tiles take each one out, as a move of its own"(phone) {
@@ -63,5 +79,27 @@ await run({
     await phone.until(() => document.querySelector(".held") !== null)
     for (const type of ["mouseMoved", "mouseReleased"]) phone.finger(type, gap)
     await expectWord(phone, "..P...")
+  },
+
+  async "tiles that are tapped in any order and at any pace each make one move"(phone) {
+    for (let round = 1; round <= 10; round++) {
+      const [before, moves] = [await tiles(phone), await savedMoves(phone)]
+      const taps = []
+      for (let left = before.map((_, id) => id); left.length > 0;) {
+        const id = draw(left)
+        if (taps.length > 0 && draw([false, false, false, false, true])) break
+        left = left.filter(other => other !== id)
+        const [rest, apart] = [draw([10, 10, 40, 40, 300, 900]), draw([0, 20, 40, 80, 150, 300])]
+        taps.push({ id, rest, apart, slip: draw([0, 0, -9, 9]), times: draw([1, 1, 1, 2]) })
+      }
+
+      for (const how of taps) await phone.tap(Array(how.times).fill(before[how.id]), how)
+      await phone.pause(500)
+      await phone.settle()
+      const expected = before.map((tile, id) => tile.isLaid !== taps.some(how => how.id === id))
+      const story = `round ${round}: ${JSON.stringify(taps)}`
+      deepEqual((await tiles(phone)).map(tile => tile.isLaid), expected, story)
+      equal(await savedMoves(phone), moves + taps.length, story)
+    }
   },
 })

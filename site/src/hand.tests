@@ -215,3 +215,13 @@ test "a second finger doesn't turn a drag into a tap" {
   tab.finger_up()
   expect word(tab) == "P..I.."
 }
+
+test "two thumbs' taps both count, though the second comes down before the first is lifted" {
+  tab = open_to_touch(0)
+  tab.finger_down("Lay I", 10.0, 10.0)
+  tab.finger_down("Lay O", 10.0, 10.0, finger: 2)
+  wait(each(20ms, 1s))
+  tab.finger_up()
+  tab.finger_up(finger: 2)
+  expect word(tab) == "PIO..."
+}
