@@ -5,7 +5,7 @@ of letters. Fall asleep in a gap, and the unfinished word becomes the rack for a
 smaller bedroom. Solve that, and carry one letter back. That word may have gaps too.
 
     stet run --watch    # serves it at http://127.0.0.1:8080
-    stet test           # needs Chromium, as well as Node 22.15 or later
+    stet test --scripts # needs Chromium, as well as Node 22.15 or later
     stet release        # writes the site to site/dist
 
 It's written in Stet, whose pages are experimental. It has only been tried in Chromium, and not on a
@@ -52,6 +52,12 @@ after that run can no longer be on time. No date ever stops being on time.
 **A link,** such as `/?date=2027-03-01`, ends a dated night's "Copy result". It opens that night with
 the visitor's own progress, or else the page opens as usual and says why. Either way the date is taken
 out of the address, so a reload opens the night last played.
+
+**A tap** is a press on a tile that stays within ten pixels, however long it lasts. It makes one move at
+most, and taps on different tiles all count, however quick, even with two thumbs. A second tap that
+begins within half a second, where the first one's tile was, is a double tap and does nothing. Nor does
+a double tap on a dialog or a morning's button reach a tile that takes its place. To drag with a finger,
+rest it on the tile for a moment first.
 
 **A typed letter that the rack lacks** keeps its gap chosen, in every room. Enter, "Dream this gap",
 Whisper and a tapped tile all use that gap, and the arrows move from it. A letter that's typed next
@@ -120,7 +126,6 @@ counting the places of those that have been laid.
   you can before each dream. An abandoned dream isn't counted, and nor are those inside it, but a
   whisper counts wherever it was heard.
 - No answer has a Q, since no three-letter dream could supply one.
-- A press on a tile is a tap unless it moves more than ten pixels.
 
 ## The rules that it keeps
 
@@ -195,6 +200,8 @@ journal is the list of finished dreams.
 - Undo's controls: which gap is then chosen, that it stops at "Play again", and that its keys do nothing
   in the calendar or the help. It's also played beside a plain stack of earlier nights, both in the
   rules and in the page.
+- Taps. `test/taps.mjs` plays the built site with the gestures of Chromium's emulated phone, in any order
+  and at any pace, since the page tests' fingers never make a long press or a double click.
 - That a whisper shows the right letter.
 - That the same letters in another order give the same riddle and strange letters.
 - The rest of the page, which is its clicks, keys, dragging, saving and drawing. The page tests play
@@ -210,7 +217,7 @@ written by hand, and weren't checked against another dictionary.
 
 ## The code
 
-It's all in site/src.
+It's all in site/src, but for the script in test/.
 
 | Part | Files |
 |-|-|

@@ -57,6 +57,15 @@ await run({
     await expectWord(phone, "WOOD")
   },
 
+  async "three quick taps carry three letters, and leave the focus on the morning's button"(phone) {
+    await phone.type(goDown + "nod")
+    const [n, o] = [await phone.at("Carry N"), await phone.at("Carry O")]
+    const slots = count => ({ x: o.x + count * (o.x - n.x), y: o.y })
+    await phone.tap([o, slots(1.5), slots(-2)])
+    await phone.settle()
+    equal(await phone.read(() => document.activeElement.innerText), "Next night")
+  },
+
   async "a press of two seconds lays a tile, and takes it out"(phone) {
     await tap(phone, ["Lay P"], { rest: 2000 })
     await expectWord(phone, "P.....")

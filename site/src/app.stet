@@ -1,5 +1,6 @@
 import widgets/toasts
 import ./game
+import ./hand
 import ./keys
 import ./leaving { LeaveQuestion }
 import ./masthead { Masthead }
@@ -33,6 +34,9 @@ view Page() {
     class="game dark theme-{@theme.name}"
     tabindex="-1"
     on.keydown={keys.press(event)}
+    on.pointermove={hand.follow(event)}
+    on.pointerup={hand.release(event)}
+    on.pointercancel={hand.forget(event)}
   >
     <main class.awake={game.tonight.is_awake()}>
       <Masthead/>

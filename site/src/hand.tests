@@ -1,5 +1,8 @@
 import test_tabs { BrowserTab, css, open_blank_tab, open_tab, wait }
-import ./player { descend, rack, type_word, word }
+import ./moves
+import ./night { Night }
+import ./plans
+import ./player { chosen_gap, descend, open_calendar, rack, type_word, word }
 
 with test_tabs
 
@@ -224,4 +227,82 @@ test "two thumbs' taps both count, though the second comes down before the first
   tab.finger_up()
   tab.finger_up(finger: 2)
   expect word(tab) == "PIO..."
+}
+
+fn tap_at(tab: BrowserTab, x: F64, y: F64) {
+  tab.finger_down(css(".game"), x, y)
+  wait(40ms)
+  tab.finger_up()
+  wait(150ms)
+}
+
+test "a double tap is known by where its tile was, and not by how near its taps are" {
+  tab = open_to_touch(3)
+  box = tab.bounding_box("Carry O back")
+  (left, right, y) = (box.x + 4.0, box.x + box.width - 4.0, box.y + box.height / 2.0)
+  for x in [left, right] { tap_at(tab, x, y) }
+  expect word(tab) == "WOOD"
+  wait(500ms)
+  tap_at(tab, right, y)
+  expect word(tab) == "WORLO"
+
+  wait(1s)
+  (r, l) = (tab.bounding_box("Take R from place 3"), tab.bounding_box("Take L from place 4"))
+  for x in [r.x + r.width - 1.0, l.x + 1.0] { tap_at(tab, x, y) }
+  expect word(tab) == "WO..O"
+}
+
+test "neither tap of a double tap goes on to press the gap that takes its tile's place" {
+  tab = open_to_touch(0)
+  tab.click("Clear")
+  var night = Night(plans.all[0])
+  for _ in 0..3 {
+    tab.press("enter")
+    expect moves.play(edit night, :dream(0))
+  }
+
+  for letter in night.current.riddle.answer { tab.press("{Char(letter)}") }
+  wait(1s)
+  box = tab.bounding_box(css(".tile[data-slot='2']"))
+  for _ in 0..2 {
+    tap_at(tab, box.x + box.width - 4.0, box.y + box.height / 2.0)
+    expect word(tab).ends_with("...") and chosen_gap(tab) == "Gap 2"
+  }
+
+  wait(500ms)
+  tap_at(tab, box.x + box.width - 4.0, box.y + box.height / 2.0)
+  expect chosen_gap(tab) == "Gap 4"
+}
+
+test "Enter presses a tile that has the focus, but dreams after a tap on one" {
+  tab = open_to_touch(0)
+  tab.press_in("Lay I", "enter")
+  expect word(tab) == "PI...."
+  tab.finger_down("Lay O", 10.0, 10.0)
+  tab.finger_up()
+  expect word(tab) == "PIO..."
+  tab.press("enter")
+  expect word(tab) == "....."
+}
+
+test "a double tap on a night in the calendar doesn't lay the tile that takes its place" {
+  tab = open_to_touch(0)
+  tab.resize(360, 600)
+  tile = tab.bounding_box("Lay I")
+  open_calendar(tab)
+  for _ in 0..2 { tab.click("Previous month") }
+  wait(1s)
+  date = tab.bounding_boxes(css(".dates button")).first_where(box => box.overlaps(tile))
+    else panic("the calendar covers the rack")
+  x = (max(tile.x, date.x) + min(tile.x + tile.width, date.x + date.width)) / 2.0
+  y = (max(tile.y, date.y) + min(tile.y + tile.height, date.y + date.height)) / 2.0
+  dialog = tab.bounding_box(css("dialog"))
+  tab.finger_down(css("dialog"), x - dialog.x, y - dialog.y)
+  tab.finger_up()
+  wait(150ms)
+  tap_at(tab, x, y)
+  expect tab.count(css("dialog")) == 0 and word(tab) == "......"
+  wait(500ms)
+  tap_at(tab, x, y)
+  expect word(tab) != "......"
 }

@@ -56,3 +56,15 @@ pub fn slot_under(room: Room, held: Spot) -> Int? {
 
   none
 }
+
+// The id and the spot of the tile that lies at this point, once every tile has stopped sliding.
+pub fn tile_under(room: Room, point: Spot) -> (Int, Spot)? {
+  for tile in room.tiles() {
+    spot = tile_spot(room, tile)
+    if max((point.x - spot.x).abs(), (point.y - spot.y).abs()) <= spot.size / 2.0 {
+      return (tile.id, spot)
+    }
+  }
+
+  none
+}
