@@ -1,10 +1,16 @@
 // The dated nights in the calendar, and the streak that they make.
 import clock { FakeClock }
+import json
 import test_tabs { BrowserTab, css, open_blank_tab, wait }
+import time { DayNumber }
+import ./diary { Diary }
 import ./player {
   answer_riddles, go_to, honolulu, london, night_name, night_of, open_calendar, open_in, rack,
   riddle, type_word, wait_until, wake_up, word,
 }
+import ./playthrough { Playthrough }
+import ./routes
+import ./streak { LocalTime }
 
 with test_tabs
 
@@ -128,6 +134,44 @@ test "two tabs that wake from two dates at once keep both on time" {
   answer_riddles(second, night_of("02-28"), from: 5)
   wait(1s)
   for tab in [first, second] { expect runs_in_calendar(tab) == "Streak 2 · Longest run 2" }
+}
+
+// Saves dates as on time, as waking from each with the clock set to it would. A page test's clock
+// can't be put back.
+fn save_on_time(tab: BrowserTab, days: [Text]) {
+  var diary = json.decode<Diary>(tab.stored(:local, "diary") else "\{}")
+  for day in days {
+    plan = night_of(day)
+    now = LocalTime { today: DayNumber(plan.number), is_before_noon: false }
+    diary.record_move(Playthrough(plan, routes.plainest(plan)), now)
+  }
+
+  tab.store(:local, "diary", json.encode(diary))
+  wait(1s)
+}
+
+test "a night that was woken from under a later date doesn't hold the streak back" {
+  set_time_limit(120s)
+  tab = open_in(london)
+  wake_on_the_day(tab, "03-01T10:00")
+  save_on_time(tab, ["03-10"])
+  for when in ["03-02T10:00", "03-03T10:00", "03-04T10:00"] { wake_on_the_day(tab, when) }
+  expect tab.texts(css(".morning .runs")) == ["Streak 4 · Longest run 4"]
+  open_calendar(tab)
+  expect tab.is_visible("10 March 2027, 3 stars, on time")
+  for (when, length) in [("03-06T11:59", 4), ("03-06T12:00", 0), ("03-10T00:00", 1)] {
+    wait_until(when)
+    expect tab.texts(css("dialog .runs")) == ["Streak {length} · Longest run 4"]
+  }
+}
+
+test "a date that goes back keeps the streak if it's still within the run, and hides it if not" {
+  tab = open_in(honolulu)
+  save_on_time(tab, ["03-01", "03-02"])
+  for (when, length) in [("03-01T09:30", 0), ("03-01T10:00", 2), ("03-02T10:00", 2)] {
+    wait_until(when)
+    expect runs_in_calendar(tab) == "Streak {length} · Longest run 2"
+  }
 }
 
 test "a numbered night is marked while it's unfinished, even if it has stars" {
