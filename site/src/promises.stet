@@ -80,6 +80,20 @@ pub fn playing_again_keeps_the_runs(diary: Diary, played: Playthrough, now: Loca
     and streak.longest(later.on_time) == streak.longest(diary.on_time)
 }
 
+// A night that was woken from while the clock was set ahead never costs the player a streak.
+pub fn a_later_date_does_no_harm(
+  on_time: Set<DayNumber>,
+  later: DayNumber,
+  now: LocalTime,
+) -> Bool {
+  require later > now.today
+  claim result
+
+  var more = on_time
+  more.add(later)
+  streak.current(more, now) >= streak.current(on_time, now)
+}
+
 // Makes a move of one part or several, as a drag has. Unless that changes nothing or wakes the
 // sleeper, one Undo brings back the night and the history from before it.
 pub fn undo_takes_back_one_move(played: Playthrough, first: Move, rest: [Move]) -> Bool {

@@ -82,3 +82,8 @@ test "a waking that was refused is saved with the next move, beside another tab'
     :visit,
   )
 }
+
+test "no date that's still to come shortens a run that ends today" {
+  now = LocalTime { today: 3, is_before_noon: each(true, false) }
+  expect a_later_date_does_no_harm(Set.of([DayNumber(1), 2, 3]), each(4, 5, 400), now)
+}
