@@ -46,8 +46,9 @@ it has been opened before. Before 2027 there's no Tonight. After a dated night o
 morning's main button opens tonight's if you haven't woken from it, and otherwise the calendar.
 
 **The streak.** A date is on time once you've woken from its night before noon on the following day.
-The streak is the unbroken run of on-time dates that ends at the latest one, and is 0 once the date
-after that run can no longer be on time. No date ever stops being on time.
+The streak is the whole unbroken run that holds the latest on-time date that has come, by the device's
+date, and that run may go on into later dates. It's 0 if no on-time date has come, or once the date after
+the run can no longer be on time. No date ever stops being on time, and the longest run counts them all.
 
 **A link,** such as `/?date=2027-03-01`, ends a dated night's "Copy result". It opens that night with
 the visitor's own progress, or else the page opens as usual and says why. Either way the date is taken
@@ -96,7 +97,7 @@ counting the places of those that have been laid.
 
 - **The device's clock and time zone are trusted.** Setting them forward opens later nights, and
   setting them back lets an old date be woken from on time, even by playing it again. That date may
-  then be the latest on-time one, which is the only way in which playing again can shorten a streak.
+  then be the latest on-time one that has come, which is the only way in which playing again can shorten a streak.
 - A night is played "by its riddles" if all that the rack allows is laid before each dream. Someone who
   dreams with tiles held back gets other dreams, and may meet a riddle twice.
 - A drag that was saved before there was Undo may take up to three presses to undo.
@@ -155,7 +156,7 @@ journal is the list of finished dreams.
 | Every date from 1 January 2027 has a night, and no earlier one does. It depends on the date alone, and shares its progress with no other night. | `plans.dated` |
 | A date is playable just when it has a night, and has come or has been opened. Saving opens no night that its tab hasn't, and closes none. | `Diary.playable`, `Diary.record`, `Notebook.copy_into` |
 | A date becomes on time just when a move wakes its sleeper before noon on the following day. Reopening a night never makes it so. Whatever the time, saving loses no star, no on-time date and no other night's moves. | `Diary.record_move`, `Diary.record`, `streak.can_be_on_time` |
-| The streak is the whole run that ends at the latest on-time date, or 0 once the next date can't be on time. The longest run is a run, and none is longer. Playing an on-time date again, or any date too late, changes neither. | `streak.stet`, `promises.stet` |
+| The streak is the whole run that holds the latest on-time date that has come. It's 0 if there's none, or once the date after that run can't be on time. A date that hasn't come never shortens it. The longest run is a run, and none is longer. Playing an on-time date again, or any date too late, changes neither. | `streak.stet`, `promises.stet` |
 | A saved night reopens just as it was left, in the same version of the page. | `Playthrough`, `promises.stet` |
 | Moving the cursor to the next or the previous gap finds one, if the word has any. | `cursor.stet` |
 

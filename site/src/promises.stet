@@ -91,6 +91,7 @@ pub fn a_later_date_does_no_harm(
 
   var more = on_time
   more.add(later)
+  proof streak.a_later_date_only_adds(on_time, more, later, now)
   streak.current(more, now) >= streak.current(on_time, now)
 }
 

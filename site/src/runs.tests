@@ -225,14 +225,14 @@ test "turning the months keeps the focus, so that no key reaches the game or pic
   expect tab.count(css("dialog")) == 0 and word(tab) == "....."
 }
 
-test "a device that thinks it's 1970 keeps its opened dates and its streak"
+test "a device that thinks it's 1970 keeps its opened dates and its longest run"
     with Clock = FakeClock { ms: 400_000_000 } {
   tab = open_in(london)
   open_calendar(tab)
   expect tab.is_visible("These begin on 1 January 2027.") and not tab.is_visible("Tonight")
   tab.store(:local, "diary", `{"entries":[[20878,{"stars":2}]],"on_time":[20878]}`)
   wait(1s)
-  expect tab.texts(css(".runs")) == ["Streak 1 · Longest run 1"]
+  expect tab.texts(css(".runs")) == ["Streak 0 · Longest run 1"]
   expect tab.count(css(".dates button:enabled")) == 1
   tab.click("1 March 2027, 2 stars, on time")
   expect night_name(tab) == "1 Mar 2027"

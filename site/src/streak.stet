@@ -43,17 +43,57 @@ fn run_ending(on_time: Set<DayNumber>, last: DayNumber) -> Int {
   length
 }
 
-// The run that ends at the latest on-time date, for as long as the next date could add to it.
+// Whether this is the latest on-time date that has come.
+spec fn is_latest(on_time: Set<DayNumber>, latest: Int, now: LocalTime) -> Bool {
+  latest <= now.today and every day in on_time { day <= latest or day > now.today }
+}
+
+fn latest_come(on_time: Set<DayNumber>, now: LocalTime) -> DayNumber? {
+  claim if result is some(latest) {
+    on_time.has(latest) and is_latest(on_time, latest, now)
+  } else {
+    every day in on_time { day > now.today }
+  }
+
+  on_time.keys().filter(day => day <= now.today).max()
+}
+
+// Whether the run that holds this date goes on to the last, and no further.
+spec fn runs_on_to(on_time: Set<DayNumber>, day: Int, last: Int) -> Bool {
+  day <= last and is_run(on_time, last, last - day + 1) and not holds(on_time, last + 1)
+}
+
+fn end_of_run(on_time: Set<DayNumber>, day: DayNumber) -> DayNumber {
+  proved require holds(on_time, day)
+  claim runs_on_to(on_time, day, result)
+
+  var last = day
+  while has(on_time, last + 1) { last += 1 }
+
+  last
+}
+
+// The whole run that holds the latest on-time date that has come, for as long as the date after
+// that run could add to it. The run may go on into dates that haven't come.
 pub fn current(on_time: Set<DayNumber>, now: LocalTime) -> Int {
-  claim if on_time.is_empty() { result == 0 }
-  claim every last in on_time {
-    if every day in on_time { day <= last } {
-      if can_be_on_time(last + 1, now) { is_whole_run(on_time, last, result) } else { result == 0 }
+  claim if every day in on_time { day > now.today } {
+    result == 0
+  } else {
+    any latest in on_time {
+      any last in on_time {
+        is_latest(on_time, latest, now)
+          and runs_on_to(on_time, latest, last)
+          and if can_be_on_time(last + 1, now) {
+            is_whole_run(on_time, last, result)
+          } else {
+            result == 0
+          }
+      }
     }
   }
 
-  latest = on_time.keys().max() else return 0
-  if can_be_on_time(latest + 1, now) { run_ending(on_time, latest) } else { 0 }
+  last = end_of_run(on_time, latest_come(on_time, now) else return 0)
+  if can_be_on_time(last + 1, now) { run_ending(on_time, last) } else { 0 }
 }
 
 pub fn longest(on_time: Set<DayNumber>) -> Int {
@@ -89,4 +129,25 @@ proof fn a_run_is_within_its_end(on_time: Set<DayNumber>, last: Int, limit: Int)
   decreases 3_000_000 - last
 
   if holds(on_time, last + 1) { a_run_is_within_its_end(on_time, last + 1, limit) }
+}
+
+// With a date that hasn't come, the streak's run begins no later and ends no sooner.
+pub proof fn a_later_date_only_adds(
+  on_time: Set<DayNumber>,
+  more: Set<DayNumber>,
+  later: DayNumber,
+  now: LocalTime,
+) {
+  require later > now.today
+  require every day: DayNumber { more.has(day) == (on_time.has(day) or day == later) }
+  claim current(more, now) >= current(on_time, now)
+
+  if latest_come(on_time, now) is some(latest) {
+    prove latest_come(more, now) == latest
+    last = end_of_run(on_time, latest)
+    further = end_of_run(more, latest)
+    prove every day: Int { not holds(on_time, day) or holds(more, day) }
+    prove last <= further
+    prove further - run_ending(more, further) <= last - run_ending(on_time, last)
+  }
 }
