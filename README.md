@@ -11,13 +11,6 @@ smaller bedroom. Solve that, and carry one letter back. That word may have gaps 
 It's written in Stet, whose pages are experimental. It has only been tried in Chromium, and not on a
 real phone.
 
-## Open questions
-
-- **Should undoing a whisper give its star back?** It doesn't here. The ticket says that Undo leaves the
-  night as it was, but doesn't name the rule that a whisper costs a star wherever it was heard. If Undo
-  gave the star back, every letter could be had for free. So the whisper leaves the board and still
-  counts, as it does when its dream is left.
-
 ## Playing
 
 | To | Do this | Or press |
@@ -81,6 +74,7 @@ open, or past "Play again". There's no redo, so a key that's held down undoes on
   Swapping two tiles is a move even if they have the same letter.
 - Undoing a carry or "Leave dream" goes back into that dream. An undone dream isn't in the journal, and
   doesn't count against par. Undoing costs no star, but a whisper that's undone still costs its own.
+  Otherwise every letter could be had for free.
 - If the undone move filled or dreamed a gap, that gap is chosen again. Otherwise the first gap is.
 
 **If the browser refuses a save,** a notice says so, and play goes on. Once there's room, that tab's next
