@@ -143,11 +143,9 @@ pub proof fn a_later_date_only_adds(
   claim current(more, now) >= current(on_time, now)
 
   if latest_come(on_time, now) is some(latest) {
-    prove latest_come(more, now) == latest
     last = end_of_run(on_time, latest)
     further = end_of_run(more, latest)
     prove every day: Int { not holds(on_time, day) or holds(more, day) }
-    prove last <= further
     prove further - run_ending(more, further) <= last - run_ending(on_time, last)
   }
 }
