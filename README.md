@@ -91,7 +91,8 @@ counting the places of those that have been laid.
 
 - **The device's clock and time zone are trusted.** Setting them forward opens later nights, and
   setting them back lets an old date be woken from on time, even by playing it again. That date may
-  then be the latest on-time one that has come, which is the only way in which playing again can shorten a streak.
+  then be the latest on-time one that has come, which is the only way in which playing again can
+  shorten a streak.
 - A night is played "by its riddles" if all that the rack allows is laid before each dream. Someone who
   dreams with tiles held back gets other dreams, and may meet a riddle twice.
 - A drag that was saved before there was Undo may take up to three presses to undo.
@@ -144,12 +145,12 @@ journal is the list of finished dreams.
 | A night earns no star until the sleeper wakes. Then it earns one, another if the journal is no longer than par, and another if there was no whisper, not even an undone one. | `score.earned` |
 | Undo brings back the night, journal and all, as it was before the last move that changed it. A whisper that's undone still counts. That the button and the keys keep to this is only tested. | `Playthrough.undo`, `promises.stet` |
 | Undo can go all the way back to the night's start. Short of that, the rules refuse it only in the morning, or while the question about leaving is open. | `Playthrough.can_undo`, `Sitting.undo` |
-| Saving an Undo changes no other night, and loses no star and no on-time date. The night then reopens as Undo left it. | `promises.stet` |
+| An Undo changes no other night, and saving it loses no star and no on-time date. The night then reopens as Undo left it. | `promises.stet` |
 | Saving keeps each night's best stars and every on-time date, whichever tab earned them. It replaces the moves only of nights that this tab has changed since its last accepted save. | `Notebook.note`, `Notebook.copy_into`, `Diary.record` |
-| A move whose save was refused is in the next save. So are the stars and the date that it earned, even if they were saved before and then overwritten. Trying again, and reading what other tabs have saved, are only tested. | `promises.stet` |
+| A move whose save was refused is saved with the next move. So are the stars and the date that it earned, even if they were saved before and then overwritten. That the page tries again, reads what other tabs have saved, and knows which saves were accepted, is only tested. | `promises.stet` |
 | Every date from 1 January 2027 has a night, and no earlier one does. It depends on the date alone, and shares its progress with no other night. | `plans.dated` |
-| A date is playable just when it has a night, and has come or has been opened. Saving opens no night that its tab hasn't, and closes none. | `Diary.playable`, `Diary.record`, `Notebook.copy_into` |
-| A date becomes on time just when a move wakes its sleeper before noon on the following day. Reopening a night never makes it so. Whatever the time, saving loses no star, no on-time date and no other night's moves. | `Diary.record_move`, `Diary.record`, `streak.can_be_on_time` |
+| A date is playable just when it has a night, and has come or has been opened. Saving opens no night that its tab hasn't, and closes none. | `Diary.playable`, `Notebook.note`, `Notebook.copy_into` |
+| A date becomes on time just when a move wakes its sleeper before noon on the following day. Reopening a night never makes it so. Whatever the time, saving loses no star and no on-time date. | `Diary.record_move`, `Notebook.note`, `Notebook.copy_into`, `streak.can_be_on_time` |
 | The streak is the whole run that holds the latest on-time date that has come. It's 0 if there's none, or once the date after that run can't be on time. A date that hasn't come never shortens it. The longest run is a run, and none is longer. Playing an on-time date again, or any date too late, changes neither. | `streak.stet`, `promises.stet` |
 | A saved night reopens just as it was left, in the same version of the page. | `Playthrough`, `promises.stet` |
 | Moving the cursor to the next or the previous gap finds one, if the word has any. | `cursor.stet` |

@@ -2,6 +2,7 @@
 // nothing depends on an earlier save having worked.
 import time { DayNumber }
 import ./diary { Diary, Entry }
+import ./plans
 import ./playthrough { Playthrough }
 import ./score
 import ./streak { LocalTime }
@@ -28,6 +29,18 @@ pub fn Notebook.note(edit self, played: Playthrough, occasion: Occasion) {
 
   claim every other: Int {
     @unsaved.has(other) == ((old @unsaved).has(other) or (other == number and occasion != :visit))
+  }
+
+  // Only a move that wakes the sleeper in time makes a date on time.
+  spec is_in_time = occasion is :move(now) and streak.can_be_on_time(number, now)
+  claim every day: DayNumber {
+    @own.on_time.has(day)
+      == ((old @own).on_time.has(day)
+        or (day == number and day >= plans.first_day and played.night.is_awake() and is_in_time))
+  }
+
+  claim every other: Int {
+    @own.entries.has(other) == (other == number or (old @own).entries.has(other))
   }
 
   match occasion {
