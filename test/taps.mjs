@@ -66,6 +66,22 @@ await run({
     equal(await phone.read(() => document.activeElement.innerText), "Next night")
   },
 
+  async "a quick tap that slips nine pixels isn't taken for a scroll"(phone) {
+    await tap(phone, ["Lay P"], { rest: 160, slip: 9 })
+    await expectWord(phone, "P.....")
+  },
+
+  async "a swipe that starts on a tile scrolls a small screen, and makes no move"(phone) {
+    await phone.resize(360, 480)
+    await phone.settle()
+    const { x, y } = await phone.at("Lay P")
+    phone.finger("mousePressed", { x, y })
+    for (const up of [9, 20, 40, 80]) phone.finger("mouseMoved", { x, y: y - up })
+    phone.finger("mouseReleased", { x, y: y - 80 })
+    await phone.until(() => scrollY > 0)
+    await expectWord(phone, "......")
+  },
+
   async "a press of two seconds lays a tile, and takes it out"(phone) {
     await tap(phone, ["Lay P"], { rest: 2000 })
     await expectWord(phone, "P.....")

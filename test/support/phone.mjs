@@ -53,9 +53,13 @@ class Phone {
 
   constructor(call) { this.call = call }
 
+  resize(width, height) {
+    const screen = { width, height, deviceScaleFactor: 1, mobile: true }
+    return this.call("Emulation.setDeviceMetricsOverride", screen)
+  }
+
   async open(address) {
-    const screen = { width: 360, height: 640, deviceScaleFactor: 1, mobile: true }
-    await this.call("Emulation.setDeviceMetricsOverride", screen)
+    await this.resize(360, 640)
     await this.call("Emulation.setTouchEmulationEnabled", { enabled: true })
     await this.call("Page.navigate", { url: address })
     await this.until(() => document.querySelector(".tile") !== null)
@@ -134,8 +138,9 @@ class Phone {
     for (const point of points) {
       const end = { x: point.x + slip, y: point.y }
       this.finger("mousePressed", point)
-      await this.pause(rest)
+      await this.pause(rest / 2)
       if (slip) this.finger("mouseMoved", end)
+      await this.pause(rest / 2)
       this.finger("mouseReleased", end)
       await this.pause(apart)
     }
