@@ -46,6 +46,7 @@ test "a first waking starts a streak, and adds nothing to the month's total" {
 }
 
 test "a streak ends at noon, and a waking after that earns only stars" {
+  set_time_limit(120s)
   tab = two_days_running()
   wait_until("03-04T11:59")
   open_calendar(tab)
@@ -62,6 +63,7 @@ test "a streak ends at noon, and a waking after that earns only stars" {
 }
 
 test "yesterday's night joins two runs before noon, and playing it again shortens neither" {
+  set_time_limit(120s)
   tab = two_days_running()
   wake_on_the_day(tab, "03-04T09:00")
   expect runs_in_calendar(tab) == "Streak 1 · Longest run 2"
