@@ -76,7 +76,12 @@ await run({
     await phone.settle()
     const { x, y } = await phone.at("Lay P")
     phone.finger("mousePressed", { x, y })
-    for (const up of [9, 20, 40, 80]) phone.finger("mouseMoved", { x, y: y - up })
+    phone.finger("mouseMoved", { x, y: y - 9 })
+    for (let up = 20; up <= 80; up += 10) {
+      phone.finger("mouseMoved", { x, y: y - up })
+      await phone.pause(30)
+    }
+
     phone.finger("mouseReleased", { x, y: y - 80 })
     await phone.until(() => scrollY > 0)
     await expectWord(phone, "......")

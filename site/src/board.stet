@@ -18,7 +18,7 @@ pub view Board() {
     <div
       id={hand.surface}
       class="surface"
-      on.touchmove={if hand.drag.is_lifted { event.prevent_default() }}
+      on.touchmove={if hand.holds_page_still { event.prevent_default() }}
       style.height="{layout.height(@room)}cqw"
     >
       for id in 0..layout.well_count(@room) {

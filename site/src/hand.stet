@@ -38,7 +38,7 @@ data LastTap { place: Square, time: F64, is_on_tile: Bool }
 
 var last_tap: LastTap? = none
 
-// Whether the click that follows the pointer's last lift belongs to a tap on a tile.
+// Whether a click that comes now belongs to a tap on a tile.
 var is_click_spent = false
 
 // Where the drag began, and whether it has gone beyond a tap's reach.
@@ -51,6 +51,10 @@ pub live drag = dragging.drag<Int>(
   on.drop: drop(),
   on.cancel: @held = none,
 )
+
+// Whether a finger that moves now mustn't scroll the page. A phone would begin to within a tap's
+// reach.
+pub live holds_page_still = @drag.is_lifted or not @presses.is_empty()
 
 pub fn press(touched: Int, event: PointerEvent) {
   if event.button != 0 { return }
@@ -106,21 +110,29 @@ fn is_after_tap(at: Point, time: F64) -> Bool {
 // taken the tile's place. These listeners hear it first, even in a dialog.
 task watch_clicks {
   document.on_keydown(_ => @last_tap = none, capture: true)
-  document.on_pointerdown(_ => @is_click_spent = false, capture: true)
+  document.on_pointerdown(event => hear_press(event), capture: true)
   document.on_mousedown(event => if @is_click_spent { event.prevent_default() }, capture: true)
   document.on_click(event => hear_click(event), capture: true)
 }
 
+// On a busy page, a tap's click can come after the next tile has been pressed.
+fn hear_press(event: MouseEvent) {
+  if not is_within(event, ".tile") { @is_click_spent = false }
+}
+
 fn hear_click(event: MouseEvent) {
-  is_spent = replace(edit @is_click_spent, false)
   if event.detail == 0 { return }
-  if is_spent { return event.stop_propagation() }
+  if @is_click_spent { return event.stop_propagation() }
 
   // A button that closes a dialog or the morning may leave a tile under a double tap's second half.
-  if event.target?.as<Element>()?.closest("dialog, .morning button") is not none {
+  if is_within(event, "dialog, .morning button") {
     place = Square { middle: Point { x: event.client_x, y: event.client_y }, size: fingertip }
     @last_tap = LastTap { place, time: window.performance.now(), is_on_tile: false }
   }
+}
+
+fn is_within(event: MouseEvent, selector: Str) -> Bool {
+  event.target?.as<Element>()?.closest(selector) is not none
 }
 
 fn point_of(event: PointerEvent) -> Point { Point { x: event.client_x, y: event.client_y } }
