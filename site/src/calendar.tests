@@ -1,5 +1,7 @@
-import test_tabs { BrowserTab, css, open_blank_tab, open_tab, wait }
-import ./player { chosen_gap, descend, go_to, riddle, type_word, wake_up, word }
+import test_tabs { css, open_tab, wait }
+import ./player {
+  chosen_gap, descend, go_to, open_page, riddle, store_diary, stored_text, type_word, wake_up, word,
+}
 
 with test_tabs
 
@@ -39,9 +41,10 @@ test "the calendar keeps a night's best stars" {
 }
 
 test "the calendar adds up the month's stars, and gives none for a night that's only begun" {
-  tab = open_blank_tab()
-  tab.store(:local, "diary", `{"entries":[[2,{"stars":1}],[28,{"stars":3}],[29,{"stars":3}]]}`)
-  tab.visit("/")
+  tab = open_page(
+    diary: `{"entries":[[2,{"stars":1}],[28,{"stars":3}],[29,{"stars":3}]]}`,
+    has_sound: true,
+  )
   descend(tab)
   tab.click("Night 1")
   expect tab.is_visible("4 of 84 stars. Each night keeps your place.")
@@ -80,15 +83,10 @@ test "two tabs that play one night at once end up showing the same saved moves" 
   expect word(first) == "PIL..."
 }
 
-// Saves as another tab would while this one is frozen, so that this one isn't told.
-fn save_unheard(tab: BrowserTab, entries: Str) {
-  tab.store(:local, "diary", `{"last_night":3,"entries":[` + entries + `]}`, is_heard: false)
-}
-
 test "a tab that has missed another's moves catches up, and doesn't play over them" {
   tab = open_tab("/")
   type_word(tab, "pi")
-  save_unheard(tab, `[1,{"moves":[{"dream":5}]}]`)
+  store_diary(tab, `{"last_night":3,"entries":[[1,{"moves":[{"dream":5}]}]]}`, is_heard: false)
   type_word(tab, "l")
   expect word(tab) == "....."
   go_to(tab, "Night 1, 0 stars, begun")
@@ -98,7 +96,11 @@ test "a tab that has missed another's moves catches up, and doesn't play over th
 
 test "a missed save of another night doesn't undo a move in this one" {
   tab = open_tab("/")
-  save_unheard(tab, `[3,{"stars":2,"moves":[{"dream":0}]}]`)
+  store_diary(
+    tab,
+    `{"last_night":3,"entries":[[3,{"stars":2,"moves":[{"dream":0}]}]]}`,
+    is_heard: false,
+  )
   type_word(tab, "p")
   expect word(tab) == "P....."
   go_to(tab, "Night 3, 2 stars, begun")
@@ -107,7 +109,7 @@ test "a missed save of another night doesn't undo a move in this one" {
 
 test "going to a night keeps the moves that another tab has made there" {
   tab = open_tab("/")
-  save_unheard(tab, `[3,{"moves":[{"dream":0}]}]`)
+  store_diary(tab, `{"last_night":3,"entries":[[3,{"moves":[{"dream":0}]}]]}`, is_heard: false)
   go_to(tab, "Night 3, 0 stars")
   expect word(tab) == "....."
   tab.reload()
@@ -117,7 +119,7 @@ test "going to a night keeps the moves that another tab has made there" {
 test "playing again starts afresh, even after a missed save" {
   tab = open_tab("/")
   wake_up(tab)
-  save_unheard(tab, `[1,{"moves":[{"dream":5}]}]`)
+  store_diary(tab, `{"last_night":3,"entries":[[1,{"moves":[{"dream":5}]}]]}`, is_heard: false)
   tab.click("Play again")
   expect word(tab) == "......"
   tab.reload()
@@ -136,27 +138,26 @@ test "moves that couldn't be saved are saved with the next one that can" {
 }
 
 test "a damaged diary opens the first night" {
-  tab = open_blank_tab()
-  tab.store(:local, "diary", each("nonsense", `{"last_night":99,"entries":[]}`))
-  tab.visit("/")
+  tab = open_page(diary: each("nonsense", `{"last_night":99,"entries":[]}`), has_sound: true)
   type_word(tab, "pillow")
   expect word(tab) == "PILLO."
 }
 
 test "saved moves that break the rules are passed over" {
-  tab = open_blank_tab()
   played = `["abandon",{"carry":0},{"lift":77},{"dream":5},{"carry":0},"abandon",{"lay":[1,0]}]`
-  tab.store(:local, "diary", `{"last_night":1,"entries":[[1,{"stars":0,"moves":` + played + `}]]}`)
-  tab.visit("/")
+  tab = open_page(
+    diary: `{"last_night":1,"entries":[[1,{"stars":0,"moves":` + played + `}]]}`,
+    has_sound: true,
+  )
   expect word(tab) == "P....."
 }
 
 test "saved moves that come after waking are passed over too" {
   tab = open_tab("/")
   wake_up(tab)
-  saved = tab.stored(:local, "diary") else ""
+  saved = stored_text(tab)
   expect saved.contains(`{"carry":0}]`)
-  tab.store(:local, "diary", saved.replace(`{"carry":0}]`, `{"carry":0},"clear"]`))
+  store_diary(tab, saved.replace(`{"carry":0}]`, `{"carry":0},"clear"]`))
   tab.reload()
   expect tab.is_visible("Good morning")
 }
@@ -170,9 +171,7 @@ test "the game goes on when nothing can be saved" {
 
 test "the last night's morning leads to tonight's" {
   set_time_limit(120s)
-  tab = open_blank_tab()
-  tab.store(:local, "diary", `{"last_night":28,"entries":[]}`)
-  tab.visit("/")
+  tab = open_page(diary: `{"last_night":28,"entries":[]}`, has_sound: true)
 
   // Each word is an answer, then any letters to carry back. A space dreams the chosen gap, and an
   // arrow goes on from a refused last letter to the word's first gap.

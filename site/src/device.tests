@@ -2,14 +2,14 @@
 import clock { FakeClock }
 import test_tabs { css, wait }
 import ./player {
-  answer_riddles, honolulu, is_tonight_marked, london, night_name, night_of, open_in, rack, riddle,
-  type_word, wait_until, word,
+  answer_riddles, honolulu, is_tonight_marked, london, night_name, night_of, open_page, rack,
+  riddle, type_word, wait_until, word,
 }
 
 with test_tabs
 
 test "a newcomer sees night 1, and Tonight is marked until they've woken from today's" {
-  tab = open_in(london)
+  tab = open_page()
   expect night_name(tab) == "Night 1" and is_tonight_marked(tab)
   tab.click("Tonight")
   expect night_name(tab) == "1 Mar 2027" and riddle(tab) == "The tree that weeps by the river"
@@ -23,7 +23,7 @@ test "a newcomer sees night 1, and Tonight is marked until they've woken from to
 
 test "Tokyo has London's night, and the same keys open the same dreams" {
   set_time_limit(120s)
-  (here, there) = (open_in(london), open_in("Asia/Tokyo", browser: "tokyo"))
+  (here, there) = (open_page(zone: london), open_page(zone: "Asia/Tokyo", browser: "tokyo"))
   for tab in [here, there] { tab.click("Tonight") }
   for answer in ["willow", "igloo", "gold"] {
     expect here.screen() == there.screen()
@@ -38,13 +38,13 @@ test "Tokyo has London's night, and the same keys open the same dreams" {
 
 test "Tonight is the device's own date" {
   (zone, date) = each((honolulu, "28 Feb 2027"), ("Pacific/Kiritimati", "1 Mar 2027"))
-  tab = open_in(zone)
+  tab = open_page(zone: zone)
   tab.click("Tonight")
   expect night_name(tab) == date
 }
 
 test "Tonight is marked again at local midnight, and the morning on screen stays" {
-  tab = open_in("Asia/Kathmandu")  // This is five and three quarter hours ahead.
+  tab = open_page(zone: "Asia/Kathmandu")  // This is five and three quarter hours ahead.
   tab.click("Tonight")
   answer_riddles(tab, night_of("03-01"))
   wait_until("03-01T18:14")
@@ -56,7 +56,7 @@ test "Tonight is marked again at local midnight, and the morning on screen stays
 }
 
 test "midnight leaves a dream on screen, and Tonight then opens the new date with nothing laid" {
-  tab = open_in(london)
+  tab = open_page()
   wait_until("03-01T23:59")
   tab.click("Tonight")
   type_word(tab, "willow")
@@ -70,23 +70,23 @@ test "midnight leaves a dream on screen, and Tonight then opens the new date wit
 }
 
 test "a change of time zone keeps the night on screen, with its moves" {
-  first = open_in(london)
+  first = open_page(zone: london)
   first.click("Tonight")
   type_word(first, "w")
   first.close()
-  tab = open_in(honolulu)
+  tab = open_page(zone: honolulu)
   expect night_name(tab) == "1 Mar 2027" and word(tab) == "W....."
   tab.click("Tonight")
   expect night_name(tab) == "28 Feb 2027" and word(tab) == "......"
 }
 
 test "a night that comes round again keeps its own progress" {
-  first = open_in(london)
+  first = open_page()
   first.click("Tonight")
   type_word(first, "w")
   first.close()
   wait_until("08-30T09:00")
-  tab = open_in(london)
+  tab = open_page()
   tab.click("Tonight")
   expect night_name(tab) == "30 Aug 2027" and riddle(tab) == "The tree that weeps by the river"
   expect word(tab) == "......"
@@ -95,7 +95,7 @@ test "a night that comes round again keeps its own progress" {
 const two_minutes_before_2027 = 1_798_761_480_000
 
 test "there's no Tonight until 2027" with Clock = FakeClock { ms: two_minutes_before_2027 } {
-  tab = open_in(london)
+  tab = open_page()
   expect not tab.is_visible("Tonight")
   wait(2m)
   tab.click("Tonight")

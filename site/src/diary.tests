@@ -1,21 +1,14 @@
 // Games that earlier versions of the page saved, which have to reopen as they were left. Don't
 // record them again to get these tests to pass, since players still have the old ones.
-import test_tabs { BrowserTab, css, open_blank_tab }
-import ./player { chosen_gap, expect_in_sight, rack, riddle, word }
+import test_tabs { css }
+import ./player { chosen_gap, expect_in_sight, open_page, rack, riddle, word }
 
 with test_tabs
-
-fn reopen(diary: Str) -> BrowserTab {
-  tab = open_blank_tab()
-  tab.store(:local, "diary", diary)
-  tab.visit("/")
-  tab
-}
 
 const finished_seventh: Str = embed "old_diaries/finished_seventh.json"
 
 test "a finished night reopens on its morning, with the same journal" {
-  tab = reopen(finished_seventh)
+  tab = open_page(diary: finished_seventh)
   expect tab.is_visible("Good morning") and tab.is_visible("6 dreams, par 6")
   expect tab.texts(css(".journal li")) == ["FENCE", "FERN", "FUR", "FEVER", "TREE", "TIE"]
   expect tab.texts(css(".journal mark")) == ["C", "N", "R", "F", "R", "T"]
@@ -26,7 +19,7 @@ test "a finished night reopens on its morning, with the same journal" {
 const unfinished_first: Str = embed "old_diaries/unfinished_first.json"
 
 test "an unfinished night reopens in its dream, with its tiles and whispers" {
-  tab = reopen(unfinished_first)
+  tab = open_page(diary: unfinished_first)
   expect riddle(tab) == "The whole wide one goes round once a day"
   expect word(tab) == "WD..." and rack(tab) == "PILLORT"
   expect tab.texts(css(".tile.borrowed")) == ["D"] and tab.texts(css(".gap")) == ["R", "", "D"]
@@ -36,7 +29,7 @@ test "an unfinished night reopens in its dream, with its tiles and whispers" {
 const unknown_anode: Str = embed "old_diaries/unknown_anode.json"
 
 test "a word that wasn't known when it was saved is still laid, and will now do" {
-  tab = reopen(unknown_anode)
+  tab = open_page(diary: unknown_anode)
   expect word(tab) == "ANODE" and rack(tab) == "RT" and tab.is_visible("Carry N back")
 }
 
@@ -44,7 +37,7 @@ test "a word that wasn't known when it was saved is still laid, and will now do"
 const seventh_then_first: Str = embed "old_diaries/seventh_then_first.json"
 
 test "a game from before the dated nights reopens in its dream, with its stars" {
-  tab = reopen(seventh_then_first)
+  tab = open_page(diary: seventh_then_first)
   expect riddle(tab) == "The whole wide one goes round once a day"
   expect word(tab) == "....." and rack(tab) == "PILLORTW"
   tab.click("Night 1")
@@ -56,7 +49,7 @@ test "a game from before the dated nights reopens in its dream, with its stars" 
 test "that game's riddle, word, rack, advice and buttons are all in sight on a small phone" {
   set_time_limit(120s)
   (width, height) = each((360, 640), (740, 360))
-  tab = reopen(seventh_then_first)
+  tab = open_page(diary: seventh_then_first)
   tab.resize(width, height)
   expect tab.count(css(".riddle, .gap, .tile, .advice, .controls button")) == 1 + 5 + 8 + 1 + 5
   expect_in_sight(tab, width, height)
@@ -71,7 +64,7 @@ const dragged_first: Str = embed "old_diaries/dragged_first.json"
 test "a game from before Undo reopens in its dream, with five buttons in sight, and is undone" {
   set_time_limit(120s)
   (width, height) = each((360, 640), (740, 360))
-  tab = reopen(dream_of_world)
+  tab = open_page(diary: dream_of_world)
   tab.resize(width, height)
   expect riddle(tab) == "The whole wide one goes round once a day"
   expect word(tab) == "....." and rack(tab) == "PILLORTW"
@@ -82,7 +75,7 @@ test "a game from before Undo reopens in its dream, with five buttons in sight, 
 }
 
 test "a game from before Undo reopens with its dragged tiles and its whisper, and is undone" {
-  tab = reopen(dragged_first)
+  tab = open_page(diary: dragged_first)
   expect word(tab) == "LIP..." and rack(tab) == "OL" and tab.texts(css(".gap")) == ["L", "", ""]
   for earlier in ["LIP...", ".IP...", ".IL...", "PIL...", "PI....", "P.....", "......"] {
     tab.click("Undo")

@@ -1,10 +1,9 @@
 // Plays the page beside a night that's given the same moves, and compares them after each one.
-import json
 import random { Rng }
 import test_tabs { BrowserTab, css }
 import ./letters
 import ./night { Night }
-import ./player { open_night, rack, riddle, word }
+import ./player { open_night, rack, riddle, stored_diary, word }
 import ./plans
 
 with test_tabs
@@ -52,7 +51,7 @@ fn make(tab: BrowserTab, edit night: Night, move: Move) {
   }
 
   expect moves.play(edit night, move)
-  expect json.decode<Diary>(tab.stored(:local, "diary") else "").reopen().night == night
+  expect stored_diary(tab).reopen().night == night
   if night.is_awake() { expect tab.is_visible("Good morning") } else { expect_shown(tab, night) }
 }
 

@@ -1,8 +1,10 @@
-import test_tabs { BrowserTab, css, open_blank_tab, open_tab, wait }
+import test_tabs { BrowserTab, css, open_tab, wait }
 import ./moves
 import ./night { Night }
 import ./plans
-import ./player { chosen_gap, descend, open_calendar, rack, type_word, word }
+import ./player {
+  chosen_gap, descend, open_calendar, open_page, rack, store_diary, stored_text, type_word, word,
+}
 
 with test_tabs
 
@@ -66,10 +68,7 @@ test "Esc puts a dragged tile back, and leaves the dream only when it's pressed 
 // The first night at some depth, with a tile in the word and one on the rack. The last word is
 // finished, so a stray press would carry a letter back.
 fn open_to_touch(depth: Int) -> BrowserTab {
-  tab = open_blank_tab()
-  tab.add_touch_screen()
-  tab.set_reduced_motion(true)
-  tab.visit("/")
+  tab = open_page(pointer: :finger, is_still: true, has_sound: true)
   for answer in ["pillow", "world", "wood"][..depth] {
     type_word(tab, answer)
     tab.press("enter")
@@ -104,12 +103,12 @@ fn drag_and_call_off(tab: BrowserTab, tile: Str, way: CallOff) {
 test "a drag that's called off makes no move, whatever the tile, the room and the way" {
   set_time_limit(120s)
   tab = open_to_touch(each(0..=3))
-  before = (tab.screen(), tab.stored(:local, "diary"))
+  before = (tab.screen(), stored_text(tab))
   for tile in [laid_tile, racked_tile] {
     for way in CallOff.all {
       drag_and_call_off(tab, css(tile), way)
       wait(1s)
-      expect (tab.screen(), tab.stored(:local, "diary")) == before and tab.count(css(".held")) == 0
+      expect (tab.screen(), stored_text(tab)) == before and tab.count(css(".held")) == 0
     }
   }
 }
@@ -117,7 +116,7 @@ test "a drag that's called off makes no move, whatever the tile, the room and th
 test "a tile isn't dropped in a dream that another tab has opened unheard" {
   tab = open_tab("/")
   type_word(tab, "p")
-  tab.store(:local, "diary", `{"entries":[[1,{"moves":[{"dream":5}]}]]}`, is_heard: false)
+  store_diary(tab, `{"entries":[[1,{"moves":[{"dream":5}]}]]}`, is_heard: false)
   move(tab, "Take P from place 1", "Gap 3")
   expect word(tab) == "....."
 }
@@ -132,9 +131,7 @@ test "a double click carries one letter, and leaves the room above alone" {
 }
 
 test "a finger taps a tile, and a touch that's interrupted leaves it where it was" {
-  tab = open_blank_tab()
-  tab.add_touch_screen()
-  tab.visit("/")
+  tab = open_page(pointer: :finger, has_sound: true)
   tab.tap("Lay P")
   wait(1s)
   tab.finger_down("Lay I", 10.0, 10.0)

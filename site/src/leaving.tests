@@ -1,5 +1,8 @@
-import test_tabs { BrowserTab, css, open_tab, wait }
-import ./player { advice, chosen_gap, descend, open_night, rack, type_word, word }
+import test_tabs { BrowserTab, css, wait }
+import ./player {
+  advice, chosen_gap, descend, open_night, open_page, rack, store_diary, stored_text, type_word,
+  word,
+}
 
 with test_tabs
 
@@ -14,11 +17,9 @@ fn open_wood() -> BrowserTab {
 
 fn is_asking(tab: BrowserTab) -> Bool { tab.count(css("dialog")) == 1 }
 
-fn saved(tab: BrowserTab) -> Text { tab.stored(:local, "diary") else panic("nothing is saved") }
-
 test "Esc asks before a carried letter is lost, and a second Esc stays" {
   tab = open_wood()
-  before = saved(tab)
+  before = stored_text(tab)
   tab.press("escape")
   expect tab.texts(css("dialog h2, dialog p"))
     == ["Leave this dream?", "1 carried letter would be lost."]
@@ -26,7 +27,7 @@ test "Esc asks before a carried letter is lost, and a second Esc stays" {
   for key in ["w", "backspace", "left"] { tab.press(key) }
   expect is_asking(tab) and word(tab) == "WOOD"
   tab.press("escape")
-  expect not is_asking(tab) and word(tab) == "WOOD" and saved(tab) == before
+  expect not is_asking(tab) and word(tab) == "WOOD" and stored_text(tab) == before
 }
 
 test "a carried letter on the rack is asked about too, but a dream with none is left at once" {
@@ -103,7 +104,7 @@ test "keys don't reach the game after the focus has left the question's buttons"
   tab = open_wood()
   tab.click("Clear")
   tab.press("escape")
-  before = (tab.screen(), chosen_gap(tab), saved(tab))
+  before = (tab.screen(), chosen_gap(tab), stored_text(tab))
   if each(true, false) {
     tab.click(css("dialog h2"))
   } else {
@@ -113,7 +114,7 @@ test "keys don't reach the game after the focus has left the question's buttons"
   }
 
   for key in ["w", "z", "right", "backspace", "enter"] { tab.press(key) }
-  expect (tab.screen(), chosen_gap(tab), saved(tab)) == before
+  expect (tab.screen(), chosen_gap(tab), stored_text(tab)) == before
   tab.press("escape")
   expect not is_asking(tab) and word(tab) == "...."
 }
@@ -124,7 +125,7 @@ test "staying changes nothing, however it's asked and answered, and Enter still 
   tab.set_reduced_motion(true)
   tab.click("Clear")
   type_word(tab, "wz")
-  before = (tab.screen(), advice(tab), saved(tab))
+  before = (tab.screen(), advice(tab), stored_text(tab))
   match each(0..3) {
     0 => tab.press("escape")
     1 => tab.click("Leave dream")
@@ -139,14 +140,14 @@ test "staying changes nothing, however it's asked and answered, and Enter still 
     else => tab.double_click("Stay")
   }
 
-  expect (tab.screen(), advice(tab), saved(tab)) == before
+  expect (tab.screen(), advice(tab), stored_text(tab)) == before
   tab.press("enter")
   expect tab.texts(css(".trail .letters")).last() == "W ? · ·"
 }
 
 test "another tab's move closes the question, and the dream isn't left" {
   (key, after) = each(("backspace", "WOO."), ("d", "WORLD"))
-  (first, second) = (open_wood(), open_tab("/"))
+  (first, second) = (open_wood(), open_page())
   first.press("escape")
   expect is_asking(first)
   second.press(key)
@@ -155,7 +156,7 @@ test "another tab's move closes the question, and the dream isn't left" {
 }
 
 test "another tab that plays a different night leaves the question open" {
-  (first, second) = (open_wood(), open_tab("/"))
+  (first, second) = (open_wood(), open_page())
   first.press("escape")
   second.click("Night 1")
   second.click("Night 2, 0 stars")
@@ -167,21 +168,21 @@ test "another tab that plays a different night leaves the question open" {
 
 test "agreeing to leave one dream doesn't leave another that a tab has reached unheard" {
   tab = open_wood()
-  carried = saved(tab).replace(`{"carry":1}]`, `{"carry":1},{"carry":3}]`)
+  carried = stored_text(tab).replace(`{"carry":1}]`, `{"carry":1},{"carry":3}]`)
   tab.press("escape")
-  tab.store(:local, "diary", carried, is_heard: false)
+  store_diary(tab, carried, is_heard: false)
   tab.click("Leave")
-  expect not is_asking(tab) and word(tab) == "WORLD" and saved(tab) == carried
+  expect not is_asking(tab) and word(tab) == "WORLD" and stored_text(tab) == carried
 }
 
 test "Esc doesn't lose a letter that another tab has carried unheard" {
   tab = open_night(1)
   descend(tab)
   type_word(tab, "nod")
-  carried = saved(tab).replace(`}],"stars"`, `},{"carry":1}],"stars"`)
-  tab.store(:local, "diary", carried, is_heard: false)
+  carried = stored_text(tab).replace(`}],"stars"`, `},{"carry":1}],"stars"`)
+  store_diary(tab, carried, is_heard: false)
   tab.press("escape")
-  expect word(tab) == "WOOD" and saved(tab) == carried
+  expect word(tab) == "WOOD" and stored_text(tab) == carried
 }
 
 test "the question can be answered when nothing can be saved" {

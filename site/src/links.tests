@@ -1,8 +1,8 @@
 import test_tabs { BrowserTab, css }
 import ./letters
 import ./player {
-  answer_riddles, go_to, honolulu, london, night_name, night_of, open_calendar, open_in, riddle,
-  type_word, word,
+  answer_riddles, go_to, honolulu, london, night_name, night_of, open_calendar, open_page,
+  stored_text, type_word, word,
 }
 import ./playthrough { Playthrough }
 import ./routes
@@ -16,7 +16,7 @@ fn notices(tab: BrowserTab) -> Text { tab.texts(css(".toast")).join("").replace(
 
 test "a dated night's result gives its date, and ends with a link that opens it for a friend" {
   set_time_limit(120s)
-  tab = open_in(london)
+  tab = open_page()
   tab.click("Tonight")
   answer_riddles(tab, night_of("03-01"))
   tab.click("Copy result")
@@ -26,7 +26,7 @@ test "a dated night's result gives its date, and ends with a link that opens it 
   [scheme, "", host, query] = link.split('/').list() else panic("it isn't a whole address")
   expect scheme.starts_with("http") and host != "" and "/{query}" == first_of_march
 
-  friend = open_in(london, "/{query}", browser: "friend")
+  friend = open_page(address: "/{query}", browser: "friend")
   expect night_name(friend) == "1 Mar 2027" and word(friend) == "......" and notices(friend) == ""
 }
 
@@ -41,7 +41,7 @@ test "no dated night's result has any of its words in it" {
 }
 
 test "a reload stays on a link's night, or on the one that was gone to since" {
-  tab = open_in(london, first_of_march)
+  tab = open_page(address: first_of_march)
   tab.reload()
   expect night_name(tab) == "1 Mar 2027"
   go_to(tab, "Night 4, 0 stars")
@@ -51,7 +51,7 @@ test "a reload stays on a link's night, or on the one that was gone to since" {
 }
 
 test "a link opens the visitor's own progress, and leaves their other nights alone" {
-  tab = open_in(london, first_of_march)
+  tab = open_page(address: first_of_march)
   type_word(tab, "wil")
   go_to(tab, "Night 1, 0 stars")
   type_word(tab, "pil")
@@ -62,7 +62,7 @@ test "a link opens the visitor's own progress, and leaves their other nights alo
 }
 
 test "a link to a night that hasn't come says so, and doesn't count as opening it" {
-  tab = open_in(honolulu, first_of_march)
+  tab = open_page(address: first_of_march, zone: honolulu)
   expect night_name(tab) == "Night 1"
   expect notices(tab) == "The night of 1 March 2027 hasn't come yet."
   open_calendar(tab)
@@ -72,10 +72,10 @@ test "a link to a night that hasn't come says so, and doesn't count as opening i
 }
 
 test "a link opens a later date that has been opened before" {
-  first = open_in(london, first_of_march)
+  first = open_page(address: first_of_march, zone: london)
   go_to(first, "Night 4, 0 stars")
   first.close()
-  expect night_name(open_in(honolulu, first_of_march)) == "1 Mar 2027"
+  expect night_name(open_page(address: first_of_march, zone: honolulu)) == "1 Mar 2027"
 }
 
 test "a link with a bad date opens the page as usual, says why, and saves nothing" {
@@ -89,19 +89,19 @@ test "a link with a bad date opens the page as usual, says why, and saves nothin
     ("1970-01-05", "There's no night for 5 January 1970. They begin on 1 January 2027."),
     ("9999-12-31", "The night of 31 December 9999 hasn't come yet."),
   )
-  tab = open_in(london, "/?date={date}")
+  tab = open_page(address: "/?date={date}")
   expect night_name(tab) == "Night 1" and notices(tab) == reason
   go_to(tab, "Night 4, 0 stars")
   type_word(tab, "win")
-  saved = tab.stored(:local, "diary")
+  saved = stored_text(tab)
   tab.visit("/?date={date}")
-  expect word(tab) == "WIN..." and notices(tab) == reason and tab.stored(:local, "diary") == saved
+  expect word(tab) == "WIN..." and notices(tab) == reason and stored_text(tab) == saved
 }
 
 test "a link's notice hides nothing that's needed to play on a small phone" {
   set_time_limit(120s)
   (width, height) = each((360, 640), (740, 360))
-  tab = open_in(london)
+  tab = open_page()
   tab.resize(width, height)
   tab.visit("/?date=2026-12-31")
   notice = tab.bounding_box(css(".toast"))

@@ -2,8 +2,8 @@ import clock { FakeClock }
 import test_tabs { BrowserTab, css, open_tab, wait }
 import ./plans
 import ./player {
-  answer_riddles, descend, expect_in_sight, london, night_name, night_of, open_in, riddle,
-  save_finished, type_word, wait_until, wake_up, word,
+  answer_riddles, descend, expect_in_sight, night_name, night_of, open_page, riddle, save_finished,
+  type_word, wait_until, wake_up, word,
 }
 
 with test_tabs
@@ -78,7 +78,7 @@ test "the morning leads to the same night again, or to the next" {
 }
 
 test "tonight's morning shows the streak, and leads to the calendar" {
-  tab = open_in(london)
+  tab = open_page()
   tab.click("Tonight")
   answer_riddles(tab, night_of("03-01"))
   expect tab.texts(css(".morning .runs")) == ["Streak 1 · Longest run 1"]
@@ -91,7 +91,7 @@ test "tonight's morning shows the streak, and leads to the calendar" {
 }
 
 test "a waking after midnight leads on to the new date" {
-  tab = open_in(london)
+  tab = open_page()
   tab.click("Tonight")
   wait_until("03-02T00:10")
   answer_riddles(tab, night_of("03-01"))
@@ -102,7 +102,7 @@ test "a waking after midnight leads on to the new date" {
 
 test "night 28 and an earlier date lead to tonight's until it's woken from, and then to the calendar" {
   plan = each(plans.all[27], night_of("02-10"))
-  tab = open_in(london)
+  tab = open_page()
   save_finished(tab, plan)
   expect tab.is_visible("Play tonight's")
   expect tab.count(css(".morning .runs")) == Int(plan.number != 28)
@@ -117,7 +117,7 @@ test "night 28 and an earlier date lead to tonight's until it's woken from, and 
 }
 
 test "night 27 still leads to night 28" {
-  tab = open_in(london)
+  tab = open_page()
   save_finished(tab, plans.all[26])
   tab.click("Next night")
   expect night_name(tab) == "Night 28"
@@ -125,7 +125,7 @@ test "night 27 still leads to night 28" {
 
 test "before 2027, night 28 leads to the calendar"
     with Clock = FakeClock { ms: 1_790_000_000_000 } {
-  tab = open_in(london)
+  tab = open_page()
   save_finished(tab, plans.all[27])
   tab.click("Choose a night")
   expect tab.is_visible("These begin on 1 January 2027.")
@@ -133,7 +133,7 @@ test "before 2027, night 28 leads to the calendar"
 
 test "the pars of 22 to 28 February rise through the week" {
   (day, par) = each((22, 3), (23, 4), (24, 5), (25, 6), (26, 6), (27, 9), (28, 10))
-  tab = open_in(london)
+  tab = open_page()
   save_finished(tab, night_of("02-{day}"))
   expect awards(tab) == ["Woke up", "{par} dreams, par {par}", "0 whispers"]
 }
@@ -149,7 +149,7 @@ fn says_it_scrolls(tab: BrowserTab) -> Bool {
 test "a long journal says that it scrolls until its end is in sight, and leaves the buttons in sight" {
   set_time_limit(120s)
   (width, height) = each((390, 740), (360, 640), (740, 360), (1280, 720))
-  tab = open_in(london)
+  tab = open_page()
   tab.set_reduced_motion(true)
   tab.resize(width, height)
   for plan in [plans.all[27], night_of("02-28")] {
@@ -164,7 +164,7 @@ test "a long journal says that it scrolls until its end is in sight, and leaves 
 }
 
 test "a short journal doesn't say that it scrolls" {
-  tab = open_in(london)
+  tab = open_page()
   tab.set_reduced_motion(true)
   tab.resize(390, 740)
   save_finished(tab, plans.all[0])

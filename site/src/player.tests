@@ -1,6 +1,6 @@
 // What the page tests do and see, in a player's terms.
 import json
-import test_tabs { BrowserTab, css, open_blank_tab, role, wait }
+import test_tabs { BrowserTab, css, open_blank_tab, wait }
 import time { Date }
 import ./diary { Diary }
 import ./moves { Move }
@@ -9,25 +9,50 @@ import ./plans { Plan }
 import ./playthrough { Playthrough }
 import ./routes
 
-// The sound is off, since it would move the test to Chromium, which is slower.
-pub fn open_night(number: Int) -> BrowserTab {
-  tab = open_blank_tab()
-  tab.store(:local, "sound", "false")
-  tab.store(:local, "diary", json.encode(Diary { last_night: number }))
-  tab.visit("/")
-  tab
-}
-
 pub const london = "Europe/London"
 pub const honolulu = "Pacific/Honolulu"
 
-// A test begins at 09:00 UTC on Monday 1 March 2027. Tabs in the same browser share their storage.
-pub fn open_in(zone: Str, address: Str = "/", browser: Str = "tab") -> BrowserTab {
+pub type Pointer = finger | mouse
+
+// Opens the page in a browser that has been set up first. A test begins at 09:00 UTC on Monday
+// 1 March 2027, and tabs in the same browser share their storage. Sound moves a test to Chromium,
+// which is slower. A page that's still has reduced motion.
+pub fn open_page(
+  address: Str = "/",
+  zone: Str = london,
+  browser: Str = "tab",
+  diary: Str? = none,
+  pointer: Pointer = :mouse,
+  is_still: Bool = false,
+  has_sound: Bool = false,
+) -> BrowserTab {
   tab = open_blank_tab(browser: browser)
   tab.set_time_zone(zone)
-  tab.store(:local, "sound", "false")
+  if pointer is :finger { tab.add_touch_screen() }
+  if is_still { tab.set_reduced_motion(true) }
+  if not has_sound { tab.store(:local, "sound", "false") }
+  if diary is some(text) { store_diary(tab, text) }
   tab.visit(address)
   tab
+}
+
+pub fn open_night(number: Int) -> BrowserTab {
+  open_page(diary: json.encode(Diary { last_night: number }))
+}
+
+const diary_key = "diary"
+
+// Saves as another tab would. A tab that's frozen doesn't hear of it.
+pub fn store_diary(tab: BrowserTab, text: Str, is_heard: Bool = true) {
+  tab.store(:local, diary_key, text, is_heard: is_heard)
+}
+
+pub fn stored_text(tab: BrowserTab) -> Text {
+  tab.stored(:local, diary_key) else panic("nothing is saved")
+}
+
+pub fn stored_diary(tab: BrowserTab) -> Diary {
+  json.decode<Diary>(tab.stored(:local, diary_key) else return Diary {})
 }
 
 // Waits until a time such as "03-04T11:59", in 2027 and in UTC.
@@ -53,9 +78,9 @@ pub fn go_to(tab: BrowserTab, night: Str) {
 
 // Saves a night as woken from, and as the one that was played last.
 pub fn save_finished(tab: BrowserTab, plan: Plan) {
-  var diary = json.decode<Diary>(tab.stored(:local, "diary") else "\{}")
+  var diary = stored_diary(tab)
   diary.record(Playthrough(plan, routes.plainest(plan)))
-  tab.store(:local, "diary", json.encode(diary))
+  store_diary(tab, json.encode(diary))
   tab.reload()
 }
 

@@ -1,12 +1,11 @@
 // The dated nights in the calendar, and the streak that they make.
 import clock { FakeClock }
 import json
-import test_tabs { BrowserTab, css, open_blank_tab, wait }
+import test_tabs { BrowserTab, css, wait }
 import time { DayNumber }
-import ./diary { Diary }
 import ./player {
-  answer_riddles, go_to, honolulu, london, night_name, night_of, open_calendar, open_in, rack,
-  riddle, type_word, wait_until, wake_up, word,
+  answer_riddles, go_to, honolulu, london, night_name, night_of, open_calendar, open_page, rack,
+  riddle, store_diary, stored_diary, type_word, wait_until, wake_up, word,
 }
 import ./playthrough { Playthrough }
 import ./routes
@@ -29,13 +28,13 @@ fn wake_on_the_day(tab: BrowserTab, when: Str) {
 }
 
 fn two_days_running() -> BrowserTab {
-  tab = open_in(london)
+  tab = open_page()
   for when in ["03-01T10:00", "03-02T10:00"] { wake_on_the_day(tab, when) }
   tab
 }
 
 test "a first waking starts a streak, and adds nothing to the month's total" {
-  tab = open_in(london)
+  tab = open_page()
   expect runs_in_calendar(tab) == "Streak 0 · Longest run 0"
   wake_on_the_day(tab, "03-01T09:01")
   expect runs_in_calendar(tab) == "Streak 1 · Longest run 1"
@@ -81,7 +80,7 @@ test "yesterday's night joins two runs before noon, and playing it again shorten
 }
 
 test "a night that's begun before midnight is marked, comes back, and is still on time" {
-  tab = open_in(london)
+  tab = open_page()
   wait_until("03-01T23:59")
   tab.click("Tonight")
   answer_riddles(tab, night_of("03-01"), to: 7)
@@ -99,18 +98,18 @@ test "a night that's begun before midnight is marked, comes back, and is still o
 }
 
 test "a late waking isn't made on time by reopening it where noon hasn't come" {
-  first = open_in(london)
+  first = open_page(zone: london)
   wait_until("03-02T12:00")
   go_to(first, "1 March 2027, 0 stars")
   answer_riddles(first, night_of("03-01"))
   first.close()
-  tab = open_in(honolulu)
+  tab = open_page(zone: honolulu)
   go_to(tab, "1 March 2027, 3 stars")
   expect tab.is_visible("Good morning") and runs_in_calendar(tab) == "Streak 0 · Longest run 0"
 }
 
 test "a waking that couldn't be saved is still on time when saving works again" {
-  tab = open_in(london)
+  tab = open_page()
   tab.click("Tonight")
   tab.set_storage_full(true)
   answer_riddles(tab, night_of("03-01"))
@@ -122,7 +121,7 @@ test "a waking that couldn't be saved is still on time when saving works again" 
 }
 
 test "two tabs that wake from two dates at once keep both on time" {
-  (first, second) = (open_in(london), open_in(london))
+  (first, second) = (open_page(), open_page())
   open_calendar(second)
   second.click("Previous month")
   second.click("28 February 2027, 0 stars")
@@ -141,20 +140,20 @@ test "two tabs that wake from two dates at once keep both on time" {
 // Saves dates as on time, as waking from each with the clock set to it would. A page test's clock
 // can't be put back.
 fn save_on_time(tab: BrowserTab, days: [Text]) {
-  var diary = json.decode<Diary>(tab.stored(:local, "diary") else "\{}")
+  var diary = stored_diary(tab)
   for day in days {
     plan = night_of(day)
     now = LocalTime { today: DayNumber(plan.number), is_before_noon: false }
     diary.record_move(Playthrough(plan, routes.plainest(plan)), now)
   }
 
-  tab.store(:local, "diary", json.encode(diary))
+  store_diary(tab, json.encode(diary))
   wait(1s)
 }
 
 test "a night that was woken from under a later date doesn't hold the streak back" {
   set_time_limit(120s)
-  tab = open_in(london)
+  tab = open_page()
   wake_on_the_day(tab, "03-01T10:00")
   save_on_time(tab, ["03-10"])
   for when in ["03-02T10:00", "03-03T10:00", "03-04T10:00"] { wake_on_the_day(tab, when) }
@@ -168,7 +167,7 @@ test "a night that was woken from under a later date doesn't hold the streak bac
 }
 
 test "a date that goes back keeps the streak if it's still within the run, and hides it if not" {
-  tab = open_in(honolulu)
+  tab = open_page(zone: honolulu)
   save_on_time(tab, ["03-01", "03-02"])
   for (when, length) in [("03-01T09:30", 0), ("03-01T10:00", 2), ("03-02T10:00", 2)] {
     wait_until(when)
@@ -177,7 +176,7 @@ test "a date that goes back keeps the streak if it's still within the run, and h
 }
 
 test "a numbered night is marked while it's unfinished, even if it has stars" {
-  tab = open_in(london)
+  tab = open_page()
   wake_up(tab)
   go_to(tab, "Night 1, 3 stars")
   tab.click("Play again")
@@ -188,7 +187,7 @@ test "a numbered night is marked while it's unfinished, even if it has stars" {
 }
 
 test "the months turn from January 2027 to today's, and a later date can't be chosen" {
-  tab = open_in(honolulu)
+  tab = open_page(zone: honolulu)
   open_calendar(tab)
   for button in ["Next month", "Previous month", "Previous month"] {
     tab.fire_event(button, "click")
@@ -202,11 +201,11 @@ test "the months turn from January 2027 to today's, and a later date can't be ch
 }
 
 test "a later date that has been opened can still be chosen, and the next can't" {
-  first = open_in(london)
+  first = open_page(zone: london)
   first.click("Tonight")
   type_word(first, "w")
   first.close()
-  tab = open_in(honolulu)
+  tab = open_page(zone: honolulu)
   tab.click("Tonight")
   open_calendar(tab)
   tab.click("Next month")
@@ -216,7 +215,7 @@ test "a later date that has been opened can still be chosen, and the next can't"
 }
 
 test "turning the months keeps the focus, so that no key reaches the game or picks a night" {
-  tab = open_in(london)
+  tab = open_page()
   tab.click("Tonight")
   tab.press("enter")
   open_calendar(tab)
@@ -229,10 +228,10 @@ test "turning the months keeps the focus, so that no key reaches the game or pic
 
 test "a device that thinks it's 1970 keeps its opened dates and its longest run"
     with Clock = FakeClock { ms: 400_000_000 } {
-  tab = open_in(london)
+  tab = open_page()
   open_calendar(tab)
   expect tab.is_visible("These begin on 1 January 2027.") and not tab.is_visible("Tonight")
-  tab.store(:local, "diary", `{"entries":[[20878,{"stars":2}]],"on_time":[20878]}`)
+  store_diary(tab, `{"entries":[[20878,{"stars":2}]],"on_time":[20878]}`)
   wait(1s)
   expect tab.texts(css(".runs")) == ["Streak 0 · Longest run 1"]
   expect tab.count(css(".dates button:enabled")) == 1
@@ -241,7 +240,7 @@ test "a device that thinks it's 1970 keeps its opened dates and its longest run"
 }
 
 test "each date stands under its weekday" {
-  tab = open_in(london)
+  tab = open_page()
   open_calendar(tab)
   for _ in 0..2 { tab.click("Previous month") }
   (date, weekday) = each(("1 January", "Fri"), ("4 January", "Mon"), ("31 January", "Sun"))

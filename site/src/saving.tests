@@ -7,8 +7,8 @@ import ./diary { Diary }
 import ./letters
 import ./plans { Plan }
 import ./player {
-  answer_riddles, go_to, london, night_name, night_of, open_calendar, open_in, type_word, wake_up,
-  word,
+  answer_riddles, go_to, night_name, night_of, open_calendar, open_page, store_diary, stored_diary,
+  type_word, wake_up, word,
 }
 
 with test_tabs
@@ -24,7 +24,7 @@ fn lay_a_tile(tab: BrowserTab) -> Text {
 }
 
 fn lay_a_tile_in_another_tab(address: Str) -> Text {
-  tab = open_in(london, address: address)
+  tab = open_page(address: address)
   laid = lay_a_tile(tab)
   tab.close()
   wait(1s)
@@ -37,7 +37,7 @@ fn word_of(tab: BrowserTab, address: Str) -> Text {
 }
 
 test "a refused save doesn't stop later ones, though another tab has saved since" {
-  tab = open_in(london)
+  tab = open_page()
   type_word(tab, "pi")
   tab.set_storage_full(true)
   type_word(tab, "l")
@@ -58,7 +58,7 @@ test "a refused save doesn't stop later ones, though another tab has saved since
 }
 
 test "a waking that was refused is saved from another night, beside another tab's move" {
-  tab = open_in(london)
+  tab = open_page()
   tab.set_storage_full(true)
   wake_up(tab)
   expect tab.is_visible("Dismiss")
@@ -73,7 +73,7 @@ test "a waking that was refused is saved from another night, beside another tab'
 }
 
 test "a night that was only visited while storage was full keeps another tab's moves" {
-  tab = open_in(london)
+  tab = open_page()
   tab.set_storage_full(true)
   tab.click("Tonight")
   go_to(tab, "Night 1, 0 stars")
@@ -84,7 +84,7 @@ test "a night that was only visited while storage was full keeps another tab's m
 }
 
 test "refused moves replace another tab's in the same night, but not its stars or its date" {
-  (first, second) = (open_in(london), open_in(london))
+  (first, second) = (open_page(), open_page())
   first.click("Tonight")
   first.set_storage_full(true)
   type_word(first, "l")
@@ -100,11 +100,11 @@ test "refused moves replace another tab's in the same night, but not its stars o
 }
 
 test "a move saves its tab's stars and dates again, if another tab's save has replaced them" {
-  tab = open_in(london)
+  tab = open_page()
   tab.click("Tonight")
   answer_riddles(tab, night_of("03-01"))
   go_to(tab, "Night 1, 0 stars")
-  tab.store(:local, "diary", json.encode(Diary {}), is_heard: each(true, false))
+  store_diary(tab, json.encode(Diary {}), is_heard: each(true, false))
   wait(1s)
   type_word(tab, "p")
   tab.reload()
@@ -133,8 +133,6 @@ fn letters_shown(tab: BrowserTab) -> Text {
 fn letters_saved(diary: Diary, plan: Plan) -> Text {
   letters.capitals(diary.resume(plan).night.current.word())
 }
-
-fn stored(tab: BrowserTab) -> Diary { json.decode<Diary>(tab.stored(:local, "diary") else "\{}") }
 
 fn make_a_move(tab: BrowserTab) {
   if is_morning(tab) {
@@ -181,13 +179,13 @@ test "a move that has room saves all that its tab has played, and keeps what oth
   var rng = random.new(each(1..=6))
   nights = [plans.all[0], plans.all[1], night_of("03-01")]
   names = ["Night 1", "Night 2", "1 March 2027"]
-  var seats = List.filled_by(2, _ => Seat { tab: open_in(london), plan: nights[0] })
+  var seats = List.filled_by(2, _ => Seat { tab: open_page(), plan: nights[0] })
   for step in 0..20 {
     // Storage is full for a spell, so that refused moves pile up in several nights.
     (turn, is_full) = (rng.below(2), step % 7 < 4 and rng.below(6) > 0)
     var seat = seats[turn]
     seat.tab.set_storage_full(is_full)
-    before = stored(seat.tab)
+    before = stored_diary(seat.tab)
     if rng.below(3) > 0 {
       place = rng.below(nights.size)
       go_to(seat.tab, css("dialog [aria-label^='{names[place]},']"))
@@ -197,7 +195,7 @@ test "a move that has room saves all that its tab has played, and keeps what oth
     make_a_move(seat.tab)
     if rng.below(4) == 0 { wake(edit seat, rng.below(2) == 0) }
     wait(1s)
-    after = stored(seat.tab)
+    after = stored_diary(seat.tab)
     if is_full {
       seat.refused[seat.plan.number] = letters_shown(seat.tab)
       seat.contested.add(seat.plan.number)

@@ -1,21 +1,10 @@
 // What's in sight without scrolling. A touch screen has larger buttons and text than a mouse gets.
 import random
-import test_tabs { BrowserTab, css, open_blank_tab }
+import test_tabs { BrowserTab, css }
 import ./plans
-import ./player { expect_in_sight, night_of, save_finished, type_word }
+import ./player { Pointer, expect_in_sight, night_of, open_page, save_finished, type_word }
 
 with test_tabs
-
-type Pointer = finger | mouse
-
-fn open_for(pointer: Pointer) -> BrowserTab {
-  tab = open_blank_tab()
-  if pointer is :finger { tab.add_touch_screen() }
-  tab.set_reduced_motion(true)
-  tab.store(:local, "sound", "false")
-  tab.visit("/")
-  tab
-}
 
 fn expect_to_fit(tab: BrowserTab, pointer: Pointer, screens: [(Int, Int)]) {
   for (width, height) in screens {
@@ -34,7 +23,7 @@ const phones_and_tablets: List<(Int, Int)> = [
 test "night 1 is in sight on phones and tablets, at bedtime, in a dream and in the morning" {
   set_time_limit(120s)
   pointer = each(Pointer.all)
-  tab = open_for(pointer)
+  tab = open_page(pointer: pointer, is_still: true)
   expect_to_fit(tab, pointer, phones_and_tablets)
   type_word(tab, "pillow")
   tab.press("enter")
@@ -68,7 +57,7 @@ fn promised_screens(seed: Int) -> List<(Int, Int)> {
 test "the longest clue, the longest advice and the longest journal fit every promised screen" {
   set_time_limit(120s)
   pointer = each(Pointer.all)
-  tab = open_for(pointer)
+  tab = open_page(pointer: pointer, is_still: true)
   type_word(tab, "pillow")
   tab.press("enter")
   type_word(tab, "prowl")

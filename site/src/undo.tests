@@ -1,11 +1,11 @@
 // The Undo button and its keys.
 import json
-import test_tabs { BrowserTab, css, open_tab, wait }
+import test_tabs { BrowserTab, css, wait }
 import ./diary { Diary }
 import ./plans
 import ./player {
-  answer_riddles, chosen_gap, descend, go_to, london, night_of, open_calendar, open_in, open_night,
-  rack, riddle, type_word, wait_until, wake_up, word,
+  answer_riddles, chosen_gap, descend, go_to, night_of, open_calendar, open_night, open_page, rack,
+  riddle, store_diary, stored_text, type_word, wait_until, wake_up, word,
 }
 import ./playthrough { Playthrough }
 import ./routes
@@ -293,7 +293,7 @@ test "a tile that's dragged back to where it was hasn't made a move" {
 }
 
 test "two tabs on one night undo each other's moves, and a drag in one is one move in the other" {
-  (first, second) = (open_night(1), open_tab("/"))
+  (first, second) = (open_night(1), open_page())
   type_word(first, "pil")
   drag(first, "Take P from place 1", "Take L from place 3")
   wait(1s)
@@ -308,26 +308,29 @@ test "two tabs on one night undo each other's moves, and a drag in one is one mo
   expect word(first) == "P....." and word(second) == "P....."
 }
 
-// Saves as another tab would while this one is frozen, so that this one isn't told.
-fn save_unheard(tab: BrowserTab, played: Playthrough) {
+fn diary_of(played: Playthrough) -> Text {
   var diary = Diary {}
   diary.record(played)
-  tab.store(:local, "diary", json.encode(diary), is_heard: false)
+  json.encode(diary)
 }
 
 test "Undo in a tab that has missed another's waking catches up, and takes nothing back" {
   tab = open_pillol()
-  save_unheard(tab, Playthrough(plans.all[0], routes.plainest(plans.all[0])))
-  saved = tab.stored(:local, "diary")
+  store_diary(
+    tab,
+    diary_of(Playthrough(plans.all[0], routes.plainest(plans.all[0]))),
+    is_heard: false,
+  )
+  saved = stored_text(tab)
   undo(tab)
   expect_three_stars(tab)
-  expect tab.stored(:local, "diary") == saved
+  expect stored_text(tab) == saved
 }
 
 test "a tab that has missed another's Undo doesn't bring the move back" {
   tab = open_night(1)
   type_word(tab, "pi")
-  save_unheard(tab, Playthrough(plans.all[0], [:lay(1, 0)]))
+  store_diary(tab, diary_of(Playthrough(plans.all[0], [:lay(1, 0)])), is_heard: false)
   type_word(tab, "l")
   tab.reload()
   expect word(tab) == "P....."
@@ -335,7 +338,7 @@ test "a tab that has missed another's Undo doesn't bring the move back" {
 
 test "a whisper that another tab has undone unheard still costs its star" {
   tab = open_night(1)
-  save_unheard(tab, Playthrough(plans.all[0], [], undone_whispers: 1))
+  store_diary(tab, diary_of(Playthrough(plans.all[0], [], undone_whispers: 1)), is_heard: false)
   type_word(tab, "p")
   expect word(tab) == "......"
   wake_up(tab)
@@ -343,7 +346,7 @@ test "a whisper that another tab has undone unheard still costs its star" {
 }
 
 test "undoing a date that's played again keeps its stars, and keeps it on time" {
-  tab = open_in(london)
+  tab = open_page()
   tab.click("Tonight")
   answer_riddles(tab, night_of("03-01"))
   tab.click("Play again")
