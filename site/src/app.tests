@@ -1,7 +1,7 @@
 import test_tabs { BrowserTab, css, open_tab, wait }
 import ./plans
 import ./player {
-  advice, chosen_gap, descend, expect_in_sight, open_night, rack, riddle, type_word, word,
+  advice, chosen_gap, descend, expect_in_sight, open_night, rack, riddle, type_keys, word,
 }
 
 with test_tabs
@@ -10,7 +10,7 @@ test "the first night is typed down through three dreams and back" {
   tab = open_tab("/")
   descend(tab)
   expect riddle(tab) == "Say yes with your head"
-  type_word(tab, "nod")
+  type_keys(tab, "nod")
   expect advice(tab) == "NOD! Now choose one of its letters to carry back."
   tab.press("o")
   expect word(tab) == "WOOD"
@@ -34,7 +34,7 @@ test "a word is tapped in around a gap, whose dream inherits its letters" {
 
 test "leaving a dream restores the room, and the gap then opens the same dream" {
   tab = open_tab("/")
-  type_word(tab, "pil")
+  type_keys(tab, "pil")
   before = tab.screen()
   tab.press("enter")
   dream = tab.screen()
@@ -64,7 +64,7 @@ test "leaving each of three dreams, by key or by button, shows the room above as
 test "the wrong letter can be carried back, and taken out again" {
   tab = open_tab("/")
   descend(tab)
-  type_word(tab, "nodz")
+  type_keys(tab, "nodz")
   expect advice(tab) == "There's no Z in this word to carry back."
   tab.click("Carry N back")
   expect advice(tab) == "This dream doesn't know the word WOND. Take a letter out to try again."
@@ -86,10 +86,10 @@ test "the deepest dream has no dream in it" {
 
 test "a letter that the rack lacks leaves a gap, which Backspace steps over" {
   tab = open_tab("/")
-  type_word(tab, "pix")
+  type_keys(tab, "pix")
   expect advice(tab) == "There's no X on the rack. You can dream its gap to borrow one."
   expect word(tab) == "PI...." and chosen_gap(tab) == "Gap 3"
-  type_word(tab, "z")
+  type_keys(tab, "z")
   tab.press("backspace")
   expect word(tab) == "PI...." and chosen_gap(tab) == "Gap 4"
   tab.press("backspace")
@@ -119,9 +119,8 @@ test "a double click, or a held key, moves only one level" {
 
 test "any built-in word finishes a dream" {
   tab = open_tab("/")
-  type_word(tab, "pillow")
-  tab.press("enter")
-  type_word(tab, "prowl")
+  descend(tab, to: 1)
+  type_keys(tab, "prowl")
   expect advice(tab)
     == "PROWL isn't the riddle's answer, but it will do. Choose a letter to carry back."
   tab.click("Carry W back")
@@ -130,10 +129,10 @@ test "any built-in word finishes a dream" {
 
 test "ANODE finishes the fifth night's dream of a raven" {
   tab = open_night(5)
-  type_word(tab, "garden")
+  type_keys(tab, "garden")
   tab.press("enter")
   expect riddle(tab) == `Quoth this bird, "Nevermore"` and rack(tab) == "ARDENOT"
-  type_word(tab, "anode")
+  type_keys(tab, "anode")
   expect advice(tab)
     == "ANODE isn't the riddle's answer, but it will do. Choose a letter to carry back."
   tab.press("n")
@@ -142,20 +141,19 @@ test "ANODE finishes the fifth night's dream of a raven" {
 
 test "a finished word that lacks the wanted letter can be taken apart" {
   tab = open_tab("/")
-  type_word(tab, "pillow")
-  tab.press("enter")
-  type_word(tab, "trill")
+  descend(tab, to: 1)
+  type_keys(tab, "trill")
   expect tab.is_visible("Carry T back")
   tab.press("backspace")
   expect word(tab) == "TRIL."
-  type_word(tab, "lt")
+  type_keys(tab, "lt")
   expect advice(tab) == "PILLOT isn't the word. Take a letter out to try again."
 }
 
 test "the waiting words are listed with their riddles" {
   tab = open_tab("/")
   expect tab.texts(css(".trail li")) == [] and tab.is_visible("The bedroom")
-  type_word(tab, "pi")
+  type_keys(tab, "pi")
   tab.click("Gap 6")
   tab.press("enter")
   expect tab.texts(css(".trail .letters")) == ["P I · · · ?"]
@@ -181,13 +179,13 @@ test "a whisper gives away one gap's letter, which is still known inside its dre
 
 test "the help opens and closes, and leaves the word as it was" {
   tab = open_tab("/")
-  type_word(tab, "pi")
+  type_keys(tab, "pi")
   tab.click("How to play")
   expect tab.has_text(css("dialog"), "down to 3 dreams deep")
   expect tab.texts(css("dialog b"))[4..] == ["Undo", "Tonight", "streak", "Copy result"]
   expect tab.has_text(css("dialog .keys"), "Ctrl+Z or ⌘Z undoes a move.")
   tab.click("Back to sleep")
-  type_word(tab, "l")
+  type_keys(tab, "l")
   expect tab.count(css("dialog")) == 0 and word(tab) == "PIL..."
 }
 
@@ -222,14 +220,8 @@ test "a small phone, upright or on its side, shows the whole puzzle whatever the
   tab.resize(width, height)
   expect_in_sight(tab, width, height)
 
-  // A space dreams the chosen gap, and a dash is Backspace.
   for key in "pillow prowl-----world wood z-nod".chars {
-    tab.press(match key {
-      ' ' => "enter"
-      '-' => "backspace"
-      else => "{key}"
-    })
-
+    type_keys(tab, "{key}")
     expect_in_sight(tab, width, height)
   }
 
@@ -289,6 +281,6 @@ test "nothing is drawn over anything else, from bedtime to morning, on small scr
   expect_no_overlaps(tab)
   descend(tab)
   expect_no_overlaps(tab)
-  type_word(tab, "nododw")
+  type_keys(tab, "nododw")
   expect_no_overlaps(tab)
 }

@@ -1,6 +1,6 @@
 import test_tabs { css, open_tab, wait }
 import ./player {
-  chosen_gap, descend, go_to, open_page, riddle, store_diary, stored_text, type_word, wake_up, word,
+  chosen_gap, descend, go_to, open_page, riddle, store_diary, stored_text, type_keys, wake_up, word,
 }
 
 with test_tabs
@@ -8,22 +8,22 @@ with test_tabs
 test "a reload keeps the sleeper in the same dream" {
   tab = open_tab("/")
   descend(tab)
-  type_word(tab, "n")
+  type_keys(tab, "n")
   before = tab.screen()
   tab.reload()
   expect tab.screen() == before and word(tab) == "N.." and chosen_gap(tab) == "Gap 2"
-  type_word(tab, "ododw")
+  type_keys(tab, "ododw")
   expect tab.is_visible("3 dreams, par 3")
 }
 
 test "each night keeps its place, and the last one played is reopened" {
   tab = open_tab("/")
-  type_word(tab, "pil")
+  type_keys(tab, "pil")
   go_to(tab, "Night 3, 0 stars")
   tab.reload()
   expect riddle(tab) == "It whistles when it's time for tea" and tab.is_visible("Night 3")
   go_to(tab, "Night 1, 0 stars, begun")
-  type_word(tab, "lo")
+  type_keys(tab, "lo")
   expect word(tab) == "PILLO."
 }
 
@@ -62,9 +62,9 @@ test "keys that are pressed in the calendar don't reach the game" {
 
 test "two tabs on one night take turns, without losing each other's moves" {
   (first, second) = (open_tab("/"), open_tab("/"))
-  type_word(first, "pi")
+  type_keys(first, "pi")
   wait(1s)
-  type_word(second, "ll")
+  type_keys(second, "ll")
   wait(1s)
   expect word(first) == "PILL.." and word(second) == "PILL.."
 }
@@ -85,9 +85,9 @@ test "two tabs that play one night at once end up showing the same saved moves" 
 
 test "a tab that has missed another's moves catches up, and doesn't play over them" {
   tab = open_tab("/")
-  type_word(tab, "pi")
+  type_keys(tab, "pi")
   store_diary(tab, `{"last_night":3,"entries":[[1,{"moves":[{"dream":5}]}]]}`, is_heard: false)
-  type_word(tab, "l")
+  type_keys(tab, "l")
   expect word(tab) == "....."
   go_to(tab, "Night 1, 0 stars, begun")
   tab.reload()
@@ -101,7 +101,7 @@ test "a missed save of another night doesn't undo a move in this one" {
     `{"last_night":3,"entries":[[3,{"stars":2,"moves":[{"dream":0}]}]]}`,
     is_heard: false,
   )
-  type_word(tab, "p")
+  type_keys(tab, "p")
   expect word(tab) == "P....."
   go_to(tab, "Night 3, 2 stars, begun")
   expect word(tab) == "....."
@@ -128,18 +128,18 @@ test "playing again starts afresh, even after a missed save" {
 
 test "moves that couldn't be saved are saved with the next one that can" {
   tab = open_tab("/")
-  type_word(tab, "p")
+  type_keys(tab, "p")
   tab.set_storage_full(true)
-  type_word(tab, "il")
+  type_keys(tab, "il")
   tab.set_storage_full(false)
-  type_word(tab, "l")
+  type_keys(tab, "l")
   tab.reload()
   expect word(tab) == "PILL.."
 }
 
 test "a damaged diary opens the first night" {
   tab = open_page(diary: each("nonsense", `{"last_night":99,"entries":[]}`), has_sound: true)
-  type_word(tab, "pillow")
+  type_keys(tab, "pillow")
   expect word(tab) == "PILLO."
 }
 
@@ -173,17 +173,10 @@ test "the last night's morning leads to tonight's" {
   set_time_limit(120s)
   tab = open_page(diary: `{"last_night":28,"entries":[]}`, has_sound: true)
 
-  // Each word is an answer, then any letters to carry back. A space dreams the chosen gap, and an
-  // arrow goes on from a refused last letter to the word's first gap.
+  // Each word is an answer, then any letters to carry back. An arrow goes on from a refused last
+  // letter to the word's first gap.
   route = "sunday> snail> sail lidli salt arttls salad seal seael nail innnad young> pony nappo gown newwgy"
-  for key in route.chars {
-    tab.press(match key {
-      ' ' => "enter"
-      '>' => "right"
-      else => "{key}"
-    })
-  }
-
+  type_keys(tab, route)
   expect tab.is_visible("15 dreams, par 15")
   tab.click("Play tonight's")
   expect riddle(tab) == "The tree that weeps by the river"

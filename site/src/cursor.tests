@@ -1,6 +1,6 @@
 import random { Rng }
 import test_tabs { BrowserTab, css }
-import ./player { advice, chosen_gap, descend, open_night, rack, riddle, type_word, word }
+import ./player { advice, chosen_gap, descend, open_night, rack, riddle, type_keys, word }
 
 with test_tabs
 
@@ -11,7 +11,7 @@ fn waiting_word(tab: BrowserTab) -> Text {
 
 test "the gap of a letter that the rack lacks is the one that's dreamed" {
   tab = open_night(4)
-  type_word(tab, "wind")
+  type_keys(tab, "wind")
   expect advice(tab) == "There's no D on the rack. You can dream its gap to borrow one."
   expect word(tab) == "WIN..." and chosen_gap(tab) == "Gap 4"
   if each(true, false) { tab.press("enter") } else { tab.click("Dream this gap") }
@@ -20,7 +20,7 @@ test "the gap of a letter that the rack lacks is the one that's dreamed" {
 
 test "a whisper is for the gap of the letter that the rack lacks" {
   tab = open_night(4)
-  type_word(tab, "wind")
+  type_keys(tab, "wind")
   tab.click("Whisper")
   expect chosen_gap(tab) == "Gap 4, for D" and tab.texts(css(".gap")) == ["D", "", ""]
 }
@@ -32,13 +32,13 @@ test "a whole answer is typed straight through, past the letters that the rack l
     (17, "castle", ".A..LE", "Gap 1"),
   )
   tab = open_night(night)
-  type_word(tab, answer)
+  type_keys(tab, answer)
   expect word(tab) == laid and chosen_gap(tab) == gap
 }
 
 test "a refused letter's gap takes a letter that's typed after Backspace, or a tapped tile" {
   tab = open_night(4)
-  type_word(tab, "wind")
+  type_keys(tab, "wind")
   if each(true, false) {
     tab.press("backspace")
     expect word(tab) == "WIN..."
@@ -53,7 +53,7 @@ test "a refused letter's gap takes a letter that's typed after Backspace, or a t
 
 test "a refused last letter keeps its gap, though there's an earlier one" {
   tab = open_night(5)
-  type_word(tab, "garden")
+  type_keys(tab, "garden")
   expect advice(tab) == "There's no N on the rack. You can dream its gap to borrow one."
   expect word(tab) == ".ARDE." and chosen_gap(tab) == "Gap 6"
   tab.press("enter")
@@ -63,7 +63,7 @@ test "a refused last letter keeps its gap, though there's an earlier one" {
 test "Backspace takes a tile from a finished word, even after a letter that it can't carry" {
   tab = open_night(1)
   descend(tab)
-  type_word(tab, "nodz")
+  type_keys(tab, "nodz")
   tab.press("backspace")
   expect word(tab) == "NO."
 }
@@ -158,7 +158,7 @@ test "in any room, each key and tap acts on the gap that the player means" {
 test "Enter follows the advice after a click on anything that leaves the advice standing" {
   set_time_limit(120s)
   tab = open_night(4)
-  type_word(tab, "wind")
+  type_keys(tab, "wind")
   match each(0..6) {
     0 => tab.click("Turn the sound on")
     1 => for label in ["How to play", "Back to sleep"] { tab.click(label) }
@@ -178,7 +178,7 @@ test "Enter follows the advice after a click on anything that leaves the advice 
 
 test "the advice goes when the focus is on another gap, which Enter would dream" {
   tab = open_night(4)
-  type_word(tab, "wind")
+  type_keys(tab, "wind")
   tab.focus("Gap 4")
   expect advice(tab).contains("You can dream its gap")
   tab.press("tab")

@@ -2,8 +2,8 @@
 import clock { FakeClock }
 import test_tabs { css, wait }
 import ./player {
-  answer_riddles, honolulu, is_tonight_marked, london, night_name, night_of, open_page, rack,
-  riddle, type_word, wait_until, word,
+  answer_riddles, awards, honolulu, is_tonight_marked, london, night_name, night_of, open_page,
+  rack, riddle, type_keys, wait_until, word,
 }
 
 with test_tabs
@@ -15,7 +15,7 @@ test "a newcomer sees night 1, and Tonight is marked until they've woken from to
   expect night_name(tab) == "1 Mar 2027" and riddle(tab) == "The tree that weeps by the river"
   expect is_tonight_marked(tab) and tab.count(css(".welcome")) == 0
   answer_riddles(tab, night_of("03-01"))
-  expect tab.texts(css(".awards .earned")) == ["Woke up", "3 dreams, par 3", "0 whispers"]
+  expect awards(tab) == ["Woke up", "3 dreams, par 3", "0 whispers"]
   expect not is_tonight_marked(tab)
   tab.click("Play again")
   expect not is_tonight_marked(tab)
@@ -28,7 +28,7 @@ test "Tokyo has London's night, and the same keys open the same dreams" {
   for answer in ["willow", "igloo", "gold"] {
     expect here.screen() == there.screen()
     for tab in [here, there] {
-      type_word(tab, answer)
+      type_keys(tab, answer)
       tab.press("enter")
     }
   }
@@ -59,9 +59,9 @@ test "midnight leaves a dream on screen, and Tonight then opens the new date wit
   tab = open_page()
   wait_until("03-01T23:59")
   tab.click("Tonight")
-  type_word(tab, "willow")
+  type_keys(tab, "willow")
   tab.press("enter")
-  type_word(tab, "i")
+  type_keys(tab, "i")
   before = (riddle(tab), word(tab), rack(tab))
   wait(2m)
   expect (riddle(tab), word(tab), rack(tab)) == before and word(tab) == "I...."
@@ -72,7 +72,7 @@ test "midnight leaves a dream on screen, and Tonight then opens the new date wit
 test "a change of time zone keeps the night on screen, with its moves" {
   first = open_page(zone: london)
   first.click("Tonight")
-  type_word(first, "w")
+  type_keys(first, "w")
   first.close()
   tab = open_page(zone: honolulu)
   expect night_name(tab) == "1 Mar 2027" and word(tab) == "W....."
@@ -83,7 +83,7 @@ test "a change of time zone keeps the night on screen, with its moves" {
 test "a night that comes round again keeps its own progress" {
   first = open_page()
   first.click("Tonight")
-  type_word(first, "w")
+  type_keys(first, "w")
   first.close()
   wait_until("08-30T09:00")
   tab = open_page()

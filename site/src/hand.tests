@@ -3,35 +3,30 @@ import ./moves
 import ./night { Night }
 import ./plans
 import ./player {
-  chosen_gap, descend, open_calendar, open_page, rack, store_diary, stored_text, type_word, word,
+  chosen_gap, descend, drag_away_and_back, drag_tile, open_calendar, open_page, rack, store_diary,
+  stored_text, type_keys, word,
 }
 
 with test_tabs
 
-// A tile is still sliding for a moment after it has been moved.
-fn move(tab: BrowserTab, from: Str, to: Str) {
-  wait(1s)
-  tab.drag(from, to)
-}
-
 test "a tile is dragged into the word, along it, and out again" {
   tab = open_tab("/")
-  move(tab, "Lay P", "Gap 4")
-  move(tab, "Lay I", "Gap 1")
+  drag_tile(tab, "Lay P", "Gap 4")
+  drag_tile(tab, "Lay I", "Gap 1")
   expect word(tab) == "I..P.."
-  move(tab, "Take P from place 4", "Take I from place 1")
+  drag_tile(tab, "Take P from place 4", "Take I from place 1")
   expect word(tab) == "P..I.."
-  move(tab, "Lay O", "Take I from place 4")
+  drag_tile(tab, "Lay O", "Take I from place 4")
   expect word(tab) == "P..O.." and rack(tab) == "ILL"
-  move(tab, "Take P from place 1", css(".advice"))
+  drag_tile(tab, "Take P from place 1", css(".advice"))
   expect word(tab) == "...O.." and rack(tab) == "PILL"
 }
 
 test "dragging a letter of a finished word doesn't carry it back" {
   tab = open_tab("/")
   descend(tab)
-  type_word(tab, "nod")
-  move(tab, "Carry N back", "Carry D back")
+  type_keys(tab, "nod")
+  drag_tile(tab, "Carry N back", "Carry D back")
   expect word(tab) == "DON"
 }
 
@@ -51,7 +46,7 @@ test "a tile that's held while a dream opens isn't dropped in that dream" {
 test "Esc puts a dragged tile back, and leaves the dream only when it's pressed again" {
   tab = open_tab("/")
   descend(tab)
-  type_word(tab, "nodo")
+  type_keys(tab, "nodo")
   wait(1s)
   tab.hover("Carry W back")
   tab.pointer_down()
@@ -69,12 +64,8 @@ test "Esc puts a dragged tile back, and leaves the dream only when it's pressed 
 // finished, so a stray press would carry a letter back.
 fn open_to_touch(depth: Int) -> BrowserTab {
   tab = open_page(pointer: :finger, is_still: true, has_sound: true)
-  for answer in ["pillow", "world", "wood"][..depth] {
-    type_word(tab, answer)
-    tab.press("enter")
-  }
-
-  type_word(tab, ["p", "w", "w", "nod"][depth])
+  descend(tab, to: depth)
+  type_keys(tab, ["p", "w", "w", "nod"][depth])
   wait(1s)
   tab
 }
@@ -115,16 +106,16 @@ test "a drag that's called off makes no move, whatever the tile, the room and th
 
 test "a tile isn't dropped in a dream that another tab has opened unheard" {
   tab = open_tab("/")
-  type_word(tab, "p")
+  type_keys(tab, "p")
   store_diary(tab, `{"entries":[[1,{"moves":[{"dream":5}]}]]}`, is_heard: false)
-  move(tab, "Take P from place 1", "Gap 3")
+  drag_tile(tab, "Take P from place 1", "Gap 3")
   expect word(tab) == "....."
 }
 
 test "a double click carries one letter, and leaves the room above alone" {
   tab = open_tab("/")
   descend(tab)
-  type_word(tab, "nod")
+  type_keys(tab, "nod")
   wait(1s)
   tab.double_click("Carry D back")
   expect word(tab) == "WODD"
@@ -184,9 +175,9 @@ test "a press that stays in place lays, takes out and carries, even if it's slow
   expect word(tab) == "WO.."
   tap_unsteadily(tab, "Take W from place 1", how)
   expect word(tab) == ".O.."
-  type_word(tab, "wod")
+  type_keys(tab, "wod")
   tab.press("enter")
-  type_word(tab, "nod")
+  type_keys(tab, "nod")
   wait(1s)
   tap_unsteadily(tab, "Carry O back", how)
   expect word(tab) == "WOOD"
@@ -194,14 +185,7 @@ test "a press that stays in place lays, takes out and carries, even if it's slow
 
 test "a tile that's dragged away and back again hasn't been tapped" {
   tab = open_to_touch(3)
-  tab.hover("Carry N back")
-  tab.pointer_down()
-  box = tab.bounding_box("Carry N back")
-  for away in [30.0, 0.0] {
-    tab.point_at(css(".game"), box.x + box.width / 2.0 + away, box.y + box.height / 2.0)
-  }
-
-  tab.pointer_up()
+  drag_away_and_back(tab, "Carry N back")
   expect word(tab) == "NOD"
 }
 

@@ -1,6 +1,6 @@
 import test_tabs { BrowserTab, css, wait }
 import ./player {
-  advice, chosen_gap, descend, open_night, open_page, rack, store_diary, stored_text, type_word,
+  advice, chosen_gap, descend, open_night, open_page, rack, store_diary, stored_text, type_keys,
   word,
 }
 
@@ -10,7 +10,7 @@ with test_tabs
 fn open_wood() -> BrowserTab {
   tab = open_night(1)
   descend(tab)
-  type_word(tab, "nodo")
+  type_keys(tab, "nodo")
   wait(1s)
   tab
 }
@@ -52,9 +52,8 @@ test "the question counts the letters that this dream holds, and not the dreams 
   tab.click("Stay")
   tab.press("backspace")
   tab.press("enter")
-  type_word(tab, "wood")
-  tab.press("enter")
-  type_word(tab, "nodod")
+  descend(tab, from: 2)
+  type_keys(tab, "nodod")
   tab.press("escape")
   expect word(tab) == "WORLD" and tab.is_visible("2 carried letters would be lost.")
 }
@@ -67,7 +66,7 @@ test "a letter that was carried into a room above isn't at stake" {
   expect not is_asking(tab) and word(tab) == "WOO."
 
   // Nor is there anything to ask in the bedroom.
-  type_word(tab, "ddo")
+  type_keys(tab, "ddo")
   tab.press("escape")
   expect not is_asking(tab) and word(tab) == "PILLOO"
 }
@@ -124,7 +123,7 @@ test "staying changes nothing, however it's asked and answered, and Enter still 
   tab = open_wood()
   tab.set_reduced_motion(true)
   tab.click("Clear")
-  type_word(tab, "wz")
+  type_keys(tab, "wz")
   before = (tab.screen(), advice(tab), stored_text(tab))
   match each(0..3) {
     0 => tab.press("escape")
@@ -178,7 +177,7 @@ test "agreeing to leave one dream doesn't leave another that a tab has reached u
 test "Esc doesn't lose a letter that another tab has carried unheard" {
   tab = open_night(1)
   descend(tab)
-  type_word(tab, "nod")
+  type_keys(tab, "nod")
   carried = stored_text(tab).replace(`}],"stars"`, `},{"carry":1}],"stars"`)
   store_diary(tab, carried, is_heard: false)
   tab.press("escape")

@@ -2,7 +2,7 @@ import test_tabs { BrowserTab, css }
 import ./letters
 import ./player {
   answer_riddles, go_to, honolulu, london, night_name, night_of, open_calendar, open_page,
-  stored_text, type_word, word,
+  stored_text, type_keys, word,
 }
 import ./playthrough { Playthrough }
 import ./routes
@@ -45,16 +45,16 @@ test "a reload stays on a link's night, or on the one that was gone to since" {
   tab.reload()
   expect night_name(tab) == "1 Mar 2027"
   go_to(tab, "Night 4, 0 stars")
-  type_word(tab, "win")
+  type_keys(tab, "win")
   tab.reload()
   expect night_name(tab) == "Night 4" and word(tab) == "WIN..."
 }
 
 test "a link opens the visitor's own progress, and leaves their other nights alone" {
   tab = open_page(address: first_of_march)
-  type_word(tab, "wil")
+  type_keys(tab, "wil")
   go_to(tab, "Night 1, 0 stars")
-  type_word(tab, "pil")
+  type_keys(tab, "pil")
   tab.visit(first_of_march + "&from=a_friend")
   expect night_name(tab) == "1 Mar 2027" and word(tab) == "W.L..."
   go_to(tab, "Night 1, 0 stars, begun")
@@ -92,7 +92,7 @@ test "a link with a bad date opens the page as usual, says why, and saves nothin
   tab = open_page(address: "/?date={date}")
   expect night_name(tab) == "Night 1" and notices(tab) == reason
   go_to(tab, "Night 4, 0 stars")
-  type_word(tab, "win")
+  type_keys(tab, "win")
   saved = stored_text(tab)
   tab.visit("/?date={date}")
   expect word(tab) == "WIN..." and notices(tab) == reason and stored_text(tab) == saved

@@ -2,13 +2,11 @@ import clock { FakeClock }
 import test_tabs { BrowserTab, css, open_tab, wait }
 import ./plans
 import ./player {
-  answer_riddles, descend, expect_in_sight, night_name, night_of, open_page, riddle, save_finished,
-  type_word, wait_until, wake_up, word,
+  answer_riddles, awards, descend, expect_in_sight, night_name, night_of, open_page, riddle,
+  save_finished, type_keys, wait_until, wake_up, word,
 }
 
 with test_tabs
-
-fn awards(tab: BrowserTab) -> List<Text> { tab.texts(css(".awards .earned")) }
 
 test "the morning tells each dream, and the letter that it gave" {
   tab = open_tab("/")
@@ -27,11 +25,11 @@ test "a word of the player's own beats par, and an abandoned dream costs only it
   tab = open_tab("/")
   descend(tab)
   tab.click("Whisper")
-  type_word(tab, "nodo")
+  type_keys(tab, "nodo")
   tab.press("escape")
   tab.click("Leave")
   tab.click("Clear")
-  type_word(tab, "prowlw")
+  type_keys(tab, "prowlw")
   expect tab.texts(css(".awards li")) == ["Woke up", "1 dream, par 3", "1 whisper"]
   expect awards(tab) == ["Woke up", "1 dream, par 3"]
   expect tab.texts(css(".journal .word")) == ["PROWL"] and tab.is_visible("your own word")
@@ -42,25 +40,23 @@ test "a word of the player's own beats par, and an abandoned dream costs only it
 test "a wasted dream costs a star" {
   tab = open_tab("/")
   descend(tab)
-  type_word(tab, "nodn")
+  type_keys(tab, "nodn")
   tab.click("Take N from place 3")
   tab.press("enter")
-  type_word(tab, "nododw")
+  type_keys(tab, "nododw")
   expect tab.is_visible("4 dreams, par 3") and awards(tab) == ["Woke up", "0 whispers"]
 }
 
 test "a borrowed tile that's pushed out of the word still counts, and is in the journal" {
   tab = open_tab("/")
-  type_word(tab, "pillow")
-  tab.press("enter")
-  type_word(tab, "trillt")
+  descend(tab, to: 1)
+  type_keys(tab, "trillt")
   wait(1s)
   tab.drag("Take O from place 5", "Take T from place 6")
   expect word(tab) == "PILLTO"
   tab.click("Clear")
-  type_word(tab, "pillow")
-  tab.press("enter")
-  type_word(tab, "prowlw")
+  descend(tab, to: 1)
+  type_keys(tab, "prowlw")
   expect tab.texts(css(".journal .word")) == ["TRILL", "PROWL"]
   expect tab.texts(css(".journal mark")) == ["T", "W"] and tab.is_visible("2 dreams, par 3")
 }
@@ -73,7 +69,7 @@ test "the morning leads to the same night again, or to the next" {
   wake_up(tab)
   tab.press("enter")
   expect riddle(tab) == "It gets shorter the longer it burns"
-  type_word(tab, "candle")
+  type_keys(tab, "candle")
   expect word(tab) == ".ANDLE"
 }
 
@@ -85,7 +81,7 @@ test "tonight's morning shows the streak, and leads to the calendar" {
   expect tab.is_focused("Choose a night")
   tab.press("enter")
   tab.click("Night 2, 0 stars")
-  type_word(tab, "candle")
+  type_keys(tab, "candle")
   tab.press("enter")
   expect word(tab) == "....."
 }

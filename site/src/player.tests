@@ -109,8 +109,33 @@ fn press_keys_for(tab: BrowserTab, night: Night, move: Move) {
   }
 }
 
-pub fn type_word(tab: BrowserTab, word: Str) {
-  for letter in word.chars { tab.press("{letter}") }
+// A space is Enter, a dash is Backspace, and > is the right arrow.
+pub fn type_keys(tab: BrowserTab, keys: Str) {
+  for key in keys.chars {
+    tab.press(match key {
+      ' ' => "enter"
+      '-' => "backspace"
+      '>' => "right"
+      else => "{key}"
+    })
+  }
+}
+
+pub fn drag_tile(tab: BrowserTab, from: Str, to: Str) {
+  wait(1s)  // A tile is still sliding for a moment after it has been moved.
+  tab.drag(from, to)
+}
+
+// Drags a tile beyond a tap's reach, and drops it where it was.
+pub fn drag_away_and_back(tab: BrowserTab, tile: Str) {
+  box = tab.bounding_box(tile)
+  tab.hover(tile)
+  tab.pointer_down()
+  for away in [30.0, 0.0] {
+    tab.point_at(css(".game"), box.x + box.width / 2.0 + away, box.y + box.height / 2.0)
+  }
+
+  tab.pointer_up()
 }
 
 // The word on the board, with a dot for each gap.
@@ -127,20 +152,20 @@ pub fn riddle(tab: BrowserTab) -> Text { tab.texts(css(".riddle")).join("") }
 
 pub fn advice(tab: BrowserTab) -> Text { tab.texts(css(".advice")).join("") }
 
+pub fn awards(tab: BrowserTab) -> List<Text> { tab.texts(css(".awards .earned")) }
+
 pub fn chosen_gap(tab: BrowserTab) -> Text { tab.name_of(css(".gap[aria-pressed=true]")) }
 
-// Goes from the first night's PILLO through WORL and WO.D, to the deepest dream.
-pub fn descend(tab: BrowserTab) {
-  for answer in ["pillow", "world", "wood"] {
-    type_word(tab, answer)
-    tab.press("enter")
-  }
+// Goes down the first night from one depth to another, by dreaming the gaps of PILLO., WORL. and
+// WO.D.
+pub fn descend(tab: BrowserTab, from: Int = 0, to: Int = 3) {
+  for keys in ["pillow ", "world ", "wood "][from..to] { type_keys(tab, keys) }
 }
 
-// Finishes the first night by its riddles.
-pub fn wake_up(tab: BrowserTab) {
-  descend(tab)
-  type_word(tab, "nododw")
+// Finishes the first night by its riddles, from a room at this depth with nothing laid.
+pub fn wake_up(tab: BrowserTab, from: Int = 0) {
+  descend(tab, from: from)
+  type_keys(tab, "nododw")
 }
 
 // Expects all that's needed to play to be wholly in a window of this size, without scrolling.

@@ -5,7 +5,7 @@ import test_tabs { BrowserTab, css, wait }
 import time { DayNumber }
 import ./player {
   answer_riddles, go_to, honolulu, london, night_name, night_of, open_calendar, open_page, rack,
-  riddle, store_diary, stored_diary, type_word, wait_until, wake_up, word,
+  riddle, store_diary, stored_diary, type_keys, wait_until, wake_up, word,
 }
 import ./playthrough { Playthrough }
 import ./routes
@@ -181,7 +181,7 @@ test "a numbered night is marked while it's unfinished, even if it has stars" {
   go_to(tab, "Night 1, 3 stars")
   tab.click("Play again")
   go_to(tab, "Night 1, 3 stars")
-  type_word(tab, "p")
+  type_keys(tab, "p")
   go_to(tab, "Night 1, 3 stars, begun")
   expect word(tab) == "P....."
 }
@@ -203,7 +203,7 @@ test "the months turn from January 2027 to today's, and a later date can't be ch
 test "a later date that has been opened can still be chosen, and the next can't" {
   first = open_page(zone: london)
   first.click("Tonight")
-  type_word(first, "w")
+  type_keys(first, "w")
   first.close()
   tab = open_page(zone: honolulu)
   tab.click("Tonight")

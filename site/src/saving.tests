@@ -8,7 +8,7 @@ import ./letters
 import ./plans { Plan }
 import ./player {
   answer_riddles, go_to, night_name, night_of, open_calendar, open_page, store_diary, stored_diary,
-  type_word, wake_up, word,
+  type_keys, wake_up, word,
 }
 
 with test_tabs
@@ -38,18 +38,14 @@ fn word_of(tab: BrowserTab, address: Str) -> Text {
 
 test "a refused save doesn't stop later ones, though another tab has saved since" {
   tab = open_page()
-  type_word(tab, "pi")
+  type_keys(tab, "pi")
   tab.set_storage_full(true)
-  type_word(tab, "l")
+  type_keys(tab, "l")
   if each(true, false) { tab.click("Dismiss") }
   tab.set_storage_full(false)
   laid = lay_a_tile_in_another_tab(fourth_of_january)
-  for answer in ["low", "world", "wood"] {
-    type_word(tab, answer)
-    tab.press("enter")
-  }
-
-  type_word(tab, "nododw")
+  type_keys(tab, "low ")
+  wake_up(tab, from: 1)
   expect not tab.is_visible("Dismiss")
   tab.reload()
   expect night_name(tab) == "Night 1" and tab.is_visible("Good morning")
@@ -79,7 +75,7 @@ test "a night that was only visited while storage was full keeps another tab's m
   go_to(tab, "Night 1, 0 stars")
   tab.set_storage_full(false)
   laid = lay_a_tile_in_another_tab("/?date=2027-03-01")
-  type_word(tab, "p")
+  type_keys(tab, "p")
   expect word_of(tab, "/?date=2027-03-01") == laid
 }
 
@@ -87,12 +83,12 @@ test "refused moves replace another tab's in the same night, but not its stars o
   (first, second) = (open_page(), open_page())
   first.click("Tonight")
   first.set_storage_full(true)
-  type_word(first, "l")
+  type_keys(first, "l")
   first.set_storage_full(false)
   second.click("Tonight")
   answer_riddles(second, night_of("03-01"))
   wait(1s)
-  type_word(first, "o")
+  type_keys(first, "o")
   first.reload()
   expect word(first) == "LO...."
   open_calendar(first)
@@ -106,7 +102,7 @@ test "a move saves its tab's stars and dates again, if another tab's save has re
   go_to(tab, "Night 1, 0 stars")
   store_diary(tab, json.encode(Diary {}), is_heard: each(true, false))
   wait(1s)
-  type_word(tab, "p")
+  type_keys(tab, "p")
   tab.reload()
   open_calendar(tab)
   expect tab.is_visible("1 March 2027, 3 stars, on time")

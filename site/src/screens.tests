@@ -2,7 +2,9 @@
 import random
 import test_tabs { BrowserTab, css }
 import ./plans
-import ./player { Pointer, expect_in_sight, night_of, open_page, save_finished, type_word }
+import ./player {
+  Pointer, descend, expect_in_sight, night_of, open_page, save_finished, type_keys, wake_up,
+}
 
 with test_tabs
 
@@ -25,16 +27,10 @@ test "night 1 is in sight on phones and tablets, at bedtime, in a dream and in t
   pointer = each(Pointer.all)
   tab = open_page(pointer: pointer, is_still: true)
   expect_to_fit(tab, pointer, phones_and_tablets)
-  type_word(tab, "pillow")
-  tab.press("enter")
+  descend(tab, to: 1)
   expect tab.count(css(".riddle, .gap, .tile, .advice, .controls button")) == 1 + 5 + 8 + 1 + 5
   expect_to_fit(tab, pointer, phones_and_tablets)
-  for answer in ["world", "wood"] {
-    type_word(tab, answer)
-    tab.press("enter")
-  }
-
-  type_word(tab, "nododw")
+  wake_up(tab, from: 1)
   expect tab.is_visible("Good morning")
   expect_to_fit(tab, pointer, phones_and_tablets)
 }
@@ -58,9 +54,8 @@ test "the longest clue, the longest advice and the longest journal fit every pro
   set_time_limit(120s)
   pointer = each(Pointer.all)
   tab = open_page(pointer: pointer, is_still: true)
-  type_word(tab, "pillow")
-  tab.press("enter")
-  type_word(tab, "prowl")
+  descend(tab, to: 1)
+  type_keys(tab, "prowl")
   expect_to_fit(tab, pointer, promised_screens(1))
 
   dated = List.filled_by(182, day => plans.numbered(plans.first_day + day)).filter_map(plan => plan)

@@ -4,8 +4,9 @@ import test_tabs { BrowserTab, css, wait }
 import ./diary { Diary }
 import ./plans
 import ./player {
-  answer_riddles, chosen_gap, descend, go_to, night_of, open_calendar, open_night, open_page, rack,
-  riddle, store_diary, stored_text, type_word, wait_until, wake_up, word,
+  answer_riddles, awards, chosen_gap, descend, drag_away_and_back, drag_tile, go_to, night_of,
+  open_calendar, open_night, open_page, rack, riddle, store_diary, stored_text, type_keys,
+  wait_until, wake_up, word,
 }
 import ./playthrough { Playthrough }
 import ./routes
@@ -20,13 +21,13 @@ fn undo(tab: BrowserTab, presses: Int = 1) {
 fn open_pillol() -> BrowserTab {
   tab = open_night(1)
   descend(tab)
-  type_word(tab, "nododl")
+  type_keys(tab, "nododl")
   expect word(tab) == "PILLOL"
   tab
 }
 
 fn expect_three_stars(tab: BrowserTab) {
-  expect tab.texts(css(".awards .earned")) == ["Woke up", "3 dreams, par 3", "0 whispers"]
+  expect awards(tab) == ["Woke up", "3 dreams, par 3", "0 whispers"]
   expect tab.texts(css(".journal li")) == ["WORLD", "WOOD", "NOD"]
 }
 
@@ -82,7 +83,7 @@ test "quick taps in one place each undo a move, through every room of a small ph
 test "undoing Leave dream goes back to that dream, with its tiles" {
   tab = open_night(1)
   descend(tab)
-  type_word(tab, "nodo")
+  type_keys(tab, "nodo")
   tab.press("escape")
   tab.press("ctrl+z")
   expect tab.is_visible("1 carried letter would be lost.") and word(tab) == "WOOD"
@@ -98,7 +99,7 @@ test "a refused letter and Backspace in an empty word aren't moves" {
   tab = open_night(1)
   tab.press("backspace")
   expect tab.is_disabled("Undo")
-  type_word(tab, "pizl")
+  type_keys(tab, "pizl")
   expect word(tab) == "PI.L.."
   undo(tab)
   expect word(tab) == "PI...." and chosen_gap(tab) == "Gap 4"
@@ -110,7 +111,7 @@ test "a refused letter and Backspace in an empty word aren't moves" {
 
 test "the gap that was dreamed is chosen again, but after any other move the first is" {
   tab = open_night(1)
-  type_word(tab, "pizl")
+  type_keys(tab, "pizl")
   tab.press("enter")
   undo(tab)
   expect word(tab) == "PI.L.." and chosen_gap(tab) == "Gap 5"
@@ -121,10 +122,10 @@ test "the gap that was dreamed is chosen again, but after any other move the fir
 
 test "each night has its own moves to undo" {
   tab = open_night(1)
-  type_word(tab, "pil")
+  type_keys(tab, "pil")
   go_to(tab, "Night 4, 0 stars")
   expect tab.is_disabled("Undo")
-  type_word(tab, "win")
+  type_keys(tab, "win")
   go_to(tab, "Night 1, 0 stars, begun")
   undo(tab)
   expect word(tab) == "PI...."
@@ -160,31 +161,25 @@ test "an undone dream shrinks out of the picture, and one that's reopened stays 
 test "Ctrl+Z and ⌘Z undo, and an undone dream isn't in the journal" {
   keys = each("ctrl+z", "meta+z")
   tab = open_night(1)
-  type_word(tab, "pillow")
-  tab.press("enter")
-  type_word(tab, "trillt")
+  descend(tab, to: 1)
+  type_keys(tab, "trillt")
   expect word(tab) == "PILLOT"
   for _ in 0..6 { tab.press(keys) }
   expect word(tab) == "....." and riddle(tab) == "The whole wide one goes round once a day"
-  for answer in ["world", "wood"] {
-    type_word(tab, answer)
-    tab.press("enter")
-  }
-
-  type_word(tab, "nododw")
+  wake_up(tab, from: 1)
   expect_three_stars(tab)
 }
 
 test "the keys for redo, and other shortcuts, do nothing" {
   tab = open_night(1)
-  type_word(tab, "pi")
+  type_keys(tab, "pi")
   tab.press(each("ctrl+shift+z", "meta+shift+z", "ctrl+y", "ctrl+alt+z", "alt+z", "ctrl+l"))
   expect word(tab) == "PI...."
 }
 
 test "a Ctrl+Z that's held down undoes one move" {
   tab = open_night(1)
-  type_word(tab, "pil")
+  type_keys(tab, "pil")
   for key in ["ctrl", "z"] { tab.key_down(key) }
   for _ in 0..3 { tab.key_repeat("z") }
   expect word(tab) == "PI...."
@@ -194,7 +189,7 @@ test "Ctrl+Z does nothing while a dialog is open, wherever the focus has gone" {
   set_time_limit(120s)
   tab = open_night(1)
   tab.set_reduced_motion(true)  // This needs Chromium, which moves the focus as a browser does.
-  type_word(tab, "pil")
+  type_keys(tab, "pil")
   tab.click(each("How to play", "Night 1"))
   match each(0..4) {
     0 => {}
@@ -212,7 +207,7 @@ test "Ctrl+Z does nothing while a dialog is open, wherever the focus has gone" {
 
 test "Ctrl+Z does nothing in the calendar after a press on a date that's still to come" {
   tab = open_night(1)
-  type_word(tab, "pil")
+  type_keys(tab, "pil")
   open_calendar(tab)
   tab.point_at(css(".dates > div:last-child"), 10.0, 10.0)
   tab.pointer_down()
@@ -223,7 +218,7 @@ test "Ctrl+Z does nothing in the calendar after a press on a date that's still t
 
 test "Enter presses Undo again if it was reached by the keyboard, but dreams after a click on it" {
   tab = open_night(1)
-  type_word(tab, "pill")
+  type_keys(tab, "pill")
   tab.focus("Undo")
   for _ in 0..2 { tab.press("enter") }
   expect word(tab) == "PI...."
@@ -232,16 +227,10 @@ test "Enter presses Undo again if it was reached by the keyboard, but dreams aft
   expect word(tab) == "....."
 }
 
-// A tile is still sliding for a moment after it has been moved.
-fn drag(tab: BrowserTab, from: Str, to: Str) {
-  wait(1s)
-  tab.drag(from, to)
-}
-
 test "a drag is one move, and so is Clear, even after a reload" {
   tab = open_night(1)
-  type_word(tab, "pil")
-  drag(tab, "Take P from place 1", "Take L from place 3")
+  type_keys(tab, "pil")
+  drag_tile(tab, "Take P from place 1", "Take L from place 3")
   expect word(tab) == "LIP..."
   tab.click("Clear")
   tab.reload()
@@ -251,7 +240,7 @@ test "a drag is one move, and so is Clear, even after a reload" {
   }
 
   // These take the drag's place in the history, but are each a move.
-  type_word(tab, "llo")
+  type_keys(tab, "llo")
   undo(tab)
   expect word(tab) == "PILL.."
 }
@@ -259,7 +248,7 @@ test "a drag is one move, and so is Clear, even after a reload" {
 test "every kind of drag is undone by one press, which chooses the gap that it filled" {
   set_time_limit(120s)
   tab = open_night(1)
-  type_word(tab, "pil")
+  type_keys(tab, "pil")
   drags: List<(Text, Text, Text, Int)> = [
     ("Take P from place 1", "Gap 5", ".IL.P.", 5),
     ("Take I from place 2", css(".advice"), "P.L...", 4),
@@ -267,7 +256,7 @@ test "every kind of drag is undone by one press, which chooses the gap that it f
     ("Lay O", "Take P from place 1", "OIL...", 4),
   ]
   for (from, to, dragged, gap) in drags {
-    drag(tab, from, to)
+    drag_tile(tab, from, to)
     expect word(tab) == dragged
     undo(tab)
     expect word(tab) == "PIL..." and rack(tab) == "OL" and chosen_gap(tab) == "Gap {gap}"
@@ -276,17 +265,10 @@ test "every kind of drag is undone by one press, which chooses the gap that it f
 
 test "a tile that's dragged back to where it was hasn't made a move" {
   tab = open_night(1)
-  type_word(tab, "pi")
+  type_keys(tab, "pi")
   wait(1s)
-  box = tab.bounding_box("Take P from place 1")
-  tab.hover("Take P from place 1")
-  tab.pointer_down()
-  for away in [30.0, 0.0] {
-    tab.point_at(css(".game"), box.x + box.width / 2.0 + away, box.y + box.height / 2.0)
-  }
-
-  tab.pointer_up()
-  drag(tab, "Lay O", css(".advice"))
+  drag_away_and_back(tab, "Take P from place 1")
+  drag_tile(tab, "Lay O", css(".advice"))
   expect word(tab) == "PI...."
   undo(tab)
   expect word(tab) == "P....." and chosen_gap(tab) == "Gap 2"
@@ -294,8 +276,8 @@ test "a tile that's dragged back to where it was hasn't made a move" {
 
 test "two tabs on one night undo each other's moves, and a drag in one is one move in the other" {
   (first, second) = (open_night(1), open_page())
-  type_word(first, "pil")
-  drag(first, "Take P from place 1", "Take L from place 3")
+  type_keys(first, "pil")
+  drag_tile(first, "Take P from place 1", "Take L from place 3")
   wait(1s)
   undo(second)
   wait(1s)
@@ -329,9 +311,9 @@ test "Undo in a tab that has missed another's waking catches up, and takes nothi
 
 test "a tab that has missed another's Undo doesn't bring the move back" {
   tab = open_night(1)
-  type_word(tab, "pi")
+  type_keys(tab, "pi")
   store_diary(tab, diary_of(Playthrough(plans.all[0], [:lay(1, 0)])), is_heard: false)
-  type_word(tab, "l")
+  type_keys(tab, "l")
   tab.reload()
   expect word(tab) == "P....."
 }
@@ -339,7 +321,7 @@ test "a tab that has missed another's Undo doesn't bring the move back" {
 test "a whisper that another tab has undone unheard still costs its star" {
   tab = open_night(1)
   store_diary(tab, diary_of(Playthrough(plans.all[0], [], undone_whispers: 1)), is_heard: false)
-  type_word(tab, "p")
+  type_keys(tab, "p")
   expect word(tab) == "......"
   wake_up(tab)
   expect tab.is_visible("1 whisper")
@@ -350,7 +332,7 @@ test "undoing a date that's played again keeps its stars, and keeps it on time" 
   tab.click("Tonight")
   answer_riddles(tab, night_of("03-01"))
   tab.click("Play again")
-  type_word(tab, "wi")
+  type_keys(tab, "wi")
   wait_until("03-02T13:00")
   for _ in 0..3 { tab.press("ctrl+z") }
   tab.reload()
@@ -361,9 +343,9 @@ test "undoing a date that's played again keeps its stars, and keeps it on time" 
 
 test "Undo works when nothing can be saved" {
   tab = open_night(1)
-  type_word(tab, "pi")
+  type_keys(tab, "pi")
   tab.set_storage_full(true)
-  type_word(tab, "l")
+  type_keys(tab, "l")
   undo(tab, presses: 2)
   expect word(tab) == "P....."
 }

@@ -1,5 +1,5 @@
 import test_tabs { BrowserTab, css, open_tab, wait }
-import ../player { descend, type_word }
+import ../player { descend, type_keys }
 
 with test_tabs
 
@@ -13,7 +13,7 @@ fn quilts(tab: BrowserTab) -> List<Text> {
 test "the bedrooms nest, and close one by one" {
   tab = open_tab("/")
   descend(tab)
-  type_word(tab, "nod")
+  type_keys(tab, "nod")
   expect quilts(tab) == ["PILLO?", "WORL?", "WO?D", "NOD"]
   expect tab.count(css(".room .room .room .room")) == 1
 
@@ -32,8 +32,7 @@ test "the bedrooms nest, and close one by one" {
 
 test "a dream that's reopened while it's closing stays open" {
   tab = open_tab("/")
-  type_word(tab, "pillow")
-  tab.press("enter")
+  descend(tab, to: 1)
   tab.press("escape")
   tab.press("enter")
   expect tab.count(css(".closing")) == 0
@@ -62,7 +61,7 @@ fn left_to_right(tab: BrowserTab, target: Str) -> Text {
 test "a word reads from left to right, on the board and on the quilt" {
   tab = open_tab("/")
   tab.set_reduced_motion(true)
-  type_word(tab, "pillow")
+  type_keys(tab, "pillow")
   expect left_to_right(tab, css(".tile.laid")) == "PILLO"
   expect left_to_right(tab, css(".patches text")) == "PILLO"
 }
