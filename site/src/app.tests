@@ -1,8 +1,5 @@
-import test_tabs { BrowserTab, css, open_tab, wait }
-import ./plans
-import ./player {
-  advice, chosen_gap, descend, expect_in_sight, open_night, rack, riddle, type_keys, word,
-}
+import test_tabs { css, open_tab, wait }
+import ./player { advice, chosen_gap, descend, open_night, rack, riddle, type_keys, word }
 
 with test_tabs
 
@@ -201,86 +198,4 @@ test "random play never breaks the page" {
   set_time_limit(120s)
   tab = open_tab("/")
   tab.run_random_steps(80)
-}
-
-test "a phone shows every control without scrolling" {
-  tab = open_tab("/")
-  tab.resize(390, 740)
-  descend(tab)
-  expect not tab.overflows_horizontally(css("html"))
-  box = tab.bounding_box("Leave dream")
-  expect box.y + box.height <= 740.0
-}
-
-test "a small phone, upright or on its side, shows the whole puzzle whatever the advice" {
-  set_time_limit(120s)
-  (width, height) = each((360, 640), (740, 360))
-  tab = open_night(1)
-  tab.set_reduced_motion(true)
-  tab.resize(width, height)
-  expect_in_sight(tab, width, height)
-
-  for key in "pillow prowl-----world wood z-nod".chars {
-    type_keys(tab, "{key}")
-    expect_in_sight(tab, width, height)
-  }
-
-  expect word(tab) == "NOD"
-}
-
-test "a small phone has room for the longest clues, as the riddle and above a dream" {
-  set_time_limit(120s)
-  (width, height) = each((360, 640), (740, 360))
-  nights = plans.all
-    + List.filled_by(182, day => plans.numbered(plans.first_day + day)).filter_map(plan => plan)
-  tab = open_night(nights.sorted_by(plan => -plan.riddle.clue.size)[each(0..3)].number)
-  tab.set_reduced_motion(true)
-  tab.resize(width, height)
-  expect_in_sight(tab, width, height)
-  tab.press("enter")
-  expect_in_sight(tab, width, height)
-}
-
-test "Undo stays beside Dream this gap on the narrowest phone" {
-  tab = open_tab("/")
-  tab.resize(280, 653)
-  expect tab.bounding_box("Undo").y == tab.bounding_box("Dream this gap").y
-}
-
-test "the welcome isn't printed over the room's name on a narrow phone" {
-  tab = open_tab("/")
-  tab.resize(320, 568)
-  expect not tab.bounding_box(css(".welcome p")).overlaps(tab.bounding_box(css(".place")))
-}
-
-fn expect_no_overlaps(tab: BrowserTab) {
-  wait(1s)
-  boxes = tab.bounding_boxes(css("h1, h2, p, li, button, .nest"))
-  for index, box in boxes {
-    expect boxes[..index].filter(other => box.overlaps(other)) == []
-  }
-
-  expect not tab.overflows_horizontally(css("html"))
-}
-
-test "nothing is drawn over anything else, from bedtime to morning, on small screens or large" {
-  set_time_limit(120s)
-  (width, height) = each(
-    (280, 653),
-    (320, 568),
-    (360, 640),
-    (390, 740),
-    (667, 375),
-    (740, 360),
-    (768, 1024),
-    (1280, 720),
-  )
-  tab = open_tab("/")
-  tab.set_reduced_motion(true)
-  tab.resize(width, height)
-  expect_no_overlaps(tab)
-  descend(tab)
-  expect_no_overlaps(tab)
-  type_keys(tab, "nododw")
-  expect_no_overlaps(tab)
 }

@@ -1,7 +1,5 @@
 import test_tabs { css, open_tab, wait }
-import ./player {
-  chosen_gap, descend, go_to, open_page, riddle, store_diary, stored_text, type_keys, wake_up, word,
-}
+import ./player { chosen_gap, descend, go_to, open_page, riddle, store_diary, stored_text, type_keys, wake_up, word }
 
 with test_tabs
 

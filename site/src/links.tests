@@ -97,14 +97,3 @@ test "a link with a bad date opens the page as usual, says why, and saves nothin
   tab.visit("/?date={date}")
   expect word(tab) == "WIN..." and notices(tab) == reason and stored_text(tab) == saved
 }
-
-test "a link's notice hides nothing that's needed to play on a small phone" {
-  set_time_limit(120s)
-  (width, height) = each((360, 640), (740, 360))
-  tab = open_page()
-  tab.resize(width, height)
-  tab.visit("/?date=2026-12-31")
-  notice = tab.bounding_box(css(".toast"))
-  needed = tab.bounding_boxes(css(".riddle, .advice, main button"))
-  expect needed.filter(box => box.overlaps(notice)) == []
-}

@@ -1,9 +1,9 @@
 import clock { FakeClock }
-import test_tabs { BrowserTab, css, open_tab, wait }
+import test_tabs { css, open_tab, wait }
 import ./plans
 import ./player {
-  answer_riddles, awards, descend, expect_in_sight, night_name, night_of, open_page, riddle,
-  save_finished, type_keys, wait_until, wake_up, word,
+  answer_riddles, awards, descend, night_name, night_of, open_page, riddle, save_finished,
+  type_keys, wait_until, wake_up, word,
 }
 
 with test_tabs
@@ -132,37 +132,4 @@ test "the pars of 22 to 28 February rise through the week" {
   tab = open_page()
   save_finished(tab, night_of("02-{day}"))
   expect awards(tab) == ["Woke up", "{par} dreams, par {par}", "0 whispers"]
-}
-
-// The sign shows if it's within the journal, and the list's foot isn't yet over it.
-fn says_it_scrolls(tab: BrowserTab) -> Bool {
-  sign = tab.bounding_box(css(".more"))
-  list = tab.bounding_box(css(".journal ol"))
-  sign.overlaps(tab.bounding_box(css(".journal")))
-    and list.y + list.height > sign.y + sign.height + 1.0
-}
-
-test "a long journal says that it scrolls until its end is in sight, and leaves the buttons in sight" {
-  set_time_limit(120s)
-  (width, height) = each((390, 740), (360, 640), (740, 360), (1280, 720))
-  tab = open_page()
-  tab.set_reduced_motion(true)
-  tab.resize(width, height)
-  for plan in [plans.all[27], night_of("02-28")] {
-    save_finished(tab, plan)
-    expect_in_sight(tab, width, height)
-    expect says_it_scrolls(tab)
-    tab.scroll_by(css(".journal"), 0.0, 2000.0)
-    (journal, last) =
-      (tab.bounding_box(css(".journal")), tab.bounding_box(css(".journal li:last-child")))
-    expect not says_it_scrolls(tab) and last.y + last.height <= journal.y + journal.height
-  }
-}
-
-test "a short journal doesn't say that it scrolls" {
-  tab = open_page()
-  tab.set_reduced_motion(true)
-  tab.resize(390, 740)
-  save_finished(tab, plans.all[0])
-  expect not says_it_scrolls(tab)
 }

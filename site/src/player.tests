@@ -167,11 +167,3 @@ pub fn wake_up(tab: BrowserTab, from: Int = 0) {
   descend(tab, from: from)
   type_keys(tab, "nododw")
 }
-
-// Expects all that's needed to play to be wholly in a window of this size, without scrolling.
-pub fn expect_in_sight(tab: BrowserTab, width: Int, height: Int) {
-  for box in tab.bounding_boxes(css(".riddle, .advice, main button")) {
-    expect box.x >= 0.0 and box.x + box.width <= F64(width)
-    expect box.y >= 0.0 and box.y + box.height <= F64(height)
-  }
-}

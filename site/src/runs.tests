@@ -3,10 +3,7 @@ import clock { FakeClock }
 import json
 import test_tabs { BrowserTab, css, wait }
 import time { DayNumber }
-import ./player {
-  answer_riddles, go_to, honolulu, london, night_name, night_of, open_calendar, open_page, rack,
-  riddle, store_diary, stored_diary, type_keys, wait_until, wake_up, word,
-}
+import ./player { answer_riddles, go_to, honolulu, london, night_name, night_of, open_calendar, open_page, rack, riddle, store_diary, stored_diary, type_keys, wait_until, wake_up, word }
 import ./playthrough { Playthrough }
 import ./routes
 import ./streak { LocalTime }

@@ -6,10 +6,7 @@ import time { DayNumber }
 import ./diary { Diary }
 import ./letters
 import ./plans { Plan }
-import ./player {
-  answer_riddles, go_to, night_name, night_of, open_calendar, open_page, store_diary, stored_diary,
-  type_keys, wake_up, word,
-}
+import ./player { answer_riddles, go_to, night_name, night_of, open_calendar, open_page, store_diary, stored_diary, type_keys, wake_up, word }
 
 with test_tabs
 

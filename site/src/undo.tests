@@ -3,11 +3,7 @@ import json
 import test_tabs { BrowserTab, css, wait }
 import ./diary { Diary }
 import ./plans
-import ./player {
-  answer_riddles, awards, chosen_gap, descend, drag_away_and_back, drag_tile, go_to, night_of,
-  open_calendar, open_night, open_page, rack, riddle, store_diary, stored_text, type_keys,
-  wait_until, wake_up, word,
-}
+import ./player { answer_riddles, awards, chosen_gap, descend, drag_away_and_back, drag_tile, go_to, night_of, open_calendar, open_night, open_page, rack, riddle, store_diary, stored_text, type_keys, wait_until, wake_up, word }
 import ./playthrough { Playthrough }
 import ./routes
 

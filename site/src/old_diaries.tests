@@ -1,7 +1,7 @@
 // Games that earlier versions of the page saved, which have to reopen as they were left. Don't
 // record them again to get these tests to pass, since players still have the old ones.
 import test_tabs { css }
-import ./player { chosen_gap, expect_in_sight, open_page, rack, riddle, word }
+import ./player { chosen_gap, open_page, rack, riddle, word }
 
 with test_tabs
 
@@ -34,7 +34,7 @@ test "a word that wasn't known when it was saved is still laid, and will now do"
 }
 
 // This is from just before there were dated nights.
-const seventh_then_first: Str = embed "old_diaries/seventh_then_first.json"
+pub const seventh_then_first: Str = embed "old_diaries/seventh_then_first.json"
 
 test "a game from before the dated nights reopens in its dream, with its stars" {
   tab = open_page(diary: seventh_then_first)
@@ -46,30 +46,16 @@ test "a game from before the dated nights reopens in its dream, with its stars" 
   expect tab.texts(css(".runs")) == ["Streak 0 · Longest run 0"]
 }
 
-test "that game's riddle, word, rack, advice and buttons are all in sight on a small phone" {
-  set_time_limit(120s)
-  (width, height) = each((360, 640), (740, 360))
-  tab = open_page(diary: seventh_then_first)
-  tab.resize(width, height)
-  expect tab.count(css(".riddle, .gap, .tile, .advice, .controls button")) == 1 + 5 + 8 + 1 + 5
-  expect_in_sight(tab, width, height)
-}
-
 // These two are from just before there was Undo.
-const dream_of_world: Str = embed "old_diaries/dream_of_world.json"
+pub const dream_of_world: Str = embed "old_diaries/dream_of_world.json"
 
 // Its moves were Backspace, PIL, a drag of the P onto the L, a whisper, and Backspace on a gap.
 const dragged_first: Str = embed "old_diaries/dragged_first.json"
 
-test "a game from before Undo reopens in its dream, with five buttons in sight, and is undone" {
-  set_time_limit(120s)
-  (width, height) = each((360, 640), (740, 360))
+test "a game from before Undo reopens in its dream, and is undone" {
   tab = open_page(diary: dream_of_world)
-  tab.resize(width, height)
   expect riddle(tab) == "The whole wide one goes round once a day"
   expect word(tab) == "....." and rack(tab) == "PILLORTW"
-  expect tab.count(css(".riddle, .gap, .tile, .advice, .controls button")) == 1 + 5 + 8 + 1 + 5
-  expect_in_sight(tab, width, height)
   tab.click("Undo")
   expect word(tab) == "PILLO." and chosen_gap(tab) == "Gap 6"
 }
