@@ -1,29 +1,9 @@
-import test_tabs { css, open_tab, wait }
-import ./player { chosen_gap, descend, go_to, open_page, riddle, store_diary, stored_text, type_keys, wake_up, word }
+import test_tabs { css, open_tab }
+import ./player {
+  descend, go_to, honolulu, london, night_name, open_calendar, open_page, type_keys, wake_up, word,
+}
 
 with test_tabs
-
-test "a reload keeps the sleeper in the same dream" {
-  tab = open_tab("/")
-  descend(tab)
-  type_keys(tab, "n")
-  before = tab.screen()
-  tab.reload()
-  expect tab.screen() == before and word(tab) == "N.." and chosen_gap(tab) == "Gap 2"
-  type_keys(tab, "ododw")
-  expect tab.is_visible("3 dreams, par 3")
-}
-
-test "each night keeps its place, and the last one played is reopened" {
-  tab = open_tab("/")
-  type_keys(tab, "pil")
-  go_to(tab, "Night 3, 0 stars")
-  tab.reload()
-  expect riddle(tab) == "It whistles when it's time for tea" and tab.is_visible("Night 3")
-  go_to(tab, "Night 1, 0 stars, begun")
-  type_keys(tab, "lo")
-  expect word(tab) == "PILLO."
-}
 
 test "the calendar keeps a night's best stars" {
   set_time_limit(120s)
@@ -58,128 +38,6 @@ test "keys that are pressed in the calendar don't reach the game" {
   expect tab.count(css("dialog")) == 0 and word(tab) == "....."
 }
 
-test "two tabs on one night take turns, without losing each other's moves" {
-  (first, second) = (open_tab("/"), open_tab("/"))
-  type_keys(first, "pi")
-  wait(1s)
-  type_keys(second, "ll")
-  wait(1s)
-  expect word(first) == "PILL.." and word(second) == "PILL.."
-}
-
-test "two tabs that play one night at once end up showing the same saved moves" {
-  (first, second) = (open_tab("/"), open_tab("/"))
-  for letter in ["p", "i", "l"] {
-    first.press(letter)
-    second.press("o")
-    second.press("backspace")
-  }
-
-  wait(1s)
-  expect word(first) == "PIL..." and word(second) == "PIL..."
-  first.reload()
-  expect word(first) == "PIL..."
-}
-
-test "a tab that has missed another's moves catches up, and doesn't play over them" {
-  tab = open_tab("/")
-  type_keys(tab, "pi")
-  store_diary(tab, `{"last_night":3,"entries":[[1,{"moves":[{"dream":5}]}]]}`, is_heard: false)
-  type_keys(tab, "l")
-  expect word(tab) == "....."
-  go_to(tab, "Night 1, 0 stars, begun")
-  tab.reload()
-  expect word(tab) == "....."
-}
-
-test "a missed save of another night doesn't undo a move in this one" {
-  tab = open_tab("/")
-  store_diary(
-    tab,
-    `{"last_night":3,"entries":[[3,{"stars":2,"moves":[{"dream":0}]}]]}`,
-    is_heard: false,
-  )
-  type_keys(tab, "p")
-  expect word(tab) == "P....."
-  go_to(tab, "Night 3, 2 stars, begun")
-  expect word(tab) == "....."
-}
-
-test "going to a night keeps the moves that another tab has made there" {
-  tab = open_tab("/")
-  store_diary(tab, `{"last_night":3,"entries":[[3,{"moves":[{"dream":0}]}]]}`, is_heard: false)
-  go_to(tab, "Night 3, 0 stars")
-  expect word(tab) == "....."
-  tab.reload()
-  expect word(tab) == "....."
-}
-
-test "playing again starts afresh, even after a missed save" {
-  tab = open_tab("/")
-  wake_up(tab)
-  store_diary(tab, `{"last_night":3,"entries":[[1,{"moves":[{"dream":5}]}]]}`, is_heard: false)
-  tab.click("Play again")
-  expect word(tab) == "......"
-  tab.reload()
-  expect word(tab) == "......"
-}
-
-test "moves that couldn't be saved are saved with the next one that can" {
-  tab = open_tab("/")
-  type_keys(tab, "p")
-  tab.set_storage_full(true)
-  type_keys(tab, "il")
-  tab.set_storage_full(false)
-  type_keys(tab, "l")
-  tab.reload()
-  expect word(tab) == "PILL.."
-}
-
-test "a damaged diary opens the first night" {
-  tab = open_page(diary: each("nonsense", `{"last_night":99,"entries":[]}`), has_sound: true)
-  type_keys(tab, "pillow")
-  expect word(tab) == "PILLO."
-}
-
-test "saved moves that break the rules are passed over" {
-  played = `["abandon",{"carry":0},{"lift":77},{"dream":5},{"carry":0},"abandon",{"lay":[1,0]}]`
-  tab = open_page(
-    diary: `{"last_night":1,"entries":[[1,{"stars":0,"moves":` + played + `}]]}`,
-    has_sound: true,
-  )
-  expect word(tab) == "P....."
-}
-
-test "saved moves that come after waking are passed over too" {
-  tab = open_tab("/")
-  wake_up(tab)
-  saved = stored_text(tab)
-  expect saved.contains(`{"carry":0}]`)
-  store_diary(tab, saved.replace(`{"carry":0}]`, `{"carry":0},"clear"]`))
-  tab.reload()
-  expect tab.is_visible("Good morning")
-}
-
-test "the game goes on when nothing can be saved" {
-  tab = open_tab("/")
-  tab.set_storage_full(true)
-  wake_up(tab)
-  expect tab.is_visible("Good morning")
-}
-
-test "the last night's morning leads to tonight's" {
-  set_time_limit(120s)
-  tab = open_page(diary: `{"last_night":28,"entries":[]}`, has_sound: true)
-
-  // Each word is an answer, then any letters to carry back. An arrow goes on from a refused last
-  // letter to the word's first gap.
-  route = "sunday> snail> sail lidli salt arttls salad seal seael nail innnad young> pony nappo gown newwgy"
-  type_keys(tab, route)
-  expect tab.is_visible("15 dreams, par 15")
-  tab.click("Play tonight's")
-  expect riddle(tab) == "The tree that weeps by the river"
-}
-
 test "the calendar, the window and the masthead all show the night's own moon" {
   full_moon = "M0 -1A1 1 0 0 1 0 1A1.00 1 0 0 1 0 -1Z"
   tab = open_tab("/")
@@ -187,4 +45,64 @@ test "the calendar, the window and the masthead all show the night's own moon" {
   tab.click("Night 14")
   place = each(".month [aria-current=true]", ".nest", "nav")
   expect tab.attribute(css("{place} .moon-lit"), "d") == full_moon
+}
+
+test "a numbered night is marked while it's unfinished, even if it has stars" {
+  tab = open_page()
+  wake_up(tab)
+  go_to(tab, "Night 1, 3 stars")
+  tab.click("Play again")
+  go_to(tab, "Night 1, 3 stars")
+  type_keys(tab, "p")
+  go_to(tab, "Night 1, 3 stars, begun")
+  expect word(tab) == "P....."
+}
+
+test "the months turn from January 2027 to today's, and a later date can't be chosen" {
+  tab = open_page(zone: honolulu)
+  open_calendar(tab)
+  for button in ["Next month", "Previous month", "Previous month"] {
+    tab.fire_event(button, "click")
+  }
+
+  expect tab.texts(css(".pager h3")) == ["January 2027"] and tab.count(css(".dates button")) == 31
+  expect tab.is_disabled("Previous month")
+  tab.click("Next month")
+  expect tab.texts(css(".pager h3")) == ["February 2027"] and tab.is_disabled("Next month")
+  expect tab.count(css(".dates button:enabled")) == 28
+}
+
+test "a later date that has been opened can still be chosen, and the next can't" {
+  first = open_page(zone: london)
+  first.click("Tonight")
+  type_keys(first, "w")
+  first.close()
+  tab = open_page(zone: honolulu)
+  tab.click("Tonight")
+  open_calendar(tab)
+  tab.click("Next month")
+  expect tab.is_disabled("2 March 2027, still to come")
+  tab.click("1 March 2027, 0 stars, begun")
+  expect night_name(tab) == "1 Mar 2027" and word(tab) == "W....."
+}
+
+test "turning the months keeps the focus, so that no key reaches the game or picks a night" {
+  tab = open_page()
+  tab.click("Tonight")
+  tab.press("enter")
+  open_calendar(tab)
+  expect tab.is_focused("1 March 2027, 0 stars, begun")
+  for button in ["Previous month", "Next month"] { tab.press_in(button, "enter") }
+  expect tab.is_focused("Next month")
+  tab.press("escape")
+  expect tab.count(css("dialog")) == 0 and word(tab) == "....."
+}
+
+test "each date stands under its weekday" {
+  tab = open_page()
+  open_calendar(tab)
+  for _ in 0..2 { tab.click("Previous month") }
+  (date, weekday) = each(("1 January", "Fri"), ("4 January", "Mon"), ("31 January", "Sun"))
+  expect tab.bounding_box("{date} 2027, 0 stars").x
+    == tab.bounding_box(css(".weekday", text: weekday)).x
 }

@@ -1,9 +1,6 @@
 import test_tabs { BrowserTab, css }
 import ./letters
-import ./player {
-  answer_riddles, go_to, honolulu, london, night_name, night_of, open_calendar, open_page,
-  stored_text, type_keys, word,
-}
+import ./player { answer_riddles, go_to, honolulu, london, night_name, night_of, open_calendar, open_page, stored_text, type_keys, word }
 import ./playthrough { Playthrough }
 import ./routes
 import ./score

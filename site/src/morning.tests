@@ -133,3 +133,16 @@ test "the pars of 22 to 28 February rise through the week" {
   save_finished(tab, night_of("02-{day}"))
   expect awards(tab) == ["Woke up", "{par} dreams, par {par}", "0 whispers"]
 }
+
+test "the last night's morning leads to tonight's" {
+  set_time_limit(120s)
+  tab = open_page(diary: `{"last_night":28,"entries":[]}`, has_sound: true)
+
+  // Each word is an answer, then any letters to carry back. An arrow goes on from a refused last
+  // letter to the word's first gap.
+  route = "sunday> snail> sail lidli salt arttls salad seal seael nail innnad young> pony nappo gown newwgy"
+  type_keys(tab, route)
+  expect tab.is_visible("15 dreams, par 15")
+  tab.click("Play tonight's")
+  expect riddle(tab) == "The tree that weeps by the river"
+}

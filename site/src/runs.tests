@@ -1,9 +1,12 @@
-// The dated nights in the calendar, and the streak that they make.
+// The streak and the longest run, as the page shows them.
 import clock { FakeClock }
 import json
 import test_tabs { BrowserTab, css, wait }
 import time { DayNumber }
-import ./player { answer_riddles, go_to, honolulu, london, night_name, night_of, open_calendar, open_page, rack, riddle, store_diary, stored_diary, type_keys, wait_until, wake_up, word }
+import ./player {
+  answer_riddles, go_to, honolulu, london, night_name, night_of, open_calendar, open_page, rack,
+  riddle, store_diary, stored_diary, wait_until, word,
+}
 import ./playthrough { Playthrough }
 import ./routes
 import ./streak { LocalTime }
@@ -172,57 +175,6 @@ test "a date that goes back keeps the streak if it's still within the run, and h
   }
 }
 
-test "a numbered night is marked while it's unfinished, even if it has stars" {
-  tab = open_page()
-  wake_up(tab)
-  go_to(tab, "Night 1, 3 stars")
-  tab.click("Play again")
-  go_to(tab, "Night 1, 3 stars")
-  type_keys(tab, "p")
-  go_to(tab, "Night 1, 3 stars, begun")
-  expect word(tab) == "P....."
-}
-
-test "the months turn from January 2027 to today's, and a later date can't be chosen" {
-  tab = open_page(zone: honolulu)
-  open_calendar(tab)
-  for button in ["Next month", "Previous month", "Previous month"] {
-    tab.fire_event(button, "click")
-  }
-
-  expect tab.texts(css(".pager h3")) == ["January 2027"] and tab.count(css(".dates button")) == 31
-  expect tab.is_disabled("Previous month")
-  tab.click("Next month")
-  expect tab.texts(css(".pager h3")) == ["February 2027"] and tab.is_disabled("Next month")
-  expect tab.count(css(".dates button:enabled")) == 28
-}
-
-test "a later date that has been opened can still be chosen, and the next can't" {
-  first = open_page(zone: london)
-  first.click("Tonight")
-  type_keys(first, "w")
-  first.close()
-  tab = open_page(zone: honolulu)
-  tab.click("Tonight")
-  open_calendar(tab)
-  tab.click("Next month")
-  expect tab.is_disabled("2 March 2027, still to come")
-  tab.click("1 March 2027, 0 stars, begun")
-  expect night_name(tab) == "1 Mar 2027" and word(tab) == "W....."
-}
-
-test "turning the months keeps the focus, so that no key reaches the game or picks a night" {
-  tab = open_page()
-  tab.click("Tonight")
-  tab.press("enter")
-  open_calendar(tab)
-  expect tab.is_focused("1 March 2027, 0 stars, begun")
-  for button in ["Previous month", "Next month"] { tab.press_in(button, "enter") }
-  expect tab.is_focused("Next month")
-  tab.press("escape")
-  expect tab.count(css("dialog")) == 0 and word(tab) == "....."
-}
-
 test "a device that thinks it's 1970 keeps its opened dates and its longest run"
     with Clock = FakeClock { ms: 400_000_000 } {
   tab = open_page()
@@ -234,13 +186,4 @@ test "a device that thinks it's 1970 keeps its opened dates and its longest run"
   expect tab.count(css(".dates button:enabled")) == 1
   tab.click("1 March 2027, 2 stars, on time")
   expect night_name(tab) == "1 Mar 2027"
-}
-
-test "each date stands under its weekday" {
-  tab = open_page()
-  open_calendar(tab)
-  for _ in 0..2 { tab.click("Previous month") }
-  (date, weekday) = each(("1 January", "Fri"), ("4 January", "Mon"), ("31 January", "Sun"))
-  expect tab.bounding_box("{date} 2027, 0 stars").x
-    == tab.bounding_box(css(".weekday", text: weekday)).x
 }

@@ -1,14 +1,83 @@
-// Saves that the browser refuses, and what other tabs save in the meantime.
+// What a reload brings back, from a diary that's sound or damaged, and after saves that the browser
+// has refused.
 import json
 import random
-import test_tabs { BrowserTab, css, wait }
+import test_tabs { BrowserTab, css, open_tab, wait }
 import time { DayNumber }
 import ./diary { Diary }
 import ./letters
 import ./plans { Plan }
-import ./player { answer_riddles, go_to, night_name, night_of, open_calendar, open_page, store_diary, stored_diary, type_keys, wake_up, word }
+import ./player {
+  answer_riddles, chosen_gap, descend, go_to, night_name, night_of, open_calendar, open_page,
+  riddle, store_diary, stored_diary, stored_text, type_keys, wake_up, word,
+}
 
 with test_tabs
+
+test "a reload keeps the sleeper in the same dream" {
+  tab = open_tab("/")
+  descend(tab)
+  type_keys(tab, "n")
+  before = tab.screen()
+  tab.reload()
+  expect tab.screen() == before and word(tab) == "N.." and chosen_gap(tab) == "Gap 2"
+  type_keys(tab, "ododw")
+  expect tab.is_visible("3 dreams, par 3")
+}
+
+test "each night keeps its place, and the last one played is reopened" {
+  tab = open_tab("/")
+  type_keys(tab, "pil")
+  go_to(tab, "Night 3, 0 stars")
+  tab.reload()
+  expect riddle(tab) == "It whistles when it's time for tea" and tab.is_visible("Night 3")
+  go_to(tab, "Night 1, 0 stars, begun")
+  type_keys(tab, "lo")
+  expect word(tab) == "PILLO."
+}
+
+test "a damaged diary opens the first night" {
+  tab = open_page(diary: each("nonsense", `{"last_night":99,"entries":[]}`), has_sound: true)
+  type_keys(tab, "pillow")
+  expect word(tab) == "PILLO."
+}
+
+test "saved moves that break the rules are passed over" {
+  played = `["abandon",{"carry":0},{"lift":77},{"dream":5},{"carry":0},"abandon",{"lay":[1,0]}]`
+  tab = open_page(
+    diary: `{"last_night":1,"entries":[[1,{"stars":0,"moves":` + played + `}]]}`,
+    has_sound: true,
+  )
+  expect word(tab) == "P....."
+}
+
+test "saved moves that come after waking are passed over too" {
+  tab = open_tab("/")
+  wake_up(tab)
+  saved = stored_text(tab)
+  expect saved.contains(`{"carry":0}]`)
+  store_diary(tab, saved.replace(`{"carry":0}]`, `{"carry":0},"clear"]`))
+  tab.reload()
+  expect tab.is_visible("Good morning")
+}
+
+test "the game goes on when nothing can be saved" {
+  tab = open_tab("/")
+  tab.set_storage_full(true)
+  wake_up(tab)
+  expect tab.is_visible("Good morning")
+}
+
+test "moves that couldn't be saved are saved with the next one that can" {
+  tab = open_tab("/")
+  type_keys(tab, "p")
+  tab.set_storage_full(true)
+  type_keys(tab, "il")
+  tab.set_storage_full(false)
+  type_keys(tab, "l")
+  tab.reload()
+  expect word(tab) == "PILL.."
+}
 
 const fourth_of_january = "/?date=2027-01-04"
 
