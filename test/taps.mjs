@@ -1,5 +1,5 @@
 #!/usr/bin/env node
-// Taps on tiles, with a phone's gestures.
+// Taps on tiles, with a phone's gestures and a mouse's buttons.
 import { deepEqual, equal } from "node:assert/strict"
 import { run } from "./support/phone.mjs"
 
@@ -109,6 +109,14 @@ await run({
     await phone.until(() => document.querySelector(".held") !== null)
     for (const type of ["mouseMoved", "mouseReleased"]) phone.finger(type, gap)
     await expectWord(phone, "..P...")
+  },
+
+  async "only a mouse's left button lays a tile"(phone) {
+    const tile = await phone.at("Lay P")
+    for (const [button, word] of [["right", "......"], ["middle", "......"], ["left", "P....."]]) {
+      await phone.click(tile, button)
+      await expectWord(phone, word)
+    }
   },
 
   async "tiles that are tapped in any order and at any pace each make one move"(phone) {

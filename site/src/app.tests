@@ -101,6 +101,12 @@ test "a letter that the rack lacks leaves a gap, which Backspace steps over" {
   expect word(tab) == "......" and chosen_gap(tab) == "Gap 1"
 }
 
+test "a capital is typed like any letter, and a digit or a space isn't a refused one" {
+  tab = open_tab("/")
+  for key in ["shift+p", "1", "space", "shift+i"] { tab.press(key) }
+  expect word(tab) == "PI...."
+}
+
 test "a double click, or a held key, moves only one level" {
   tab = open_tab("/")
   tab.double_click("Dream this gap")

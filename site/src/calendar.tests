@@ -106,3 +106,13 @@ test "each date stands under its weekday" {
   expect tab.bounding_box("{date} 2027, 0 stars").x
     == tab.bounding_box(css(".weekday", text: weekday)).x
 }
+
+test "the calendar opens on the night that's on screen, and marks it apart from today's" {
+  tab = open_page(address: "/?date=2027-02-10")
+  open_calendar(tab)
+  current = css("dialog [aria-current=true]")
+  expect tab.texts(css(".pager h3")) == ["February 2027"] and tab.count(current) == 1
+  expect tab.name_of(current) == "10 February 2027, 0 stars" and tab.is_focused(current)
+  tab.click("Next month")
+  expect tab.name_of(css(".today button")) == "1 March 2027, 0 stars" and tab.count(current) == 0
+}

@@ -1,7 +1,10 @@
 // "Tonight", and what the device's clock and time zone do to it.
 import clock { FakeClock }
 import test_tabs { css, wait }
-import ./player { answer_riddles, awards, honolulu, is_tonight_marked, london, night_name, night_of, open_page, rack, riddle, type_keys, wait_until, word }
+import ./player {
+  answer_riddles, awards, honolulu, is_tonight_marked, london, night_name, night_of, open_page,
+  rack, riddle, type_keys, wait_until, word,
+}
 
 with test_tabs
 

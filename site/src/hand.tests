@@ -2,7 +2,10 @@ import test_tabs { BrowserTab, css, open_tab, wait }
 import ./moves
 import ./night { Night }
 import ./plans
-import ./player { chosen_gap, descend, drag_away_and_back, drag_tile, open_calendar, open_page, rack, store_diary, stored_text, type_keys, word }
+import ./player {
+  chosen_gap, descend, drag_away_and_back, drag_tile, open_calendar, open_page, rack, store_diary,
+  stored_text, type_keys, word,
+}
 
 with test_tabs
 

@@ -1,5 +1,8 @@
 import test_tabs { BrowserTab, css, wait }
-import ./player { advice, chosen_gap, descend, open_night, open_page, rack, store_diary, stored_text, type_keys, word }
+import ./player {
+  advice, chosen_gap, descend, open_night, open_page, rack, store_diary, stored_text, type_keys,
+  word,
+}
 
 with test_tabs
 

@@ -1,6 +1,9 @@
-import test_tabs { BrowserTab, css }
+import test_tabs
 import ./letters
-import ./player { answer_riddles, go_to, honolulu, london, night_name, night_of, open_calendar, open_page, stored_text, type_keys, word }
+import ./player {
+  answer_riddles, go_to, honolulu, london, night_name, night_of, notices, open_calendar, open_page,
+  stored_text, type_keys, word,
+}
 import ./playthrough { Playthrough }
 import ./routes
 import ./score
@@ -8,8 +11,6 @@ import ./score
 with test_tabs
 
 const first_of_march = "/?date=2027-03-01"
-
-fn notices(tab: BrowserTab) -> Text { tab.texts(css(".toast")).join("").replace(" ×", "") }
 
 test "a dated night's result gives its date, and ends with a link that opens it for a friend" {
   set_time_limit(120s)

@@ -154,6 +154,8 @@ pub fn advice(tab: BrowserTab) -> Text { tab.texts(css(".advice")).join("") }
 
 pub fn awards(tab: BrowserTab) -> List<Text> { tab.texts(css(".awards .earned")) }
 
+pub fn notices(tab: BrowserTab) -> Text { tab.texts(css(".toast")).join("").replace(" ×", "") }
+
 pub fn chosen_gap(tab: BrowserTab) -> Text { tab.name_of(css(".gap[aria-pressed=true]")) }
 
 // Goes down the first night from one depth to another, by dreaming the gaps of PILLO., WORL. and

@@ -8,8 +8,8 @@ import ./diary { Diary }
 import ./letters
 import ./plans { Plan }
 import ./player {
-  answer_riddles, chosen_gap, descend, go_to, night_name, night_of, open_calendar, open_page,
-  riddle, store_diary, stored_diary, stored_text, type_keys, wake_up, word,
+  answer_riddles, chosen_gap, descend, go_to, night_name, night_of, notices, open_calendar,
+  open_page, riddle, store_diary, stored_diary, stored_text, type_keys, wake_up, word,
 }
 
 with test_tabs
@@ -40,6 +40,17 @@ test "a damaged diary opens the first night" {
   tab = open_page(diary: each("nonsense", `{"last_night":99,"entries":[]}`), has_sound: true)
   type_keys(tab, "pillow")
   expect word(tab) == "PILLO."
+}
+
+test "one bad entry starts the diary afresh, with no notice, and the old text is kept" {
+  damaged = `{"last_night":2,"entries":[[1,{"stars":3}],[2,{"stars":4}]]}`
+  tab = open_page(diary: damaged)
+  expect night_name(tab) == "Night 1" and notices(tab) == "" and not tab.is_visible("Dismiss")
+  type_keys(tab, "p")
+  tab.reload()
+  expect word(tab) == "P....." and tab.stored(:local, "diary.unread") == damaged
+  open_calendar(tab)
+  expect tab.is_visible("Night 1, 0 stars, begun")
 }
 
 test "saved moves that break the rules are passed over" {
@@ -77,6 +88,32 @@ test "moves that couldn't be saved are saved with the next one that can" {
   type_keys(tab, "l")
   tab.reload()
   expect word(tab) == "PILL.."
+}
+
+test "a reload loses the moves that were refused, unless an Undo has saved them" {
+  (is_undone, reloaded) = each((false, "PI...."), (true, "PIL..."))
+  tab = open_page()
+  type_keys(tab, "pi")
+  tab.set_storage_full(true)
+  type_keys(tab, "ll")
+  tab.set_storage_full(false)
+  if is_undone { tab.click("Undo") }
+  tab.reload()
+  expect word(tab) == reloaded
+}
+
+test "storage that's cleared gets an open tab's stars back" {
+  tab = open_page()
+  wake_up(tab)
+
+  // If the tab heard of this, it would follow the empty diary back to the night's start.
+  for key in tab.stored_keys(:local) { tab.store(:local, key, none, is_heard: false) }
+  tab.click("Next night")
+  type_keys(tab, "a")
+  tab.reload()
+  expect night_name(tab) == "Night 2" and word(tab) == "A....."
+  open_calendar(tab)
+  expect tab.is_visible("Night 1, 3 stars") and tab.is_visible("Night 2, 0 stars, begun")
 }
 
 const fourth_of_january = "/?date=2027-01-04"

@@ -3,7 +3,9 @@ import random
 import test_tabs { BrowserTab, css, open_tab, wait }
 import ./old_diaries { dream_of_world, seventh_then_first }
 import ./plans { Plan }
-import ./player { Pointer, descend, night_of, open_night, open_page, save_finished, type_keys, wake_up, word }
+import ./player {
+  Pointer, descend, night_of, open_night, open_page, save_finished, type_keys, wake_up, word,
+}
 
 with test_tabs
 

@@ -3,7 +3,11 @@ import json
 import test_tabs { BrowserTab, css, wait }
 import ./diary { Diary }
 import ./plans
-import ./player { answer_riddles, awards, chosen_gap, descend, drag_away_and_back, drag_tile, go_to, night_of, open_calendar, open_night, open_page, rack, riddle, store_diary, stored_text, type_keys, wait_until, wake_up, word }
+import ./player {
+  answer_riddles, awards, chosen_gap, descend, drag_away_and_back, drag_tile, go_to, night_of,
+  open_calendar, open_night, open_page, rack, riddle, store_diary, stored_text, type_keys,
+  wait_until, wake_up, word,
+}
 import ./playthrough { Playthrough }
 import ./routes
 
@@ -256,6 +260,17 @@ test "every kind of drag is undone by one press, which chooses the gap that it f
     expect word(tab) == dragged
     undo(tab)
     expect word(tab) == "PIL..." and rack(tab) == "OL" and chosen_gap(tab) == "Gap {gap}"
+  }
+}
+
+test "swapping two tiles is a move, even if they have the same letter" {
+  tab = open_page()
+  type_keys(tab, "pill")
+  drag_tile(tab, "Take L from place 3", "Take L from place 4")
+  expect word(tab) == "PILL.."
+  for earlier in ["PILL..", "PIL..."] {
+    undo(tab)
+    expect word(tab) == earlier
   }
 }
 

@@ -133,6 +133,15 @@ class Phone {
     await sleep(ms)
   }
 
+  // Clicks with a button of a real mouse, which the page tests can't do with the middle one.
+  async click({ x, y }, button) {
+    await this.call("Emulation.setEmitTouchEventsForMouse", { enabled: false })
+    this.lifts++
+    for (const type of ["mousePressed", "mouseReleased"]) {
+      await this.call("Input.dispatchMouseEvent", { type, x, y, button, clickCount: 1 })
+    }
+  }
+
   // Touches each point in turn. `apart` runs from lifting the finger to the next touch.
   async tap(points, { rest = 40, apart = 150, slip = 0 } = {}) {
     for (const point of points) {
