@@ -26,7 +26,7 @@ h3 {
   gap: 0.2rem;
 }
 
-.month {
+.numbered {
   margin-top: 1rem;
 }
 

@@ -1,4 +1,4 @@
-// The dated nights and the month of numbered ones, from which any that has come can be chosen.
+// The dated nights and the numbered ones, from which any that has come can be chosen.
 import icons { Icon }
 import time { Date }
 import widgets/dialog
@@ -37,10 +37,10 @@ pub view Calendar() {
       <section>
         <h2>"A month of nights"</h2>
         <p>
-          "{game.saved.value.total_stars()} of {3 * plans.all.size} stars. Each night keeps your place."
+          "{game.saved.value.total_stars()} of {3 * plans.numbered.size} stars. Each night keeps your place."
         </p>
-        <div class="nights month">
-          for plan in plans.all key plan.number {
+        <div class="nights numbered">
+          for plan in plans.numbered key plan.number {
             <NightButton plan={plan} name="Night {plan.number}">
               <svg viewBox="-1 -1 2 2" aria-hidden="true"><Moon night={plan.number}/></svg>
               <span>{plan.number}</span>

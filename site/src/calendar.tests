@@ -15,10 +15,10 @@ test "the calendar keeps a night's best stars" {
   expect tab.count(css(".earned")) == 2
   tab.click("Night 1")
   expect tab.is_visible("3 of 84 stars. Each night keeps your place.")
-  expect tab.texts(css(".month .slept .stars")) == ["★★★"] and tab.is_visible("Night 1, 3 stars")
+  expect tab.texts(css(".numbered .slept .stars")) == ["★★★"] and tab.is_visible("Night 1, 3 stars")
 }
 
-test "the calendar adds up the month's stars, and gives none for a night that's only begun" {
+test "the calendar adds up the numbered nights' stars, and gives none for a night that's only begun" {
   tab = open_page(
     diary: `{"entries":[[2,{"stars":1}],[28,{"stars":3}],[29,{"stars":3}]]}`,
     has_sound: true,
@@ -26,7 +26,7 @@ test "the calendar adds up the month's stars, and gives none for a night that's 
   descend(tab)
   tab.click("Night 1")
   expect tab.is_visible("4 of 84 stars. Each night keeps your place.")
-  expect tab.texts(css(".month .slept .stars")) == ["★", "★★★"]
+  expect tab.texts(css(".numbered .slept .stars")) == ["★", "★★★"]
 }
 
 test "keys that are pressed in the calendar don't reach the game" {
@@ -43,7 +43,7 @@ test "the calendar, the window and the masthead all show the night's own moon" {
   tab = open_tab("/")
   go_to(tab, "Night 14, 0 stars")
   tab.click("Night 14")
-  place = each(".month [aria-current=true]", ".nest", "nav")
+  place = each(".numbered [aria-current=true]", ".nest", "nav")
   expect tab.attribute(css("{place} .moon-lit"), "d") == full_moon
 }
 

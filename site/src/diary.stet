@@ -36,7 +36,8 @@ Diary is Json
 
 pub fn Diary.entry(self, night: Int) -> Entry { @entries.get(night) else Entry {} }
 
-pub fn Diary.total_stars(self) -> Int { plans.all.sum(plan => Int(@entry(plan.number).stars)) }
+// Only the numbered nights count toward this.
+pub fn Diary.total_stars(self) -> Int { plans.numbered.sum(plan => Int(@entry(plan.number).stars)) }
 
 pub fn Diary.record(edit self, played: Playthrough) {
   spec number = played.night.plan.number
@@ -126,4 +127,6 @@ pub fn Diary.last_playable(self, now: LocalTime) -> Date? {
 }
 
 // The night that was played last.
-pub fn Diary.reopen(self) -> Playthrough { @resume(plans.numbered(@last_night) else plans.all[0]) }
+pub fn Diary.reopen(self) -> Playthrough {
+  @resume(plans.with_number(@last_night) else plans.numbered[0])
+}

@@ -82,7 +82,7 @@ fn some_move(night: Night, edit rng: Rng) -> Move {
 
 test "the screen and the saved moves follow the rules through a wandering night" {
   set_time_limit(120s)
-  plan = plans.all[each(0, 5, 13, 19, 27)]
+  plan = plans.numbered[each(0, 5, 13, 19, 27)]
   tab = open_night(plan.number)
   var night = Night(plan), rng = random.new(plan.number)
   for step in 1..=80 {
@@ -97,7 +97,7 @@ test "the screen and the saved moves follow the rules through a wandering night"
 
 test "Undo retraces a wandering night, on the screen and in the saved moves" {
   set_time_limit(120s)
-  plan = plans.all[each(5, 19, 27)]
+  plan = plans.numbered[each(5, 19, 27)]
   tab = open_night(plan.number)
   var night = Night(plan), earlier = List<Night>(), rng = random.new(plan.number)
   for step in 1..=80 {

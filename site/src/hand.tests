@@ -236,7 +236,7 @@ test "a double tap is known by where its tile was, and not by how near its taps 
 test "neither tap of a double tap goes on to press the gap that takes its tile's place" {
   tab = open_to_touch(0)
   tab.click("Clear")
-  var night = Night(plans.all[0])
+  var night = Night(plans.numbered[0])
   for _ in 0..3 {
     tab.press("enter")
     expect moves.play(edit night, :dream(0))

@@ -30,7 +30,7 @@ test "a dated night's result gives its date, and ends with a link that opens it 
 
 test "no dated night's result has any of its words in it" {
   for day in 0..364 {
-    plan = plans.numbered(plans.first_day + day) else panic("it has a night")
+    plan = plans.with_number(plans.first_day + day) else panic("it has a night")
     played = Playthrough(plan, routes.plainest(plan))
     text = score.summary(played.night, score.of(played)).upper_ascii()
     words = played.night.current.memories().map(memory => memory.word) + [plan.riddle.answer]

@@ -60,8 +60,8 @@ const fingerprints: Str = """
 test "no night's bedroom or dreams have changed, since that would spoil saved games" {
   set_time_limit(120s)
   fixed = fingerprints.words().list()
-  expect fixed.size == plans.all.size
-  changed_nights = plans.all.filter(plan => fingerprint(plan) != fixed[plan.number - 1])
+  expect fixed.size == plans.numbered.size
+  changed_nights = plans.numbered.filter(plan => fingerprint(plan) != fixed[plan.number - 1])
   expect changed_nights.map(plan => plan.number) == []
 }
 

@@ -14,8 +14,8 @@ import ./score
 // Where the morning's main button leads.
 type Onward = next_night(Plan) | todays_night | calendar
 
-// The month's nights are numbered from 1, so a night's number is the next one's place in the list.
-live onward: Onward = if plans.all.get(game.tonight.plan.number) is some(next) {
+// The numbered nights count from 1, so a night's number is the next one's place in the list.
+live onward: Onward = if plans.numbered.get(game.tonight.plan.number) is some(next) {
   :next_night(next)
 } else if game.is_today_waiting {
   :todays_night

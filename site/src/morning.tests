@@ -97,7 +97,7 @@ test "a waking after midnight leads on to the new date" {
 }
 
 test "night 28 and an earlier date lead to tonight's until it's woken from, and then to the calendar" {
-  plan = each(plans.all[27], night_of("02-10"))
+  plan = each(plans.numbered[27], night_of("02-10"))
   tab = open_page()
   save_finished(tab, plan)
   expect tab.is_visible("Play tonight's")
@@ -114,7 +114,7 @@ test "night 28 and an earlier date lead to tonight's until it's woken from, and 
 
 test "night 27 still leads to night 28" {
   tab = open_page()
-  save_finished(tab, plans.all[26])
+  save_finished(tab, plans.numbered[26])
   tab.click("Next night")
   expect night_name(tab) == "Night 28"
 }
@@ -122,7 +122,7 @@ test "night 27 still leads to night 28" {
 test "before 2027, night 28 leads to the calendar"
     with Clock = FakeClock { ms: 1_790_000_000_000 } {
   tab = open_page()
-  save_finished(tab, plans.all[27])
+  save_finished(tab, plans.numbered[27])
   tab.click("Choose a night")
   expect tab.is_visible("These begin on 1 January 2027.")
 }

@@ -3,7 +3,7 @@ import ./letters
 import ./plans
 import ./solver
 
-fn first_night() -> Night { Night(plans.all[0]) }
+fn first_night() -> Night { Night(plans.numbered[0]) }
 
 // Lays the answer's letters that are on the rack, and leaves gaps for the rest.
 fn lay_answer(edit night: Night) {
@@ -75,7 +75,7 @@ fn solve_backward(edit night: Night) {
 }
 
 test "every night can be won at par with its gaps in the other order" {
-  var night = Night(each(plans.all))
+  var night = Night(each(plans.numbered))
   solve_backward(edit night)
   expect night.is_awake() and night.current.memories().size == solver.par(night.plan)
 }
@@ -101,7 +101,7 @@ fn solve_in_any_order(edit night: Night, edit rng: Rng) {
 
 test "answering the riddles makes par, whichever gaps are left and taken first" (seed: u16) {
   var rng = random.new(Int(seed))
-  var night = Night(plans.all[rng.below(plans.all.size)])
+  var night = Night(plans.numbered[rng.below(plans.numbered.size)])
   solve_in_any_order(edit night, edit rng)
   expect night.is_awake() and night.current.memories().size == solver.par(night.plan)
 }
@@ -116,7 +116,7 @@ fn dream_of_shuffled_rack(edit night: Night, gap: Int, edit rng: Rng) {
 
 test "a gap's riddle and strange letters don't depend on where the letters were laid" (seed: u16) {
   var rng = random.new(Int(seed))
-  plan = plans.all[rng.below(plans.all.size)]
+  plan = plans.numbered[rng.below(plans.numbered.size)]
   gap = rng.below(plans.bedroom_size)
   var first = Night(plan), second = Night(plan)
   inherited = first.current.rack.size

@@ -1,4 +1,4 @@
-// What each night has in store. There are the month's 28, and one for every date.
+// What each night has in store. There are 28 numbered nights, and a dated one for every date.
 import random
 import time { Date, DayNumber }
 import ./letters { Letter }
@@ -11,8 +11,8 @@ pub const bedroom_size = 6
 // `missing` is what the bedside rack is short of, and `seed` shuffles the rest. The dreams at the
 // first two depths are short of `first_gaps` and `second_gaps` letters, and the deepest of none.
 pub data Plan {
-  // No two nights have the same number, and a night's progress is saved under it. The month's are
-  // numbered from 1, and a dated night has its date's day number.
+  // No two nights have the same number, and a night's progress is saved under it. The numbered
+  // nights count from 1, and a dated night has its date's day number.
   number: Int,
   seed: Int,
   riddle: Riddle,
@@ -21,15 +21,15 @@ pub data Plan {
   second_gaps: Size,
 } where riddle.answer.size == bedroom_size
 
-const source: Str = embed "words/nights.txt"
-pub const all: List<Plan> = parse_all(source)
+const numbered_source: Str = embed "words/numbered_nights.txt"
+pub const numbered: List<Plan> = parse_all(numbered_source)
 
 // The day number of 1 January 2027, which is the first date that has a night.
 pub const first_day = 20_819
 
 // The dated nights go round this list. It's a whole number of weeks, so a weekday keeps its par.
-const cycle_source: Str = embed "words/dated_nights.txt"
-const cycle: List<Plan> = parse_all(cycle_source)
+const dated_source: Str = embed "words/dated_nights.txt"
+const dated_cycle: List<Plan> = parse_all(dated_source)
 
 fn parse_all(text: Str) -> List<Plan> {
   var plans = List<Plan>()
@@ -53,9 +53,9 @@ fn parse(number: Int, line: Str) -> Plan? {
   }
 }
 
-// The night that has this number, whether it's one of the month's or a date's.
-pub fn numbered(number: Int) -> Plan? {
-  if 1 <= number <= all.size { all[number - 1] } else { on_day(try DayNumber.of(number)) }
+// The night that has this number, whether it's a numbered night or a dated one.
+pub fn with_number(number: Int) -> Plan? {
+  if 1 <= number <= numbered.size { numbered[number - 1] } else { on_day(try DayNumber.of(number)) }
 }
 
 pub fn dated(date: Date) -> Plan? {
@@ -63,7 +63,9 @@ pub fn dated(date: Date) -> Plan? {
 
   // Its number is its date's alone, and leads back to it.
   claim if result is some(plan) {
-    plan.number == date.day_number() and plan.number > all.size and numbered(plan.number) == plan
+    plan.number == date.day_number()
+      and plan.number > numbered.size
+      and with_number(plan.number) == plan
   }
 
   on_day(date.day_number())
@@ -71,10 +73,10 @@ pub fn dated(date: Date) -> Plan? {
 
 fn on_day(day: DayNumber) -> Plan? {
   if day < first_day { return none }
-  Plan { ..cycle[(day - first_day) % cycle.size], number: day }
+  Plan { ..dated_cycle[(day - first_day) % dated_cycle.size], number: day }
 }
 
-// This is none for the month's nights.
+// This is none for a numbered night.
 pub fn Plan.date(self) -> Date? {
   if @number < first_day { return none }
   Date.from_day_number(try DayNumber.of(@number))

@@ -1,14 +1,14 @@
 import ./routes
 import ./solver
 
-test "the month has 28 nights, with a different word for each" {
-  expect Set.of(all.map(plan => plan.riddle.answer)).size == 28
-  expect numbered(0) is none and numbered(29) is none
-  expect numbered(28)?.number == 28
+test "there are 28 numbered nights, with a different word for each" {
+  expect Set.of(numbered.map(plan => plan.riddle.answer)).size == 28
+  expect with_number(0) is none and with_number(29) is none
+  expect with_number(28)?.number == 28
 }
 
 test "the bedside rack is short of just the missing letters" {
-  for plan in all + cycle {
+  for plan in numbered + dated_cycle {
     rack = plan.bedroom().rack.map(tile => tile.letter)
     expect not plan.missing.is_empty()
     expect (rack + plan.missing).sorted() == plan.riddle.answer.sorted()
@@ -26,13 +26,13 @@ test "the dated nights begin on 1 January 2027, and never end" {
   expect dated(date_of(each("2026-12-31", "1970-01-05", "0001-01-01"))) is none
   date = date_of(each("2027-01-01", "2028-02-29", "9999-12-31"))
   plan = dated(date) else panic("it has no night")
-  expect plan.date() == date and numbered(plan.number) == plan
-  expect all.all(night => night.date() is none)
+  expect plan.date() == date and with_number(plan.number) == plan
+  expect numbered.all(night => night.date() is none)
 }
 
-test "no answer returns within 182 days, and none is one of the month's" {
+test "no answer returns within 182 days, and none is a numbered night's" {
   (first, last) = each(("2027-01-01", "2027-07-01"), ("2027-03-01", "2027-08-29"))
-  expect Set.of((nights_between(first, last) + all).map(plan => plan.riddle.answer)).size
+  expect Set.of((nights_between(first, last) + numbered).map(plan => plan.riddle.answer)).size
     == 182 + 28
 }
 
@@ -44,7 +44,7 @@ test "a night comes round again after 182 days, the same but for its number" {
 }
 
 test "each bedroom has a clue of its own, which doesn't give away its answer" {
-  riddles = (all + cycle).map(plan => plan.riddle)
+  riddles = (numbered + dated_cycle).map(plan => plan.riddle)
   expect Set.of(riddles.map(riddle => riddle.clue)).size == riddles.size
   for riddle in riddles {
     expect not riddle.clue.upper_ascii().contains(letters.capitals(riddle.answer))

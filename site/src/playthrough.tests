@@ -4,10 +4,10 @@ import ./plans
 import ./routes
 import ./score
 
-const first_night = plans.all[0]
+const first_night = plans.numbered[0]
 
 test "a night's route is undone a move at a time, back to its start" {
-  plan = each(first_night, plans.all[27])
+  plan = each(first_night, plans.numbered[27])
   route = routes.plainest(plan)
   var played = Playthrough(plan, route[..route.size - 1])
   for kept in reverse 0..route.size - 1 {
@@ -62,7 +62,7 @@ test "undoing matches a stack of the nights before each move, or each run of joi
   seed: u16,
 ) {
   var rng = random.new(Int(seed))
-  var played = Playthrough(plans.all[rng.below(7)], []), earlier = List<Night>(), whispers = 0
+  var played = Playthrough(plans.numbered[rng.below(7)], []), earlier = List<Night>(), whispers = 0
   for _ in 0..120 {
     before = copy played.night
     if before.is_awake() { break }

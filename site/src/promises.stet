@@ -61,7 +61,7 @@ pub fn a_recorded_night_comes_back(take diary: Diary, played: Playthrough) -> Bo
 }
 
 pub fn the_last_night_is_reopened(take diary: Diary, played: Playthrough) -> Bool {
-  require plans.numbered(played.night.plan.number) == played.night.plan
+  require plans.with_number(played.night.plan.number) == played.night.plan
   claim result
 
   diary.record(played)

@@ -10,14 +10,14 @@ fn sink(edit night: Night) {
 }
 
 test "a dream is abandoned at each depth, with letters laid in it and below it" {
-  var night = Night(plans.all[0])
+  var night = Night(plans.numbered[0])
   for _ in 0..each(0..=2) { sink(edit night) }
   expect moves.play(edit night, :lay(1, 2)) and moves.play(edit night, :whisper(0))
   expect abandoning_restores_the_night(night, 0, [:lay(0, 0), :whisper(1), :dream(1), :lay(1, 1)])
 }
 
 test "spare tiles and whispers don't change a gap's dream" {
-  var plain = Night(plans.all[0]), cluttered = Night(plans.all[0])
+  var plain = Night(plans.numbered[0]), cluttered = Night(plans.numbered[0])
   for _ in 0..6 {
     expect moves.play(edit cluttered, :dream(5))
     solver.answer_riddle(edit cluttered)
@@ -29,8 +29,8 @@ test "spare tiles and whispers don't change a gap's dream" {
   expect same_gap_gives_same_dream(plain, cluttered, 5)
 }
 
-test "each night of the month is reopened where it was left" {
-  played = Playthrough(each(plans.all), [:lay(1, 0), :whisper(2), :dream(2), :lay(0, 1)])
+test "each numbered night is reopened where it was left" {
+  played = Playthrough(each(plans.numbered), [:lay(1, 0), :whisper(2), :dream(2), :lay(0, 1)])
   expect played.night.depth() == 1 and played.night.current.word().size == 1
   expect a_recorded_night_comes_back(Diary {}, played)
   expect the_last_night_is_reopened(Diary {}, played)
@@ -39,13 +39,13 @@ test "each night of the month is reopened where it was left" {
 fn woken(plan: Plan) -> Playthrough { Playthrough(plan, routes.plainest(plan)) }
 
 test "a date is on time only if the move that woke from it came before noon on the next day" {
-  plan = plans.numbered(plans.first_day + 59) else panic("1 March has a night")
+  plan = plans.with_number(plans.first_day + 59) else panic("1 March has a night")
   day = DayNumber(plan.number)
   early = LocalTime { today: day + 1, is_before_noon: true }
   late = LocalTime { ..early, is_before_noon: false }
   var diary = Diary {}
   diary.record_move(Playthrough(plan, [:lay(0, 0)]), early)
-  diary.record_move(woken(plans.all[0]), LocalTime { today: 1, is_before_noon: true })
+  diary.record_move(woken(plans.numbered[0]), LocalTime { today: 1, is_before_noon: true })
   diary.record_move(woken(plan), late)
   diary.record(woken(plan))
   expect diary.on_time.is_empty() and diary.entry(day).stars == 3
@@ -58,19 +58,19 @@ test "a date is on time only if the move that woke from it came before noon on t
 }
 
 test "a drag that changes two tiles' places is taken back, and nothing that was earned is lost" {
-  played = Playthrough(plans.all[0], [:lay(1, 0), :lay(2, 1)])
+  played = Playthrough(plans.numbered[0], [:lay(1, 0), :lay(2, 1)])
   expect undo_takes_back_one_move(played, :lift(0), [:lay(1, 1), :lay(2, 0)])
   var diary = Diary {}
-  for plan in plans.all[..2] { diary.record(woken(plan)) }
+  for plan in plans.numbered[..2] { diary.record(woken(plan)) }
   expect undo_loses_nothing_earned(diary, played, each(1, 2))
 }
 
 test "a waking that was refused is saved with the next move, beside another tab's night" {
-  plan = plans.numbered(plans.first_day) else panic("1 January has a night")
+  plan = plans.with_number(plans.first_day) else panic("1 January has a night")
   now = LocalTime { today: plans.first_day, is_before_noon: false }
-  next = Playthrough(each(plan, plans.all[0]), [:lay(0, 0)])
+  next = Playthrough(each(plan, plans.numbered[0]), [:lay(0, 0)])
   var diary = Diary {}
-  diary.record(woken(plans.all[1]))
+  diary.record(woken(plans.numbered[1]))
   expect a_refused_night_comes_back(Notebook(), diary, woken(plan), now, next, :move(now))
   expect what_was_earned_is_saved(
     Notebook(),

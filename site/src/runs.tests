@@ -33,7 +33,7 @@ fn two_days_running() -> BrowserTab {
   tab
 }
 
-test "a first waking starts a streak, and adds nothing to the month's total" {
+test "a first waking starts a streak, and adds nothing to the numbered nights' total" {
   tab = open_page()
   expect runs_in_calendar(tab) == "Streak 0 · Longest run 0"
   wake_on_the_day(tab, "03-01T09:01")

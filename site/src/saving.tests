@@ -276,7 +276,7 @@ fn expect_saved(seat: Seat, nights: [Plan], before: Diary, after: Diary) {
 test "a move that has room saves all that its tab has played, and keeps what others have saved" {
   set_time_limit(120s)
   var rng = random.new(each(1..=6))
-  nights = [plans.all[0], plans.all[1], night_of("03-01")]
+  nights = [plans.numbered[0], plans.numbered[1], night_of("03-01")]
   names = ["Night 1", "Night 2", "1 March 2027"]
   var seats = List.filled_by(2, _ => Seat { tab: open_page(), plan: nights[0] })
   for step in 0..20 {

@@ -60,7 +60,7 @@ fn promised_screens(seed: Int) -> List<(Int, Int)> {
 }
 
 fn dated_nights() -> List<Plan> {
-  List.filled_by(182, day => plans.numbered(plans.first_day + day)).filter_map(plan => plan)
+  List.filled_by(182, day => plans.with_number(plans.first_day + day)).filter_map(plan => plan)
 }
 
 test "the longest clue, the longest advice and the longest journal fit every promised screen" {
@@ -79,7 +79,7 @@ test "the longest clue, the longest advice and the longest journal fit every pro
   tab.press("enter")
   expect_to_fit(tab, pointer, promised_screens(3))
 
-  for plan in [plans.all[27], night_of("02-28")] {
+  for plan in [plans.numbered[27], night_of("02-28")] {
     save_finished(tab, plan)
     expect_to_fit(tab, pointer, promised_screens(plan.number))
   }
@@ -112,7 +112,7 @@ test "a small phone, upright or on its side, shows the whole puzzle whatever the
 test "a small phone has room for the longest clues, as the riddle and above a dream" {
   set_time_limit(120s)
   (width, height) = each((360, 640), (740, 360))
-  nights = plans.all + dated_nights()
+  nights = plans.numbered + dated_nights()
   tab = open_night(nights.sorted_by(plan => -plan.riddle.clue.size)[each(0..3)].number)
   tab.set_reduced_motion(true)
   tab.resize(width, height)
@@ -189,7 +189,7 @@ test "a long journal says that it scrolls until its end is in sight, and leaves 
   (width, height) = each((390, 740), (360, 640), (740, 360), (1280, 720))
   tab = open_page(is_still: true)
   tab.resize(width, height)
-  for plan in [plans.all[27], night_of("02-28")] {
+  for plan in [plans.numbered[27], night_of("02-28")] {
     save_finished(tab, plan)
     expect_in_sight(tab, width, height)
     expect says_it_scrolls(tab)
@@ -203,7 +203,7 @@ test "a long journal says that it scrolls until its end is in sight, and leaves 
 test "a short journal doesn't say that it scrolls" {
   tab = open_page(is_still: true)
   tab.resize(390, 740)
-  save_finished(tab, plans.all[0])
+  save_finished(tab, plans.numbered[0])
   expect not says_it_scrolls(tab)
 }
 

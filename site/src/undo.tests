@@ -311,7 +311,7 @@ test "Undo in a tab that has missed another's waking catches up, and takes nothi
   tab = open_pillol()
   store_diary(
     tab,
-    diary_of(Playthrough(plans.all[0], routes.plainest(plans.all[0]))),
+    diary_of(Playthrough(plans.numbered[0], routes.plainest(plans.numbered[0]))),
     is_heard: false,
   )
   saved = stored_text(tab)
@@ -323,7 +323,7 @@ test "Undo in a tab that has missed another's waking catches up, and takes nothi
 test "a tab that has missed another's Undo doesn't bring the move back" {
   tab = open_night(1)
   type_keys(tab, "pi")
-  store_diary(tab, diary_of(Playthrough(plans.all[0], [:lay(1, 0)])), is_heard: false)
+  store_diary(tab, diary_of(Playthrough(plans.numbered[0], [:lay(1, 0)])), is_heard: false)
   type_keys(tab, "l")
   tab.reload()
   expect word(tab) == "P....."
@@ -331,7 +331,11 @@ test "a tab that has missed another's Undo doesn't bring the move back" {
 
 test "a whisper that another tab has undone unheard still costs its star" {
   tab = open_night(1)
-  store_diary(tab, diary_of(Playthrough(plans.all[0], [], undone_whispers: 1)), is_heard: false)
+  store_diary(
+    tab,
+    diary_of(Playthrough(plans.numbered[0], [], undone_whispers: 1)),
+    is_heard: false,
+  )
   type_keys(tab, "p")
   expect word(tab) == "......"
   wake_up(tab)

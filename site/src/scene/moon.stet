@@ -1,5 +1,5 @@
-// The month has a night for each phase of the moon, which is full halfway through. The dated
-// nights go round the same phases.
+// There's a numbered night for each phase of the moon, which is full halfway through them. The
+// dated nights go round the same phases.
 import math { tau }
 import ../plans
 
@@ -11,9 +11,9 @@ pub view Moon(night: Int) {
 
 // The lit part lies between one edge of the disc and half an ellipse.
 fn lit_part(night: Int) -> Text {
-  // The month starts and ends a little way from the new moon, so that there's always one to see.
-  phase = (night - 1) % plans.all.size + 1
-  age = (F64(phase) + 3.0) / F64(plans.all.size + 7)
+  // The phases start and end a little way from the new moon, so that there's always one to see.
+  phase = (night - 1) % plans.numbered.size + 1
+  age = (F64(phase) + 3.0) / F64(plans.numbered.size + 7)
   bulge = (age * tau).cos()
   is_waxing = age < 0.5
   edge_sweep = if is_waxing { 1 } else { 0 }
