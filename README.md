@@ -232,7 +232,7 @@ each save copies that into the newest diary.
 the 28 nights and of the dated ones are fixed. Adding, removing or moving one line of riddles.txt can
 deal different dreams, and turn a player's finished night into an unfinished one. So can an edit to
 numbered_nights.txt or dated_nights.txt, or to how rooms are made in `dreams`, `plans` and `dream_behind`.
-`month.tests` then fails, as it does for a reworded clue, or `plans.tests` if a dated night is added.
+`fingerprints.tests` then fails, as it does for a reworded clue, or `plans.tests` if a dated night is added.
 Undo the edit, and don't replace the fingerprints. Words may be added to dictionary.txt, but don't
 remove one: a saved dream may have been finished with it, and the tests don't check for that.
 

@@ -66,6 +66,11 @@ pub fn night_of(day: Str) -> Plan {
   plans.dated(Date.parse("2027-{day}") else panic("it isn't a date")) else panic("it has no night")
 }
 
+// The nights of 1 January to 1 July 2027, which later dates repeat.
+pub fn dated_nights() -> List<Plan> {
+  List.filled_by(182, day => plans.with_number(plans.first_day + day)).filter_map(plan => plan)
+}
+
 // The night's number or date, as the masthead shows it.
 pub fn night_name(tab: BrowserTab) -> Text { tab.texts(css("nav button:first-child")).join("") }
 

@@ -2,9 +2,10 @@
 import random
 import test_tabs { BrowserTab, css, open_tab, wait }
 import ./old_diaries { dream_of_world, seventh_then_first }
-import ./plans { Plan }
+import ./plans
 import ./player {
-  Pointer, descend, night_of, open_night, open_page, save_finished, type_keys, wake_up, word,
+  Pointer, dated_nights, descend, night_of, open_night, open_page, save_finished, type_keys,
+  wake_up, word,
 }
 
 with test_tabs
@@ -57,10 +58,6 @@ fn promised_screens(seed: Int) -> List<(Int, Int)> {
   }
 
   screens
-}
-
-fn dated_nights() -> List<Plan> {
-  List.filled_by(182, day => plans.with_number(plans.first_day + day)).filter_map(plan => plan)
 }
 
 test "the longest clue, the longest advice and the longest journal fit every promised screen" {

@@ -2,10 +2,10 @@
 // So this holds every night's dreams as they were when players first saved them.
 import codec
 import sha256 { Sha256 }
-import time { Date }
 import ./letters { Letter }
 import ./night { dream_behind }
 import ./plans { Plan }
+import ./player { dated_nights }
 import ./room { Room, smallest_size }
 
 // A room's riddle and rack, with the ids by which saved moves name its tiles.
@@ -46,35 +46,21 @@ fn fingerprint(plan: Plan) -> Text {
   codec.hex(digest.digest()[..8])
 }
 
-// If one of these no longer matches, undo the edit. A new fingerprint would spoil saved nights.
-const fingerprints: Str = """
-  c4d43ee266972570 a29ce549336fdbe2 1cdb052f0164e862 2da9ce3b4f3cd522
-  d51dab63e44ef72a db53cf33169e3f52 2e8c8ad18388a00e 63849f6b2fdc6627
-  056fd3ab0189458c 2b1f4b4dd1018e46 f6219c4f4447e196 f9abfcda3da19e89
-  36cbb429fd2024b8 e6f32755f36bf9c5 e23f5c6d1b342ea5 6153323bbfdcbf4b
-  dd12912e0083e3c2 fbe5c401f66c49b5 234c88b73cf8e3ba d2d900501e603506
-  3229b506eacf2684 47bd8a1192dbd692 18e337bfc39f3e0c f35c54a44b1446d9
-  afe16f41eedd1f7e 49f288eb1efb0a24 0f5aec4dd08c74b6 2d40ace377245d84
-  """
+// Each line has a night's number or date, and its fingerprint. If one no longer matches, undo the
+// edit, since a new fingerprint would spoil saved nights. plans.tests checks that the dates after
+// these repeat them.
+const fingerprints: Str = embed "fingerprints.txt"
 
 test "no night's bedroom or dreams have changed, since that would spoil saved games" {
   set_time_limit(120s)
-  fixed = fingerprints.words().list()
-  expect fixed.size == plans.numbered.size
-  changed_nights = plans.numbered.filter(plan => fingerprint(plan) != fixed[plan.number - 1])
-  expect changed_nights.map(plan => plan.number) == []
-}
+  (nights, lines) = (plans.numbered + dated_nights(), fingerprints.lines())
+  expect nights.size == 28 + 182 and lines.size == nights.size
 
-// These are for 1 January to 1 July 2027. plans.tests checks that later dates repeat them.
-const dated_fingerprints: Str = embed "words/dated_fingerprints.txt"
-
-test "no dated night's bedroom or dreams have changed either" {
-  set_time_limit(120s)
-  fixed = dated_fingerprints.lines()
-  expect fixed.size == 182
-  for line in fixed.chunks(14).list()[each(0..13)] {
-    date = Date.parse(line.cut(' ').0) else panic("a line begins with its date")
-    plan = plans.dated(date) else panic("{date} has no night")
-    expect "{date} {fingerprint(plan)}" == line
+  // Each run takes a fortnight, so that none is slow.
+  first = 14 * each(0..15)
+  for index in first..first + 14 {
+    plan = nights[index]
+    name = plan.date().map(date => "{date}") else "{plan.number}"
+    expect "{name} {fingerprint(plan)}" == lines[index]
   }
 }

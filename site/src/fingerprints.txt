@@ -1,3 +1,31 @@
+1 c4d43ee266972570
+2 a29ce549336fdbe2
+3 1cdb052f0164e862
+4 2da9ce3b4f3cd522
+5 d51dab63e44ef72a
+6 db53cf33169e3f52
+7 2e8c8ad18388a00e
+8 63849f6b2fdc6627
+9 056fd3ab0189458c
+10 2b1f4b4dd1018e46
+11 f6219c4f4447e196
+12 f9abfcda3da19e89
+13 36cbb429fd2024b8
+14 e6f32755f36bf9c5
+15 e23f5c6d1b342ea5
+16 6153323bbfdcbf4b
+17 dd12912e0083e3c2
+18 fbe5c401f66c49b5
+19 234c88b73cf8e3ba
+20 d2d900501e603506
+21 3229b506eacf2684
+22 47bd8a1192dbd692
+23 18e337bfc39f3e0c
+24 f35c54a44b1446d9
+25 afe16f41eedd1f7e
+26 49f288eb1efb0a24
+27 0f5aec4dd08c74b6
+28 2d40ace377245d84
 2027-01-01 920a73b8c16246a2
 2027-01-02 646612b4a4cc4de1
 2027-01-03 be167c8c859398b0
