@@ -39,25 +39,46 @@ pub fn Diary.entry(self, night: Int) -> Entry { @entries.get(night) else Entry {
 // Only the numbered nights count toward this.
 pub fn Diary.total_stars(self) -> Int { plans.numbered.sum(plan => Int(@entry(plan.number).stars)) }
 
-pub fn Diary.record(edit self, played: Playthrough) {
-  spec number = played.night.plan.number
-  claim @entry(number).records(played) and @last_night == number
-  claim @entry(number).stars == max((old self).entry(number).stars, score.earned(played))
-  claim every other: Int { other == number or @entry(other) == (old self).entry(other) }
+// Why a night is being recorded. Undo and "Play again" are rewinds.
+pub type Occasion = visit | rewind | move(LocalTime)
 
-  // Playing a night again never loses a star, of that night's or any other's.
-  claim every other: Int { @entry(other).stars >= (old self).entry(other).stars }
+// Whether a move has just woken the sleeper from this date's night, in time. No move follows
+// waking, so reopening a finished night never counts, whatever the clock says.
+pub spec fn wakes_on_time(played: Playthrough, occasion: Occasion, day: DayNumber) -> Bool {
+  day == played.night.plan.number
+    and day >= plans.first_day
+    and played.night.is_awake()
+    and occasion is :move(now)
+    and streak.can_be_on_time(day, now)
+}
 
-  // No star is ever recorded for a sleeper who hasn't woken.
-  claim played.night.is_awake() or @entry(number).stars == (old self).entry(number).stars
-
-  // A night that has been opened stays so, and no other is opened with this one.
-  claim every other: Int {
-    @entries.has(other) == (other == number or (old @entries).has(other))
+// Whether this is the diary from before, with just that play recorded in it.
+pub spec fn Diary.has_recorded(
+  self,
+  before: Diary,
+  played: Playthrough,
+  occasion: Occasion,
+) -> Bool {
+  number = played.night.plan.number
+  has_play = @entry(number).records(played) and @last_night == number
+  has_best_stars = @entry(number).stars == max(before.entry(number).stars, score.earned(played))
+  keeps_others = every other: Int { other == number or @entry(other) == before.entry(other) }
+  opens_no_other = every other: Int {
+    @entries.has(other) == (other == number or before.entries.has(other))
   }
 
-  // Only a move makes a date on time, so reopening a finished night can't, whatever the clock says.
-  claim identical(@on_time, old @on_time)
+  has_dates = every day: DayNumber {
+    @on_time.has(day) == (before.on_time.has(day) or wakes_on_time(played, occasion, day))
+  }
+
+  has_play and has_best_stars and keeps_others and opens_no_other and has_dates
+}
+
+pub fn Diary.record(edit self, played: Playthrough, occasion: Occasion) {
+  claim @has_recorded(old self, played, occasion)
+
+  // Without a move, not even the order in which the dates are saved can change.
+  claim occasion is :move(_) or identical(@on_time, old @on_time)
 
   night = played.night.plan.number
   best = max(@entry(night).stars, score.earned(played))
@@ -69,31 +90,8 @@ pub fn Diary.record(edit self, played: Playthrough) {
   }
 
   @last_night = night
-}
-
-// Records a night in which a move has just been made. No move follows waking, so if the sleeper is
-// awake, that has just happened.
-pub fn Diary.record_move(edit self, played: Playthrough, now: LocalTime) {
-  spec number = played.night.plan.number
-  spec is_in_time = number >= plans.first_day and streak.can_be_on_time(number, now)
-  claim every day: DayNumber {
-    @on_time.has(day)
-      == ((old @on_time).has(day) or (day == number and played.night.is_awake() and is_in_time))
-  }
-
-  claim @entry(number).records(played) and @last_night == number
-  claim @entry(number).stars == max((old self).entry(number).stars, score.earned(played))
-  claim every other: Int { other == number or @entry(other) == (old self).entry(other) }
-  claim every other: Int {
-    @entries.has(other) == (other == number or (old @entries).has(other))
-  }
-
-  // Whatever the clock says, no star and no on-time date is ever lost.
-  claim every other: Int { @entry(other).stars >= (old self).entry(other).stars }
-  claim every day in old @on_time { @on_time.has(day) }
-
-  @record(played)
-  day = DayNumber.of(played.night.plan.number) else return
+  :move(now) = occasion else return
+  day = DayNumber.of(night) else return
   if day >= plans.first_day and played.night.is_awake() and streak.can_be_on_time(day, now) {
     @on_time.add(day)
   }

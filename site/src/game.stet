@@ -3,11 +3,11 @@ import json
 import storage
 import ./cursor
 import ./device
-import ./diary { Diary }
+import ./diary { Diary, Occasion }
 import ./letters { Letter }
 import ./moves { Move }
 import ./music_box
-import ./notebook { Notebook, Occasion }
+import ./notebook { Notebook }
 import ./plans { Plan }
 import ./playthrough { Playthrough }
 import ./room { Room }

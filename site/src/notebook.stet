@@ -1,14 +1,8 @@
 // What one tab has played since it was opened. Each save copies it into the newest diary, so
 // nothing depends on an earlier save having worked.
 import time { DayNumber }
-import ./diary { Diary, Entry }
-import ./plans
+import ./diary { Diary, Entry, Occasion }
 import ./playthrough { Playthrough }
-import ./score
-import ./streak { LocalTime }
-
-// Why a night is being saved. Undo and "Play again" are rewinds.
-pub type Occasion = visit | rewind | move(LocalTime)
 
 pub type Notebook {
   pub readonly own: Diary = Diary {},
@@ -20,33 +14,14 @@ pub type Notebook {
 pub fn Notebook.new() -> Notebook { Notebook {} }
 
 pub fn Notebook.note(edit self, played: Playthrough, occasion: Occasion) {
-  spec number = played.night.plan.number
-  claim @own.entry(number).records(played) and @own.last_night == number
-  claim @own.entry(number).stars == max((old @own).entry(number).stars, score.earned(played))
-  claim every other: Int {
-    other == number or @own.entry(other) == (old @own).entry(other)
-  }
+  claim @own.has_recorded(old @own, played, occasion)
 
+  spec number = played.night.plan.number
   claim every other: Int {
     @unsaved.has(other) == ((old @unsaved).has(other) or (other == number and occasion != :visit))
   }
 
-  // Only a move that wakes the sleeper in time makes a date on time.
-  spec is_in_time = occasion is :move(now) and streak.can_be_on_time(number, now)
-  claim every day: DayNumber {
-    @own.on_time.has(day)
-      == ((old @own).on_time.has(day)
-        or (day == number and day >= plans.first_day and played.night.is_awake() and is_in_time))
-  }
-
-  claim every other: Int {
-    @own.entries.has(other) == (other == number or (old @own).entries.has(other))
-  }
-
-  match occasion {
-    :move(now) => @own.record_move(played, now)
-    :visit | :rewind => @own.record(played)
-  }
+  @own.record(played, occasion)
 
   // A night that was only looked at has no moves to put in place of another tab's.
   if occasion is not :visit { @unsaved.add(played.night.plan.number) }

@@ -84,7 +84,7 @@ pub fn go_to(tab: BrowserTab, night: Str) {
 // Saves a night as woken from, and as the one that was played last.
 pub fn save_finished(tab: BrowserTab, plan: Plan) {
   var diary = stored_diary(tab)
-  diary.record(Playthrough(plan, routes.plainest(plan)))
+  diary.record(Playthrough(plan, routes.plainest(plan)), :visit)
   store_diary(tab, json.encode(diary))
   tab.reload()
 }

@@ -35,7 +35,7 @@ test "a saved move that changed nothing is passed over" {
 test "an undone whisper leaves the room, but costs its star even after it has been saved" {
   var played = Playthrough(first_night, [:whisper(5)]), diary = Diary {}
   expect played.undo() and played.night == Night(first_night)
-  diary.record(played)
+  diary.record(played, :rewind)
   played = diary.resume(first_night)
   for move in routes.plainest(first_night) { expect played.play(move) }
   expect score.of(played).whispers == 1 and score.earned(played) == 2

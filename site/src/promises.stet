@@ -3,10 +3,10 @@
 // player's do.
 import json
 import time { DayNumber }
-import ./diary { Diary }
+import ./diary { Diary, Occasion, wakes_on_time }
 import ./moves { Move }
 import ./night { Night }
-import ./notebook { Notebook, Occasion }
+import ./notebook { Notebook }
 import ./plans
 import ./playthrough { Playthrough }
 import ./score
@@ -53,19 +53,44 @@ pub fn same_gap_gives_same_dream(take first: Night, take second: Night, gap: Int
 }
 
 // Whatever else the diary holds, a night comes back just as it was when it was recorded.
-pub fn a_recorded_night_comes_back(take diary: Diary, played: Playthrough) -> Bool {
+pub fn a_recorded_night_comes_back(
+  take diary: Diary,
+  played: Playthrough,
+  occasion: Occasion,
+) -> Bool {
   claim result
 
-  diary.record(played)
+  diary.record(played, occasion)
   diary.resume(played.night.plan) == played
 }
 
-pub fn the_last_night_is_reopened(take diary: Diary, played: Playthrough) -> Bool {
+pub fn the_last_night_is_reopened(
+  take diary: Diary,
+  played: Playthrough,
+  occasion: Occasion,
+) -> Bool {
   require plans.with_number(played.night.plan.number) == played.night.plan
   claim result
 
-  diary.record(played)
+  diary.record(played, occasion)
   diary.reopen() == played
+}
+
+// However a night is played again, and whatever the clock says, no star and no on-time date is
+// lost. Nor is a star given to a sleeper who hasn't woken.
+pub fn recording_does_no_harm(
+  diary: Diary,
+  played: Playthrough,
+  occasion: Occasion,
+  night: Int,
+) -> Bool {
+  claim result
+
+  var later = diary
+  later.record(played, occasion)
+  (before, after) = (diary.entry(night).stars, later.entry(night).stars)
+  (after == before or (after > before and played.night.is_awake()))
+    and (not streak.has(diary.on_time, night) or streak.has(later.on_time, night))
 }
 
 // Playing an on-time date again changes neither run, and nor does waking from a date too late.
@@ -75,7 +100,7 @@ pub fn playing_again_keeps_the_runs(diary: Diary, played: Playthrough, now: Loca
   claim result
 
   var later = diary
-  later.record_move(played, now)
+  later.record(played, :move(now))
   streak.current(later.on_time, now) == streak.current(diary.on_time, now)
     and streak.longest(later.on_time) == streak.longest(diary.on_time)
 }
@@ -122,7 +147,7 @@ pub fn undo_loses_nothing_earned(diary: Diary, take played: Playthrough, other: 
 
   var later = diary
   _ = played.undo()
-  later.record(played)
+  later.record(played, :rewind)
   (other == played.night.plan.number or later.entry(other) == diary.entry(other))
     and later.entry(other).stars >= diary.entry(other).stars
     and later.on_time == diary.on_time
@@ -158,24 +183,22 @@ pub fn a_refused_night_comes_back(
 // it.
 pub fn what_was_earned_is_saved(
   take notes: Notebook,
-  take diary: Diary,
+  edit diary: Diary,
   woken: Playthrough,
   now: LocalTime,
   was_accepted: Bool,
   next: Playthrough,
   occasion: Occasion,
-) -> Bool {
-  claim result
+) {
+  claim diary.entry(woken.night.plan.number).stars >= score.earned(woken)
+  claim every day: DayNumber {
+    if wakes_on_time(woken, :move(now), day) { diary.on_time.has(day) }
+  }
 
   notes.note(woken, :move(now))
   if was_accepted { notes.mark_saved() }
   notes.note(next, occasion)
   notes.copy_into(edit diary)
-  night = woken.night.plan.number
-  is_on_time =
-    night >= plans.first_day and woken.night.is_awake() and streak.can_be_on_time(night, now)
-  diary.entry(night).stars >= score.earned(woken)
-    and (not is_on_time or DayNumber.of(night) is none or streak.has(diary.on_time, night))
 }
 
 // The browser keeps the diary as this text.

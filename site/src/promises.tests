@@ -32,8 +32,8 @@ test "spare tiles and whispers don't change a gap's dream" {
 test "each numbered night is reopened where it was left" {
   played = Playthrough(each(plans.numbered), [:lay(1, 0), :whisper(2), :dream(2), :lay(0, 1)])
   expect played.night.depth() == 1 and played.night.current.word().size == 1
-  expect a_recorded_night_comes_back(Diary {}, played)
-  expect the_last_night_is_reopened(Diary {}, played)
+  expect a_recorded_night_comes_back(Diary {}, played, :visit)
+  expect the_last_night_is_reopened(Diary {}, played, :visit)
 }
 
 fn woken(plan: Plan) -> Playthrough { Playthrough(plan, routes.plainest(plan)) }
@@ -44,24 +44,25 @@ test "a date is on time only if the move that woke from it came before noon on t
   early = LocalTime { today: day + 1, is_before_noon: true }
   late = LocalTime { ..early, is_before_noon: false }
   var diary = Diary {}
-  diary.record_move(Playthrough(plan, [:lay(0, 0)]), early)
-  diary.record_move(woken(plans.numbered[0]), LocalTime { today: 1, is_before_noon: true })
-  diary.record_move(woken(plan), late)
-  diary.record(woken(plan))
+  diary.record(Playthrough(plan, [:lay(0, 0)]), :move(early))
+  diary.record(woken(plans.numbered[0]), :move(LocalTime { today: 1, is_before_noon: true }))
+  diary.record(woken(plan), :move(late))
+  diary.record(woken(plan), :visit)
   expect diary.on_time.is_empty() and diary.entry(day).stars == 3
 
-  diary.record_move(woken(plan), early)
-  diary.record(Playthrough(plan, []))
-  diary.record_move(woken(plan), late)
+  diary.record(woken(plan), :move(early))
+  diary.record(Playthrough(plan, []), :rewind)
+  diary.record(woken(plan), :move(late))
   expect diary.on_time.keys() == [day]
   expect playing_again_keeps_the_runs(diary, woken(plan), each(early, late))
+  expect recording_does_no_harm(diary, Playthrough(plan, []), :rewind, day)
 }
 
 test "a drag that changes two tiles' places is taken back, and nothing that was earned is lost" {
   played = Playthrough(plans.numbered[0], [:lay(1, 0), :lay(2, 1)])
   expect undo_takes_back_one_move(played, :lift(0), [:lay(1, 1), :lay(2, 0)])
   var diary = Diary {}
-  for plan in plans.numbered[..2] { diary.record(woken(plan)) }
+  for plan in plans.numbered[..2] { diary.record(woken(plan), :visit) }
   expect undo_loses_nothing_earned(diary, played, each(1, 2))
 }
 
@@ -70,17 +71,18 @@ test "a waking that was refused is saved with the next move, beside another tab'
   now = LocalTime { today: plans.first_day, is_before_noon: false }
   next = Playthrough(each(plan, plans.numbered[0]), [:lay(0, 0)])
   var diary = Diary {}
-  diary.record(woken(plans.numbered[1]))
+  diary.record(woken(plans.numbered[1]), :visit)
   expect a_refused_night_comes_back(Notebook(), diary, woken(plan), now, next, :move(now))
-  expect what_was_earned_is_saved(
+  what_was_earned_is_saved(
     Notebook(),
-    diary,
+    edit diary,
     woken(plan),
     now,
     each(true, false),
     next,
     :visit,
   )
+  expect diary.entry(plan.number).stars == 3 and diary.on_time.keys() == [plans.first_day]
 }
 
 test "no date that's still to come shortens a run that ends today" {

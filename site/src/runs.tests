@@ -144,7 +144,7 @@ fn save_on_time(tab: BrowserTab, days: [Text]) {
   for day in days {
     plan = night_of(day)
     now = LocalTime { today: DayNumber(plan.number), is_before_noon: false }
-    diary.record_move(Playthrough(plan, routes.plainest(plan)), now)
+    diary.record(Playthrough(plan, routes.plainest(plan)), :move(now))
   }
 
   store_diary(tab, json.encode(diary))

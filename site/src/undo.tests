@@ -303,7 +303,7 @@ test "two tabs on one night undo each other's moves, and a drag in one is one mo
 
 fn diary_of(played: Playthrough) -> Text {
   var diary = Diary {}
-  diary.record(played)
+  diary.record(played, :visit)
   json.encode(diary)
 }
 
