@@ -10,20 +10,31 @@ import ./streak { LocalTime }
 // A night's latest play, as a Playthrough has it, and the most stars that it has ever earned. Undo
 // adds fields and no kind of move, since an older page can't read a diary that has a new kind.
 pub data Entry {
-  moves: List<Move> = [],
+  history: List<Move> = [],
   stars: Stars = 0,
   joined: Set<Int> = Set(),
   undone_whispers: Size = 0,
 }
 
-Entry is Json
+Entry is Json { history as "moves" }
+
+fn Entry.of(played: Playthrough, stars: Stars) -> Entry {
+  claim result.stars == stars and result.replay(played.night.plan) == played
+
+  Entry {
+    history: played.history,
+    stars,
+    joined: played.joined,
+    undone_whispers: played.undone_whispers,
+  }
+}
+
+fn Entry.replay(self, plan: Plan) -> Playthrough {
+  Playthrough(plan, @history, joined: @joined, undone_whispers: @undone_whispers)
+}
 
 // Whether this is the record of just that play.
-pub fn Entry.records(self, played: Playthrough) -> Bool {
-  @moves == played.history
-    and @joined == played.joined
-    and @undone_whispers == played.undone_whispers
-}
+pub fn Entry.records(self, played: Playthrough) -> Bool { self == Entry.of(played, @stars) }
 
 pub data Diary {
   last_night: Int = 1,
@@ -81,14 +92,7 @@ pub fn Diary.record(edit self, played: Playthrough, occasion: Occasion) {
   claim occasion is :move(_) or identical(@on_time, old @on_time)
 
   night = played.night.plan.number
-  best = max(@entry(night).stars, score.earned(played))
-  @entries[night] = Entry {
-    moves: played.history,
-    stars: best,
-    joined: played.joined,
-    undone_whispers: played.undone_whispers,
-  }
-
+  @entries[night] = Entry.of(played, max(@entry(night).stars, score.earned(played)))
   @last_night = night
   :move(now) = occasion else return
   day = DayNumber.of(night) else return
@@ -98,14 +102,13 @@ pub fn Diary.record(edit self, played: Playthrough, occasion: Occasion) {
 }
 
 // The night as it was left.
-pub fn Diary.resume(self, plan: Plan) -> Playthrough {
-  entry = @entry(plan.number)
-  Playthrough(plan, entry.moves, joined: entry.joined, undone_whispers: entry.undone_whispers)
-}
+pub fn Diary.resume(self, plan: Plan) -> Playthrough { @entry(plan.number).replay(plan) }
 
-// Whether a night is unfinished, and has a move that changed something.
+// Whether a night is unfinished, and has a move that changed something. That's just when Undo has
+// something to take back. Having moves isn't enough, since some that are saved change nothing, but
+// having none spares a replay.
 pub fn Diary.is_begun(self, plan: Plan) -> Bool {
-  not @entry(plan.number).moves.is_empty() and @resume(plan).can_undo()
+  not @entry(plan.number).history.is_empty() and @resume(plan).can_undo()
 }
 
 // A date's night, unless it has none, or it hasn't come yet and has never been opened.

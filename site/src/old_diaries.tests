@@ -1,7 +1,7 @@
 // Games that earlier versions of the page saved, which have to reopen as they were left. Don't
 // record them again to get these tests to pass, since players still have the old ones.
 import test_tabs { css }
-import ./player { chosen_gap, open_page, rack, riddle, word }
+import ./player { chosen_gap, drag_tile, open_page, rack, riddle, stored_text, type_keys, word }
 
 with test_tabs
 
@@ -69,4 +69,15 @@ test "a game from before Undo reopens with its dragged tiles and its whisper, an
   }
 
   expect tab.is_disabled("Undo")
+}
+
+test "a game is still saved in the text that earlier versions read" {
+  tab = open_page()
+  tab.click("Whisper")
+  tab.click("Undo")
+  type_keys(tab, "p")
+  drag_tile(tab, "Take P from place 1", "Gap 2")
+  expect stored_text(tab)
+    == `{"last_night":1,"entries":[[1,{"moves":[{"lay":[1,0]},{"lift":0},{"lay":[1,1]}],`
+      + `"stars":0,"joined":[2],"undone_whispers":1}]],"on_time":[]}`
 }

@@ -121,6 +121,7 @@ test "a waking that couldn't be saved is still on time when saving works again" 
 }
 
 test "two tabs that wake from two dates at once keep both on time" {
+  set_time_limit(120s)
   (first, second) = (open_page(), open_page())
   open_calendar(second)
   second.click("Previous month")

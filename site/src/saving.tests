@@ -268,7 +268,7 @@ fn expect_saved(seat: Seat, nights: [Plan], before: Diary, after: Diary) {
     } else if seat.refused.get(plan.number) is some(left) {
       expect letters_saved(after, plan) == left
     } else if not seat.contested.has(plan.number) {
-      expect after.entry(plan.number).moves == before.entry(plan.number).moves
+      expect after.entry(plan.number).history == before.entry(plan.number).history
     }
   }
 }
