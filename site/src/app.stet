@@ -27,7 +27,7 @@ claim never uses Playthrough.play except [Sitting.play, Sitting.leave]
 claim never uses Playthrough.undo except [Sitting.undo]
 
 view Page() {
-  live theme = themes.of_room(game.tonight.current)
+  live theme = themes.of_room(game.night.current)
 
   <div
     id={keys.home}
@@ -38,11 +38,11 @@ view Page() {
     on.pointerup={hand.release(event)}
     on.pointercancel={hand.forget(event)}
   >
-    <main class.awake={game.tonight.is_awake()}>
+    <main class.awake={game.night.is_awake()}>
       <Masthead/>
       <div class="picture"><Nest/></div>
       <div class="panel">
-        if game.tonight.is_awake() { <Morning/> } else { <Puzzle/> }
+        if game.night.is_awake() { <Morning/> } else { <Puzzle/> }
       </div>
     </main>
     if game.is_asking { <LeaveQuestion/> }

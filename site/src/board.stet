@@ -6,11 +6,11 @@ import ./letters
 import ./room { Origin, Tile }
 
 pub view Board() {
-  live room = game.tonight.current
+  live room = game.night.current
 
   <div
     class="board"
-    class.spelled={game.tonight.can_carry()}
+    class.spelled={game.night.can_carry()}
     class.wrong={@room.is_full() and not @room.is_spelled()}
     role="group"
     aria-label="Word and rack"
@@ -41,7 +41,7 @@ pub view Board() {
 }
 
 view Gap(slot: Int, spot: Spot) {
-  whisper = game.tonight.current.whisper_at(slot).map(letters.capital)
+  whisper = game.night.current.whisper_at(slot).map(letters.capital)
 
   <button
     class="gap plain"
@@ -75,7 +75,7 @@ view TileButton(tile: Tile, slot: Int?, spot: Spot) {
     style.--y={spot.y}
     style.--size={spot.size}
     data-slot={slot}
-    aria-label={tile_label(letter, slot, game.tonight.can_carry())}
+    aria-label={tile_label(letter, slot, game.night.can_carry())}
     on.pointerdown={hand.press(tile.id, event)}
     on.click={hand.click(tile.id, event)}
   >

@@ -9,6 +9,7 @@ import ./plans { Plan }
 import ./runs { Runs }
 import ./scene/moon { Moon }
 import ./streak
+import ./tonight
 
 const first_month = Date.from_day_number(plans.first_day).year_month()
 const weekdays: List<Text> = ["Mon", "Tue", "Wed", "Thu", "Fri", "Sat", "Sun"]
@@ -61,7 +62,7 @@ pub view Calendar() {
 
 // One month at a time, from the first to that of the last date that can be played.
 view DatedNights(last: Date) {
-  var month = (game.tonight.plan.date() else game.todays_plan?.date() else last).year_month()
+  var month = (game.night.plan.date() else tonight.plan?.date() else last).year_month()
   var has_turned = false
   live has_earlier = first_month.months_until(@month) > 0
   live has_later = @month.months_until(last.year_month()) > 0
@@ -115,7 +116,7 @@ view NightButton(plan: Plan, name: Str, may_take_focus: Bool = true, children: v
   live is_on_time = streak.has(game.saved.value.on_time, plan.number)
   live marks =
     (if @is_on_time { ", on time" } else { "" }) + (if @is_begun { ", begun" } else { "" })
-  is_tonight = plan.number == game.tonight.plan.number
+  is_on_screen = plan.number == game.night.plan.number
 
   <button
     class="plain"
@@ -123,8 +124,8 @@ view NightButton(plan: Plan, name: Str, may_take_focus: Bool = true, children: v
     class.begun={@is_begun}
     class.on-time={@is_on_time}
     aria-label="{name}, {@stars.with_noun("star", "stars")}{@marks}"
-    aria-current={is_tonight}
-    autofocus={is_tonight and may_take_focus}
+    aria-current={is_on_screen}
+    autofocus={is_on_screen and may_take_focus}
     on.click={
       game.resume(plan)
       close()

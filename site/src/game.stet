@@ -1,4 +1,4 @@
-// The night that's being played, and all that the player's hands can do to it.
+// The night on screen, and all that the player's hands can do to it.
 import json
 import storage
 import ./cursor
@@ -23,41 +23,34 @@ var notebook = Notebook()
 
 var sitting = Sitting(@saved.value.reopen())
 
-pub live tonight = @sitting.played.night
-
-// The night that the "Tonight" button opens, which needn't be the one that's being played.
-pub live todays_plan = plans.dated(device.today)
-
-// Whether there's such a night, and the player has yet to wake from it.
-pub live is_today_waiting =
-  @todays_plan is some(plan) and @saved.value.entry(plan.number).stars == 0
+pub live night = @sitting.played.night
 
 // Whether the player is being asked if they really want to leave the dream.
 pub live is_asking = @sitting.is_asking
 
-// Tonight, with the moves that have been made in it.
+// That night, with the moves that have been made in it.
 pub live played = @sitting.played
 
 // Unless the browser has refused to save them, those are the moves that a reload would replay.
-tested claim @saved.has_failed or @saved.value.entry(@tonight.plan.number).records(@played)
+tested claim @saved.has_failed or @saved.value.entry(@night.plan.number).records(@played)
 
 // The gap that the next letter goes into, and that a dream would open in.
-pub var chosen = cursor.first_gap(@tonight.current)
+pub var chosen = cursor.first_gap(@night.current)
 
-tested claim @tonight.current.is_gap(@chosen) or @tonight.current.is_full()
+tested claim @night.current.is_gap(@chosen) or @night.current.is_full()
 
 // A letter that was just typed and couldn't be used.
 pub var refused: Letter? = none
 
 // Whether that letter was typed for the chosen gap, and not to be carried back.
-live is_gap_refused = @refused is not none and not @tonight.current.is_full()
+live is_gap_refused = @refused is not none and not @night.current.is_full()
 
 // A dream that has ended, but is still shrinking away in the picture. Play doesn't wait for it.
 pub var closing: Room? = none
 
 // The id of the tile that the last move brought back from a dream, if it did.
 pub live just_carried: Int? = if @played.history.last() is some(:carry(_)) {
-  @tonight.current.tiles().last()?.id
+  @night.current.tiles().last()?.id
 } else {
   none
 }
@@ -65,7 +58,7 @@ pub live just_carried: Int? = if @played.history.last() is some(:carry(_)) {
 fn load(take loaded: Playthrough) {
   @sitting = Sitting(loaded)
   @closing = none
-  choose(cursor.first_gap(@tonight.current))
+  choose(cursor.first_gap(@night.current))
 }
 
 fn save(occasion: Occasion) {
@@ -98,7 +91,7 @@ fn read_again() {
 
 // Another tab may be playing the same night, and a move here would overwrite what it has done.
 fn catch_up() {
-  plan = @tonight.plan
+  plan = @night.plan
   if not @saved.value.entry(plan.number).records(@played) { load(@saved.value.resume(plan)) }
 }
 
@@ -117,19 +110,13 @@ pub fn resume(plan: Plan) {
   save(:visit)
 }
 
-// Goes to the night of the device's date, if that has one.
-pub fn resume_today() {
-  _ = device.look()
-  resume(@todays_plan else return)
-}
-
 pub fn start_over() {
-  load(Playthrough(@tonight.plan, []))
+  load(Playthrough(@night.plan, []))
   save(:rewind)
 }
 
 fn play(move: Move, is_joined: Bool = false) -> Bool {
-  before = copy @tonight.current
+  before = copy @night.current
   if has_missed_moves() or not @sitting.play(move, is_joined: is_joined) { return false }
   follow(move, before)
   true
@@ -138,16 +125,16 @@ fn play(move: Move, is_joined: Bool = false) -> Bool {
 // Saves a move that has just been made in this room, and lets it be seen and heard.
 fn follow(move: Move, before: Room) {
   save(:move(device.look()))
-  music_box.play(tunes.tune_for(move, @tonight))
+  music_box.play(tunes.tune_for(move, @night))
   show_descent(move.descent(), before)
 }
 
 pub fn undo() {
-  before = copy @tonight
+  before = copy @night
   if has_missed_moves() or not @sitting.undo() { return }
   save(:rewind)
-  show_descent(@tonight.depth() - before.depth(), before.current)
-  choose(cursor.after_undo(@tonight, before))
+  show_descent(@night.depth() - before.depth(), before.current)
+  choose(cursor.after_undo(@night, before))
 }
 
 fn show_descent(descent: Int, before: Room) {
@@ -171,14 +158,12 @@ pub fn choose(gap: Int) {
 // Takes back a refused letter, and keeps its gap chosen.
 pub fn forget_refusal() { @refused = none }
 
-pub fn choose_next() { choose(cursor.next_gap(@tonight.current, @chosen)) }
+pub fn choose_next() { choose(cursor.next_gap(@night.current, @chosen)) }
 
-pub fn choose_previous() { choose(cursor.previous_gap(@tonight.current, @chosen)) }
+pub fn choose_previous() { choose(cursor.previous_gap(@night.current, @chosen)) }
 
 fn lay(tile: Int, slot: Int, is_joined: Bool = false) {
-  if play(:lay(tile, slot), is_joined: is_joined) {
-    choose(cursor.next_gap(@tonight.current, slot))
-  }
+  if play(:lay(tile, slot), is_joined: is_joined) { choose(cursor.next_gap(@night.current, slot)) }
 }
 
 fn lift(slot: Int) {
@@ -187,7 +172,7 @@ fn lift(slot: Int) {
 
 pub fn erase() {
   if @is_gap_refused { return forget_refusal() }
-  lift(cursor.slot_to_erase(@tonight.current, @chosen))
+  lift(cursor.slot_to_erase(@night.current, @chosen))
 }
 
 pub fn clear() {
@@ -204,30 +189,30 @@ pub fn dream(gap: Int) {
 
 // Leaves the dream, or asks first if it holds a carried letter.
 pub fn abandon() {
-  gap = @tonight.above.last()?.gap else return
+  gap = @night.above.last()?.gap else return
   if play(:abandon) { choose(gap) }
 }
 
 pub fn stay() { @sitting.stay() }
 
 pub fn agree_to_leave() {
-  before = copy @tonight.current
-  gap = @tonight.above.last()?.gap else return
+  before = copy @night.current
+  gap = @night.above.last()?.gap else return
   if has_missed_moves() or not @sitting.leave() { return }
   follow(:abandon, before)
   choose(gap)
 }
 
 fn carry(slot: Int) {
-  if play(:carry(slot)) { choose(cursor.first_gap(@tonight.current)) }
+  if play(:carry(slot)) { choose(cursor.first_gap(@night.current)) }
 }
 
 // A tile on the rack goes into the word. One in the word comes out, or is carried back if the word
 // is finished.
 pub fn press_tile(id: Int) {
-  match @tonight.current.slot_of(id) {
-    some(slot) => if @tonight.can_carry() { carry(slot) } else { lift(slot) }
-    none => if not @tonight.current.is_full() { lay(id, @chosen) }
+  match @night.current.slot_of(id) {
+    some(slot) => if @night.can_carry() { carry(slot) } else { lift(slot) }
+    none => if not @night.current.is_full() { lay(id, @chosen) }
   }
 }
 
@@ -235,10 +220,10 @@ pub fn press_tile(id: Int) {
 // it's all one move.
 pub fn put_tile(id: Int, target: Int?) {
   if has_missed_moves() { return }
-  source = @tonight.current.slot_of(id)
+  source = @night.current.slot_of(id)
   if source is some(slot) { lift(slot) }
   slot = target else return
-  displaced = @tonight.current.slots[slot]?.id
+  displaced = @night.current.slots[slot]?.id
   lay(id, slot, is_joined: source is not none)
   if (displaced, source) is (some(other), some(vacated)) { lay(other, vacated, is_joined: true) }
 }
@@ -246,17 +231,17 @@ pub fn put_tile(id: Int, target: Int?) {
 // A letter that the rack lacks keeps its gap chosen, ready to be dreamed. A letter that's typed
 // next skips that gap, so that a whole answer can be typed straight through.
 pub fn type_letter(letter: Letter) {
-  if @tonight.can_carry() { return carry_letter(letter) }
-  if @tonight.current.is_full() { return }
+  if @night.can_carry() { return carry_letter(letter) }
+  if @night.current.is_full() { return }
   if @is_gap_refused { choose_next() }
-  match @tonight.current.rack.first_where(tile => tile.letter == letter)?.id {
+  match @night.current.rack.first_where(tile => tile.letter == letter)?.id {
     some(id) => lay(id, @chosen)
     none => @refused = letter
   }
 }
 
 fn carry_letter(letter: Letter) {
-  match @tonight.current.word().find(letter) {
+  match @night.current.word().find(letter) {
     some(slot) => carry(slot)
     none => @refused = letter
   }

@@ -84,13 +84,13 @@ test "the screen and the saved moves follow the rules through a wandering night"
   set_time_limit(120s)
   plan = plans.numbered[each(0, 5, 13, 19, 27)]
   tab = open_night(plan.number)
-  var night = Night(plan), rng = random.new(plan.number)
+  var model = Night(plan), rng = random.new(plan.number)
   for step in 1..=80 {
-    if night.is_awake() { break }
-    make(tab, edit night, some_move(night, edit rng))
-    if step % 20 == 0 and not night.is_awake() {
+    if model.is_awake() { break }
+    make(tab, edit model, some_move(model, edit rng))
+    if step % 20 == 0 and not model.is_awake() {
       tab.reload()
-      expect_shown(tab, night)
+      expect_shown(tab, model)
     }
   }
 }
@@ -99,17 +99,17 @@ test "Undo retraces a wandering night, on the screen and in the saved moves" {
   set_time_limit(120s)
   plan = plans.numbered[each(5, 19, 27)]
   tab = open_night(plan.number)
-  var night = Night(plan), earlier = List<Night>(), rng = random.new(plan.number)
+  var model = Night(plan), earlier = List<Night>(), rng = random.new(plan.number)
   for step in 1..=80 {
     if rng.below(4) > 0 and step <= 60 {
-      earlier.push(night)
-      make(tab, edit night, some_move(night, edit rng))
-      if night.is_awake() { break }
+      earlier.push(model)
+      make(tab, edit model, some_move(model, edit rng))
+      if model.is_awake() { break }
     } else {
       tab.press("ctrl+z")
-      night = earlier.pop() else night
+      model = earlier.pop() else model
       if step % 5 == 0 { tab.reload() }
-      expect_shown(tab, night)
+      expect_shown(tab, model)
     }
 
     expect tab.is_disabled("Undo") == earlier.is_empty()

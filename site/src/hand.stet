@@ -62,7 +62,7 @@ pub fn press(touched: Int, event: PointerEvent) {
   at = point_of(event)
 
   // A tile that's still sliding mustn't take a press from one that it's passing over.
-  (tile, place) = match layout.tile_under(game.tonight.current, spot_at(at, box)) {
+  (tile, place) = match layout.tile_under(game.night.current, spot_at(at, box)) {
     some((id, spot)) => (id, square_of(spot, box))
     none => (touched, Square { middle: at, size: 2.0 * tap_reach })
   }
@@ -164,7 +164,7 @@ fn hold(tile: Int) {
 fn drop() {
   Held { tile, spot } = @held.take() else return
   if @was_dragged {
-    game.put_tile(tile, layout.slot_under(game.tonight.current, spot))
+    game.put_tile(tile, layout.slot_under(game.night.current, spot))
   }
 }
 
@@ -178,7 +178,7 @@ pub fn call_off() {
 // A tile is known by its id, which means another tile in another room. So a press ends with its
 // room.
 task let_go {
-  restart on game.tonight.plan.number, game.tonight.depth()
+  restart on game.night.plan.number, game.night.depth()
 
   call_off()
 }

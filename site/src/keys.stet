@@ -9,7 +9,7 @@ pub const home = "game"
 
 pub fn press(event: KeyEvent) {
   is_undo = shortcuts.keys_of(event) == "mod+z"
-  if game.tonight.is_awake() or ((event.ctrl or event.meta or event.alt) and not is_undo) { return }
+  if game.night.is_awake() or ((event.ctrl or event.meta or event.alt) and not is_undo) { return }
 
   // A key that's held down would run on into the next room.
   if event.repeat and event.key is not "Backspace" | "ArrowLeft" | "ArrowRight" { return }
@@ -31,7 +31,7 @@ pub fn press(event: KeyEvent) {
 // Without this, Enter would press whichever button was last clicked. The morning's panel places the
 // focus itself.
 pub fn focus_home() {
-  if not game.tonight.is_awake() { Window.focus(home) }
+  if not game.night.is_awake() { Window.focus(home) }
 }
 
 fn letter_of(key: Str) -> Letter? {

@@ -3,7 +3,7 @@ import widgets/dialog
 import ./game
 
 pub view LeaveQuestion() {
-  live count = game.tonight.current.carried_count()
+  live count = game.night.current.carried_count()
 
   <dialog.AlertDialog
     aria-labelledby="leave-title"

@@ -6,10 +6,11 @@ import ./game
 import ./help { Help }
 import ./music_box
 import ./scene/moon { Moon }
+import ./tonight
 
 pub view Masthead() {
   var shows_help = false
-  live plan = game.tonight.plan
+  live plan = game.night.plan
 
   <header>
     <h1>"Dreams " <em>"Within"</em> " Dreams"</h1>
@@ -19,12 +20,12 @@ pub view Masthead() {
         <svg viewBox="-1 -1 2 2" aria-hidden="true"><Moon night={@plan.number}/></svg>
         if @plan.date() is some(date) { {dates.short(date)} } else { "Night {@plan.number}" }
       </button>
-      if game.todays_plan is not none {
+      if tonight.plan is not none {
         <button
           class="ghost tonight"
-          class.waiting={game.is_today_waiting}
-          aria-description={if game.is_today_waiting { "Not yet woken from" }}
-          on.click={game.resume_today()}
+          class.waiting={tonight.is_waiting}
+          aria-description={if tonight.is_waiting { "Not yet woken from" }}
+          on.click={tonight.open()}
         >
           "Tonight"
         </button>

@@ -10,15 +10,16 @@ import ./plans { Plan, bedroom_size }
 import ./room { Memory }
 import ./runs { Runs }
 import ./score
+import ./tonight
 
 // Where the morning's main button leads.
-type Onward = next_night(Plan) | todays_night | calendar
+type Onward = next_night(Plan) | tonight | calendar
 
 // The numbered nights count from 1, so a night's number is the next one's place in the list.
-live onward: Onward = if plans.numbered.get(game.tonight.plan.number) is some(next) {
+live onward: Onward = if plans.numbered.get(game.night.plan.number) is some(next) {
   :next_night(next)
-} else if game.is_today_waiting {
-  :todays_night
+} else if tonight.is_waiting {
+  :tonight
 } else {
   :calendar
 }
@@ -27,13 +28,13 @@ fn go_on() {
   _ = device.look()
   match @onward {
     :next_night(plan) => game.resume(plan)
-    :todays_night => game.resume_today()
+    :tonight => tonight.open()
     :calendar => calendar.open()
   }
 }
 
 pub view Morning() {
-  live night = game.tonight
+  live night = game.night
   live result = score.of(game.played)
 
   <section class="morning" aria-label="Morning">
@@ -60,7 +61,7 @@ pub view Morning() {
         <Icon name={icons.moon}/>
         match @onward {
           :next_night(_) => "Next night"
-          :todays_night => "Play tonight's"
+          :tonight => "Play tonight's"
           :calendar => "Choose a night"
         }
       </button>

@@ -7,7 +7,7 @@ import ./keys
 import ./trail { Trail }
 
 pub view Puzzle() {
-  live night = game.tonight
+  live night = game.night
 
   // A click that has no count came from the keyboard, whose user needs the focus to stay put.
   <div class="puzzle" role="presentation" on.click={if event.click_count > 0 { keys.focus_home() }}>
@@ -22,7 +22,7 @@ pub view Puzzle() {
 }
 
 view Controls() {
-  live night = game.tonight
+  live night = game.night
   live has_letters = not @night.current.word().is_empty()
 
   <div class="controls">

@@ -5,7 +5,7 @@ import ./night { Waiting, depth_limit }
 import ./scene/themes
 
 pub view Trail() {
-  live night = game.tonight
+  live night = game.night
 
   <div class="trail">
     if @night.depth() == 0 and @night.plan.number == 1 {

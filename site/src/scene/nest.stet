@@ -25,9 +25,9 @@ fn describe(night: Night) -> Text {
 }
 
 pub view Nest() {
-  live levels = levels_of(game.tonight, game.closing)
+  live levels = levels_of(game.night, game.closing)
 
-  <svg class="nest" viewBox="0 0 1000 800" role="img" aria-label={describe(game.tonight)}>
+  <svg class="nest" viewBox="0 0 1000 800" role="img" aria-label={describe(game.night)}>
     <Paints/>
     <Bedroom levels={@levels} depth={0}/>
   </svg>
@@ -40,7 +40,7 @@ view Bedroom(levels: [Level], depth: Int) {
 
   <g class="room theme-{theme.name}" data-depth={depth} clip-path="url(#room-edge)">
     <Walls/>
-    <ArchedWindow><Outside theme={theme} night={game.tonight.plan.number}/></ArchedWindow>
+    <ArchedWindow><Outside theme={theme} night={game.night.plan.number}/></ArchedWindow>
     <Decor theme={theme}/>
     <Motes theme={theme}/>
     <rect class="hush" class.dreaming={level.gap is not none} width="1000" height="800"/>
