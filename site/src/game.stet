@@ -1,38 +1,28 @@
-// The night on screen, and all that the player's hands can do to it.
-import json
-import storage
+// The night on screen, with its cursor, and the moves that the player can make in it.
 import ./cursor
 import ./device
-import ./diary { Diary, Occasion }
 import ./letters { Letter }
 import ./moves { Move }
 import ./music_box
-import ./notebook { Notebook }
 import ./plans { Plan }
 import ./playthrough { Playthrough }
 import ./room { Room }
+import ./saving
 import ./sitting { Sitting }
 import ./tunes
 
 const closing_time = 800ms
-const diary_key = "diary"
 
-pub live saved = storage.slot(diary_key, Diary {}, on.outside_change: catch_up())
-
-var notebook = Notebook()
-
-var sitting = Sitting(@saved.value.reopen())
+// saving.stet has to start first for this, so app.stet reaches it by way of this file.
+var sitting = Sitting(saving.diary.reopen())
 
 pub live night = @sitting.played.night
-
-// Whether the player is being asked if they really want to leave the dream.
-pub live is_asking = @sitting.is_asking
 
 // That night, with the moves that have been made in it.
 pub live played = @sitting.played
 
-// Unless the browser has refused to save them, those are the moves that a reload would replay.
-tested claim @saved.has_failed or @saved.value.entry(@night.plan.number).records(@played)
+// Whether the player is being asked if they really want to leave the dream.
+pub live is_asking = @sitting.is_asking
 
 // The gap that the next letter goes into, and that a dream would open in.
 pub var chosen = cursor.first_gap(@night.current)
@@ -55,84 +45,45 @@ pub live just_carried: Int? = if @played.history.last() is some(:carry(_)) {
   none
 }
 
-fn load(take loaded: Playthrough) {
+// Puts another night on screen, or another play of this one. It saves nothing.
+pub fn load(take loaded: Playthrough) {
   @sitting = Sitting(loaded)
   @closing = none
   choose(cursor.first_gap(@night.current))
 }
 
-fn save(occasion: Occasion) {
-  @notebook.note(@played, occasion)
-  write()
-}
-
-fn write() {
-  latest = copy @notebook
-  if @saved.has_failed {
-    // The slot holds on to a value that was refused. Until it's set, it takes in nothing that
-    // another tab has saved, and won't save a change over that either.
-    var diary = json.try_decode<Diary>(Storage.get(:local, diary_key) else "") else Diary {}
-    latest.copy_into(edit diary)
-    @saved.set(diary)
-  } else {
-    @saved.change(it => latest.copy_into(edit it))
-  }
-
-  if not @saved.has_failed { @notebook.mark_saved() }
-
-  // If that came upon another tab's save, the night may have moves that haven't been seen here.
-  catch_up()
-}
-
-// Takes in what other tabs have saved. After a refused save, that means trying it again.
-fn read_again() {
-  if @saved.has_failed { write() } else { @saved.read_again() }
-}
-
-// Another tab may be playing the same night, and a move here would overwrite what it has done.
-fn catch_up() {
-  plan = @night.plan
-  if not @saved.value.entry(plan.number).records(@played) { load(@saved.value.resume(plan)) }
-}
-
-// A tab that was frozen may not have been told of another's moves. If so, this catches up with
-// them.
-fn has_missed_moves() -> Bool {
-  seen = copy @played
-  read_again()
-  @played != seen
-}
-
 // Goes to a night, wherever it was left.
 pub fn resume(plan: Plan) {
-  read_again()
-  load(@saved.value.resume(plan))
-  save(:visit)
+  _ = saving.sync()
+  load(saving.diary.resume(plan))
+  saving.save(:visit)
 }
 
 pub fn start_over() {
   load(Playthrough(@night.plan, []))
-  save(:rewind)
+  saving.save(:rewind)
 }
 
 fn play(move: Move, is_joined: Bool = false) -> Bool {
   before = copy @night.current
-  if has_missed_moves() or not @sitting.play(move, is_joined: is_joined) { return false }
-  follow(move, before)
+  if saving.sync() is :night_replaced { return false }
+  if not @sitting.play(move, is_joined: is_joined) { return false }
+  finish_move(move, before)
   true
 }
 
 // Saves a move that has just been made in this room, and lets it be seen and heard.
-fn follow(move: Move, before: Room) {
-  save(:move(device.look()))
+fn finish_move(move: Move, before: Room) {
+  saving.save(:move(device.look()))
   music_box.play(tunes.tune_for(move, @night))
   show_descent(move.descent(), before)
 }
 
 pub fn undo() {
   before = copy @night
-  if has_missed_moves() or not @sitting.undo() { return }
-  save(:rewind)
+  if saving.sync() is :night_replaced { return }
+  if not @sitting.undo() { return }
+  saving.save(:rewind)
   show_descent(@night.depth() - before.depth(), before.current)
   choose(cursor.after_undo(@night, before))
 }
@@ -198,8 +149,9 @@ pub fn stay() { @sitting.stay() }
 pub fn agree_to_leave() {
   before = copy @night.current
   gap = @night.above.last()?.gap else return
-  if has_missed_moves() or not @sitting.leave() { return }
-  follow(:abandon, before)
+  if saving.sync() is :night_replaced { return }
+  if not @sitting.leave() { return }
+  finish_move(:abandon, before)
   choose(gap)
 }
 
@@ -219,7 +171,7 @@ pub fn press_tile(id: Int) {
 // Puts a dragged tile in a slot, or else on the rack. Two tiles of the word change places. To Undo,
 // it's all one move.
 pub fn put_tile(id: Int, target: Int?) {
-  if has_missed_moves() { return }
+  if saving.sync() is :night_replaced { return }
   source = @night.current.slot_of(id)
   if source is some(slot) { lift(slot) }
   slot = target else return

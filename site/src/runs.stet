@@ -1,10 +1,10 @@
 // The line that gives the player's streak, and their longest run.
 import ./device
-import ./game
+import ./saving
 import ./streak
 
 pub view Runs() {
-  live on_time = game.saved.value.on_time
+  live on_time = saving.diary.on_time
 
   <p class="runs">
     "Streak " <b>{streak.current(@on_time, device.now)}</b>

@@ -3,12 +3,13 @@
 import ./device
 import ./game
 import ./plans
+import ./saving
 
 // There's none before 2027.
 pub live plan = plans.dated(device.today)
 
 // Whether the player has yet to wake from it.
-pub live is_waiting = @plan is some(plan) and game.saved.value.entry(plan.number).stars == 0
+pub live is_waiting = @plan is some(plan) and saving.diary.entry(plan.number).stars == 0
 
 pub fn open() {
   _ = device.look()
