@@ -1,6 +1,8 @@
 // The current room's word and rack. Each tile is one element wherever it is, so that it can slide.
 import ./game
 import ./hand
+import ./hand/drags
+import ./hand/surface
 import ./layout { Spot }
 import ./letters
 import ./room { Origin, Tile }
@@ -16,7 +18,7 @@ pub view Board() {
     aria-label="Word and rack"
   >
     <div
-      id={hand.surface}
+      id={surface.id}
       class="surface"
       on.touchmove={if hand.holds_page_still { event.prevent_default() }}
       style.height="{layout.height(@room)}cqw"
@@ -29,7 +31,7 @@ pub view Board() {
         if @room.is_gap(slot) { <Gap slot={slot} spot={layout.slot_spot(@room, slot)}/> }
       }
       for tile in @room.tiles() key tile.id {
-        held_at = if hand.held?.tile == tile.id { hand.held?.spot } else { none }
+        held_at = if drags.held?.tile == tile.id { drags.held?.spot } else { none }
         <TileButton
           tile={tile}
           slot={@room.slot_of(tile.id)}
@@ -67,7 +69,7 @@ view TileButton(tile: Tile, slot: Int?, spot: Spot) {
   <button
     class="tile plain"
     class.laid={slot is not none}
-    class.held={hand.held?.tile == tile.id}
+    class.held={drags.held?.tile == tile.id}
     class.arriving={game.just_carried == tile.id}
     class.strange={tile.origin is :strange}
     class.borrowed={tile.origin is :borrowed(_)}

@@ -189,6 +189,16 @@ test "a tile that's dragged away and back again hasn't been tapped" {
   expect word(tab) == "NOD"
 }
 
+test "a finger that strays before its tile lifts, and comes back, neither taps nor drags" {
+  tab = open_to_touch(0)
+  before = stored_text(tab)
+  tab.finger_down(css(laid_tile), 10.0, 10.0)
+  for x in [22.0, 10.0] { tab.finger_move(css(laid_tile), x, 10.0) }
+  wait(1s)
+  tab.finger_up()
+  expect word(tab) == "P....." and stored_text(tab) == before
+}
+
 test "a second finger doesn't turn a drag into a tap" {
   tab = open_to_touch(0)
   tab.finger_down("Lay I", 10.0, 10.0)

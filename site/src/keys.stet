@@ -2,6 +2,7 @@
 import widgets/shortcuts
 import ./game
 import ./hand
+import ./hand/drags
 import ./letters { Letter }
 
 // The id of the element that has the focus while someone is typing.
@@ -16,7 +17,7 @@ pub fn press(event: KeyEvent) {
   match event.key {
     _ if is_undo => game.undo()
     "Enter" if event.target_is_self => game.dream(game.chosen)
-    "Escape" if hand.drag.is_pressed => hand.call_off()
+    "Escape" if drags.drag.is_pressed => hand.call_off()
     "Escape" => game.abandon()
     "Backspace" => game.erase()
     "ArrowLeft" => game.choose_previous()

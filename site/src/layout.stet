@@ -8,8 +8,12 @@ const rack_top = 22.0
 
 pub const held_size = 16.5
 
-// A square on the board, given by its middle and its side.
+// A square, given by its middle and its side.
 pub data Spot { x: F64, y: F64, size: F64 }
+
+pub fn Spot.covers(self, x: F64, y: F64) -> Bool {
+  max((x - @x).abs(), (y - @y).abs()) <= @size / 2.0
+}
 
 pub fn slot_spot(room: Room, slot: Int) -> Spot {
   Spot { x: centered(slot, room.size(), slot_pitch), y: slot_pitch / 2.0, size: 15.0 }
@@ -61,9 +65,7 @@ pub fn slot_under(room: Room, held: Spot) -> Int? {
 pub fn tile_under(room: Room, point: Spot) -> (Int, Spot)? {
   for tile in room.tiles() {
     spot = tile_spot(room, tile)
-    if max((point.x - spot.x).abs(), (point.y - spot.y).abs()) <= spot.size / 2.0 {
-      return (tile.id, spot)
-    }
+    if spot.covers(point.x, point.y) { return (tile.id, spot) }
   }
 
   none
