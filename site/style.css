@@ -26,7 +26,8 @@ dialog h2 {
   font: italic 400 1.7rem / 1.2 var(--font-heading);
 }
 
-/* The buttons under a panel, of which the leading one has a row above the rest. */
+/* The buttons under a panel, of which the leading one has a row above the rest. If they need
+   another row, add it to --controls-height in app.css. */
 .controls {
   display: flex;
   flex-wrap: wrap;
@@ -56,8 +57,18 @@ dialog h2 {
   opacity: 0.3;
 }
 
-/* A phone on its side has room for only one row of them. */
+/* On a phone a notice goes over the picture, where it hides nothing that's needed to play. */
+@media (max-width: 40rem) {
+  .toasts {
+    --toasts-inset: 3.5rem 1rem auto auto;
+  }
+}
+
+/* A phone on its side. CSS can't give a query a name, so app.css, board.css, masthead.css and
+   puzzle.css repeat this one, and test/sideways.sh checks that they all agree. Their other queries
+   for a short screen use the same 32rem. */
 @media (orientation: landscape) and (min-width: 40rem) and (max-height: 32rem) {
+  /* There's room for only one row of buttons. */
   .controls {
     gap: 0.1rem;
   }
@@ -72,16 +83,7 @@ dialog h2 {
   .controls .leading {
     flex: 1 0 auto;
   }
-}
 
-/* On a phone a notice goes over the picture, where it hides nothing that's needed to play. */
-@media (max-width: 40rem) {
-  .toasts {
-    --toasts-inset: 3.5rem 1rem auto auto;
-  }
-}
-
-@media (orientation: landscape) and (min-width: 40rem) and (max-height: 32rem) {
   .toasts {
     --toasts-inset: auto auto 1rem 0.75rem;
     max-width: 34vw;

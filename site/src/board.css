@@ -125,6 +125,7 @@
   50% { transform: translateX(1cqw); }
 }
 
+/* A phone on its side. This query must match style.css's. */
 @media (orientation: landscape) and (min-width: 40rem) and (max-height: 32rem) {
   .board {
     justify-self: center;

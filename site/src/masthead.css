@@ -77,6 +77,7 @@ svg {
   }
 }
 
+/* A phone on its side. This query must match style.css's. */
 @media (orientation: landscape) and (min-width: 40rem) and (max-height: 32rem) {
   header {
     justify-content: center;

@@ -68,6 +68,7 @@
   }
 }
 
+/* A phone on its side. This query must match style.css's. */
 @media (orientation: landscape) and (min-width: 40rem) and (max-height: 32rem) {
   .puzzle {
     gap: 0.3rem;
