@@ -30,7 +30,7 @@ pub view Calendar() {
       <section>
         <h2>"A night for every date"</h2>
         <Runs/>
-        if saving.diary.last_playable(device.now) is some(last) {
+        if saving.diary().last_playable(device.now) is some(last) {
           <DatedNights last={last}/>
         } else {
           <p>"These begin on {dates.long(first_month.first_day())}."</p>
@@ -39,7 +39,7 @@ pub view Calendar() {
       <section>
         <h2>"A month of nights"</h2>
         <p>
-          "{saving.diary.total_stars()} of {3 * plans.numbered.size} stars. Each night keeps your place."
+          "{saving.diary().total_stars()} of {3 * plans.numbered.size} stars. Each night keeps your place."
         </p>
         <div class="nights numbered">
           for plan in plans.numbered key plan.number {
@@ -97,7 +97,7 @@ view DatedNights(last: Date) {
     for weekday in weekdays { <span class="weekday">{weekday}</span> }
     for date in @month.first_day().through(@month.last_day()) key date.day_number() {
       <div style.grid-column={date.weekday()} class.today={date == device.today}>
-        if saving.diary.playable(date, device.now) is some(plan) {
+        if saving.diary().playable(date, device.now) is some(plan) {
           <NightButton plan={plan} name={dates.long(date)} may_take_focus={not @has_turned}>
             <span>{date.day}</span>
           </NightButton>
@@ -112,9 +112,9 @@ view DatedNights(last: Date) {
 }
 
 view NightButton(plan: Plan, name: Str, may_take_focus: Bool = true, children: view()) {
-  live stars = saving.diary.entry(plan.number).stars
-  live is_begun = saving.diary.is_begun(plan)
-  live is_on_time = streak.has(saving.diary.on_time, plan.number)
+  live stars = saving.diary().entry(plan.number).stars
+  live is_begun = saving.diary().is_begun(plan)
+  live is_on_time = streak.has(saving.diary().on_time, plan.number)
   live marks =
     (if @is_on_time { ", on time" } else { "" }) + (if @is_begun { ", begun" } else { "" })
   is_on_screen = plan.number == game.night.plan.number

@@ -14,7 +14,7 @@ import ./tunes
 const closing_time = 800ms
 
 // saving.stet has to start first for this, so app.stet reaches it by way of this file.
-var sitting = Sitting(saving.diary.reopen())
+var sitting = Sitting(saving.diary().reopen())
 
 pub live night = @sitting.played.night
 
@@ -55,7 +55,7 @@ pub fn load(take loaded: Playthrough) {
 // Goes to a night, wherever it was left.
 pub fn resume(plan: Plan) {
   _ = saving.sync()
-  load(saving.diary.resume(plan))
+  load(saving.diary().resume(plan))
   saving.save(:visit)
 }
 

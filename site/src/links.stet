@@ -19,7 +19,7 @@ task follow_link {
   // If the date stayed in the address, a reload would come back to it from any other night.
   router.replace("/")
   date = Date.parse(text) else return explain("That link's date can't be read.")
-  if saving.diary.playable(date, device.look()) is some(plan) {
+  if saving.diary().playable(date, device.look()) is some(plan) {
     game.resume(plan)
   } else if plans.dated(date) is none {
     explain("There's no night for {dates.long(date)}. They begin on 1 January 2027.")

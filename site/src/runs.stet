@@ -4,7 +4,7 @@ import ./saving
 import ./streak
 
 pub view Runs() {
-  live on_time = saving.diary.on_time
+  live on_time = saving.diary().on_time
 
   <p class="runs">
     "Streak " <b>{streak.current(@on_time, device.now)}</b>

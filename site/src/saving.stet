@@ -9,13 +9,14 @@ const diary_key = "diary"
 
 live slot = storage.slot(diary_key, Diary {}, on.outside_change: follow_diary())
 
-// What's saved, or what would have been if the browser hadn't refused it.
-pub live diary = @slot.value
+// What's saved, or what would have been if the browser hadn't refused it. As a live value, this
+// made each move slower while storage was full.
+pub fn diary() -> Diary { @slot.value }
 
 var notebook = Notebook()
 
 // Unless the browser has refused to save them, a reload would replay the moves that are on screen.
-tested claim @slot.has_failed or @diary.entry(game.night.plan.number).records(game.played)
+tested claim @slot.has_failed or diary().entry(game.night.plan.number).records(game.played)
 
 // Saves the night on screen, and all else that this tab has played.
 pub fn save(occasion: Occasion) {
@@ -45,15 +46,15 @@ fn save_notebook() {
 // and a move here would overwrite what that one has done.
 fn follow_diary() {
   plan = game.night.plan
-  if not @diary.entry(plan.number).records(game.played) { game.load(@diary.resume(plan)) }
+  if not diary().entry(plan.number).records(game.played) { game.load(diary().resume(plan)) }
 }
 
 // What a sync did to the night on screen.
 pub type Synced = night_kept | night_replaced
 
 // Tries again to save what was refused, and takes in what other tabs have saved, since a tab that
-// was frozen may not have been told. If that replaces the night, drop the move that was
-// meant for it.
+// was frozen may not have been told. If that replaces the night, the caller drops any move that
+// was meant for it.
 pub fn sync() -> Synced {
   seen = copy game.played
   if @slot.has_failed { save_notebook() } else { @slot.read_again() }

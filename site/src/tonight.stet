@@ -9,7 +9,7 @@ import ./saving
 pub live plan = plans.dated(device.today)
 
 // Whether the player has yet to wake from it.
-pub live is_waiting = @plan is some(plan) and saving.diary.entry(plan.number).stars == 0
+pub live is_waiting = @plan is some(plan) and saving.diary().entry(plan.number).stars == 0
 
 pub fn open() {
   _ = device.look()
