@@ -1,5 +1,5 @@
 import test_tabs { css, open_tab, wait }
-import ./player { advice, chosen_gap, descend, open_night, rack, riddle, type_keys, word }
+import ./player { advice, awards, chosen_gap, descend, open_night, rack, riddle, type_keys, word }
 
 with test_tabs
 
@@ -15,6 +15,22 @@ test "the first night is typed down through three dreams and back" {
   expect word(tab) == "WORLD"
   tab.press("w")
   expect tab.is_visible("Good morning")
+}
+
+const readme: Str = embed "../../README.md"
+
+test "README.md's night 1 goes as it's shown" {
+  tab = open_tab("/")
+  section = readme.cut_text("What happens |\n|-|-|-|-|\n").1 else panic("it has the table")
+  for row in section.cut_text("\n\n").0.lines() {
+    cells = row.split('|').list().map(cell => cell.trim().replace("`", ""))
+    type_keys(tab, cells[1].replace("Enter", " "))
+    expect [word(tab), rack(tab)] == cells[2..4]
+    if cells[1] == "Enter" { expect cells[4].contains(riddle(tab)) }
+  }
+
+  tab.press("w")
+  expect awards(tab) == ["Woke up", "3 dreams, par 3", "0 whispers"]
 }
 
 test "a word is tapped in around a gap, whose dream inherits its letters" {
