@@ -34,7 +34,10 @@ keys in each row, and the page shows that word and rack. A dot stands for a gap.
 | `d` | `WORLD` | `PILT` | The D finishes the first dream. |
 
 Press `w` to carry the W into PILLOW, and the sleeper wakes. The morning shows a journal of your
-dreams, and three stars, since you woke, kept to par and needed no whisper.
+dreams, and three stars. You woke, you took no more dreams than the night's target, which is called
+par, and you asked for no hint, which is called a whisper.
+
+You can also play by mouse or by touch.
 
 | To | Do this | Or press |
 |-|-|-|
